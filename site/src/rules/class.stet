@@ -1,0 +1,155 @@
+// Who is in the class, and every way in which that can change.
+import json { Json }
+import random
+import ./names
+import ./pupil { Name, Nature, Pupil, Sex }
+import ./ranges { Feature, Ranges, Span }
+
+pub const smallest_class = 4
+pub const largest_class = 40
+
+pub type ClassSize = Int where smallest_class <= it <= largest_class
+
+pub table Intake | label: Str {
+  girls          | "Girls"
+  mixed          | "Mixed"
+  boys           | "Boys"
+}
+
+pub Intake is Json
+
+pub table Intake.admits(self, sex: Sex) -> Bool {
+  :girls | :boy  => false
+  :boys  | :girl => false
+  _      | _     => true
+}
+
+pub type Class {
+  pub readonly pupils: List<Pupil>,
+  pub readonly ranges: Ranges = Ranges {},
+  pub readonly intake: Intake = :mixed,
+  next_id: Int,
+}
+  claim @pupils.size <= largest_class
+  // Nobody is on the register twice, and no two people share a name.
+  // allow(slow-guard): The claim above keeps the list short.
+  claim every later in 0..@pupils.size {
+    every earlier in 0..later {
+      @pupils[earlier].id != @pupils[later].id and @pupils[earlier].name != @pupils[later].name
+    }
+  }
+  claim every pupil in @pupils { pupil.id < @next_id }
+
+pub Class is Json
+
+pub fn Class.new(size: ClassSize, luck: u32) -> Class {
+  claim result.pupils.size == size
+
+  var class = Class { pupils: [], next_id: 0 }
+  class.resize(size, luck)
+  class
+}
+
+pub fn Class.find(self, id: Int) -> Pupil? { @pupils.first_where(pupil => pupil.id == id) }
+
+pub fn Class.locked_count(self) -> Int { @pupils.count(pupil => pupil.is_locked) }
+
+// Invents somebody who fits the ranges and the intake. The same luck gives each id its own person.
+fn Class.newcomer(self, id: Int, luck: u32) -> Pupil {
+  claim result.id == id and not result.is_locked
+  claim result.nature.ranges == @ranges and @intake.admits(result.nature.sex)
+  claim every pupil in @pupils { pupil.name != result.name }
+
+  var rng = random.stream(luck, id)
+  coin: Sex = if rng.chance(0.5) { :girl } else { :boy }
+  sex: Sex = match @intake {
+    :girls => :girl
+    :boys => :boy
+    :mixed => coin
+  }
+
+  nature = Nature { seed: u32.wrap(rng.next()), sex, ranges: @ranges }
+  Pupil { id, name: names.invent(nature, @pupils.map(pupil => pupil.name)), nature }
+}
+
+// Puts somebody new in place of each chosen pupil who isn't locked.
+pub fn Class.reroll(edit self, chosen: [Int], luck: u32) {
+  claim @pupils.size == old @pupils.size and @ranges == old @ranges and @intake == old @intake
+  claim every at, before in old @pupils {
+    if chosen.has(before.id) and not before.is_locked {
+      @pupils[at].id == before.id
+        and @pupils[at].nature.ranges == @ranges
+        and @intake.admits(@pupils[at].nature.sex)
+    } else {
+      @pupils[at] == before
+    }
+  }
+
+  for at in 0..@pupils.size {
+    id = @pupils[at].id
+    if chosen.has(id) and not @pupils[at].is_locked { @pupils[at] = @newcomer(id, luck) }
+  }
+}
+
+// The latest arrivals leave first. Locked pupils never do, so the class may stay larger than asked.
+pub fn Class.resize(edit self, size: ClassSize, luck: u32) {
+  claim @pupils.size == max(size, old @locked_count())
+  claim every pupil in old @pupils {
+    if pupil.is_locked { @pupils.has(pupil) }
+  }
+
+  claim if size >= old @pupils.size { @pupils[..old @pupils.size] == old @pupils }
+  claim if size <= old @pupils.size {
+    every pupil in @pupils { (old @pupils).has(pupil) }
+  }
+
+  while @pupils.size > size {
+    last_unlocked = @pupils.find_last_where(pupil => not pupil.is_locked) else break
+    _ = @pupils.remove(last_unlocked)
+  }
+
+  while @pupils.size < size {
+    @pupils.push(@newcomer(@next_id, luck))
+    @next_id += 1
+  }
+}
+
+pub fn Class.set_locked(edit self, id: Int, is_locked: Bool) {
+  claim @pupils == (old @pupils).map(it => if it.id == id { Pupil { ..it, is_locked } } else { it })
+
+  at = @pupils.find_where(pupil => pupil.id == id) else return
+  @pupils[at].is_locked = is_locked
+}
+
+// Everyone who isn't locked stays the same person, with that one feature moved into the new span.
+pub fn Class.set_range(edit self, feature: Feature, span: Span) {
+  claim @ranges.of(feature) == span and @pupils.size == old @pupils.size
+  claim every at, before in old @pupils {
+    if before.is_locked {
+      @pupils[at] == before
+    } else {
+      @pupils[at].nature.ranges.of(feature) == span
+    }
+  }
+
+  @ranges.set(feature, span)
+  for edit pupil in @pupils {
+    if not pupil.is_locked { pupil.nature.ranges.set(feature, span) }
+  }
+}
+
+// Those whom the new intake doesn't admit are rerolled, unless they're locked.
+pub fn Class.set_intake(edit self, intake: Intake, luck: u32) {
+  claim @intake == intake and @pupils.size == old @pupils.size
+  claim every at, before in old @pupils {
+    if before.is_locked or intake.admits(before.nature.sex) {
+      @pupils[at] == before
+    } else {
+      intake.admits(@pupils[at].nature.sex)
+    }
+  }
+
+  @intake = intake
+  leavers = @pupils.filter(pupil => not intake.admits(pupil.nature.sex))
+  @reroll(leavers.map(pupil => pupil.id), luck)
+}
