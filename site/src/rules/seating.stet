@@ -1,0 +1,157 @@
+// The photographer's job: rows by height, then changes of seat until every face can be seen.
+import ./seats { Staging, are_in_order, seats_for }
+import ./sight { Figure, Place, every_face_shows, hidden_count, is_hidden, positions }
+
+// Somebody was in the way of `hidden`, so `first` and `second` changed seats. Each is a `who`.
+pub data Swap { hidden: Int, first: Int, second: Int }
+
+pub data Seating { places: List<Place>, swaps: List<Swap> }
+
+pub fn arrange(figures: [Figure], staging: Staging) -> Seating {
+  claim is_permutation(result.places.map(place => place.figure), figures)
+  claim are_in_order(result.places.map(place => place.seat))
+  claim every_face_shows(result.places)
+
+  // Nobody is moved out of the order of height without a reason.
+  claim if hidden_count(by_height(figures, staging)) == 0 { is_by_height(result.places) }
+
+  var places = by_height(figures, staging)
+  swaps = change_seats(edit places)
+  hand_out_books(edit places)
+  Seating { places, swaps }
+}
+
+spec fn is_by_height(places: [Place]) -> Bool {
+  every back in places {
+    every front in places {
+      back.seat.row <= front.seat.row or back.figure.height_mm >= front.figure.height_mm
+    }
+  }
+}
+
+// The tallest go at the back. Each row then takes the order of the register, so that people stay
+// near the same spot from one year to the next.
+fn by_height(figures: [Figure], staging: Staging) -> List<Place> {
+  claim is_permutation(result.map(place => place.figure), figures)
+  claim are_in_order(result.map(place => place.seat))
+  claim is_by_height(result)
+
+  seats = seats_for(figures.size, staging)
+  tallest_first = figures.sorted_by(figure => -figure.height_mm)
+  var places =
+    List.filled_by(seats.size, at => Place { figure: tallest_first[at], seat: seats[at] })
+  for a in 0..places.size {
+    for b in a + 1..places.size {
+      is_same_row = places[a].seat.row == places[b].seat.row
+      if is_same_row and places[b].figure.who < places[a].figure.who {
+        places = swapped(places, a, b)
+      }
+    }
+  }
+
+  places
+}
+
+fn swapped(places: [Place], a: Int, b: Int) -> List<Place> {
+  require 0 <= a < places.size and 0 <= b < places.size
+  claim is_permutation(result.map(place => place.figure), places.map(place => place.figure))
+  claim result.map(place => place.seat) == places.map(place => place.seat)
+
+  var changed = places.list()
+  changed[a].figure = places[b].figure
+  changed[b].figure = places[a].figure
+  changed
+}
+
+spec fn swap_helps(places: [Place], a: Int, b: Int) -> Bool {
+  require 0 <= a < places.size and 0 <= b < places.size
+
+  hidden_count(swapped(places, a, b)) < hidden_count(places)
+}
+
+// Either everyone can be seen, or no two people could show another face by changing seats.
+spec fn no_swap_helps(places: [Place]) -> Bool {
+  hidden_count(places) == 0
+    or (every b in 0..places.size {
+      every a in 0..b { not swap_helps(places, a, b) }
+    })
+}
+
+// Each swap shows at least one more face, so this ends.
+fn change_seats(edit places: List<Place>) -> List<Swap> {
+  claim is_permutation(places.map(place => place.figure), (old places).map(place => place.figure))
+  claim places.map(place => place.seat) == (old places).map(place => place.seat)
+  claim if hidden_count(old places) == 0 { places == old places }
+
+  claim no_swap_helps(places)
+
+  var swaps = List<Swap>()
+  while gentlest_swap(places) is some((a, b)) {
+    changed = swapped(places, a, b)
+    swaps.push(Swap {
+      hidden: who_came_into_view(places, changed),
+      first: places[a].figure.who,
+      second: places[b].figure.who,
+    })
+
+    places = changed
+  }
+
+  swaps
+}
+
+// Finds the helpful swap that does the least to the order of height.
+fn gentlest_swap(places: [Place]) -> (Int, Int)? {
+  claim if result is some((a, b)) { 0 <= a < b < places.size and swap_helps(places, a, b) }
+  claim if result is none { no_swap_helps(places) }
+
+  hidden = hidden_count(places)
+  if hidden == 0 { return none }
+  var pairs = pairs_below(places.size)
+  pairs.sort_by(((a, b)) => upheaval(places[a], places[b]))
+  pairs.first_where(((a, b)) => hidden_count(swapped(places, a, b)) < hidden)
+}
+
+fn pairs_below(size: Size) -> List<(Int, Int)> {
+  claim every (a, b) in result { 0 <= a < b < size }
+  claim every b in 0..size {
+    every a in 0..b { result.has((a, b)) }
+  }
+
+  var pairs = List<(Int, Int)>()
+  for b in 0..size {
+    for a in 0..b { pairs.push((a, b)) }
+  }
+
+  pairs
+}
+
+// Moving along a row costs least. Between rows, the two should be nearly of a height.
+fn upheaval(a: Place, b: Place) -> (Int, Int) {
+  rows = (a.seat.row - b.seat.row).abs()
+  (
+    rows,
+    (if rows == 0 { a.seat.x - b.seat.x } else { a.figure.height_mm - b.figure.height_mm }).abs(),
+  )
+}
+
+fn who_came_into_view(before: [Place], after: [Place]) -> Int {
+  still_hidden = hidden_people(after)
+  hidden_people(before).first_where(who => not still_hidden.has(who))
+    else panic("fewer people are hidden than before")
+}
+
+fn hidden_people(places: [Place]) -> List<Int> {
+  positions(places.size).filter(at => is_hidden(places, at)).map(at => places[at].figure.who)
+}
+
+// This is the last resort. Raising somebody can only hide those behind, so it starts at the front.
+fn hand_out_books(edit places: List<Place>) {
+  claim every_face_shows(places)
+  claim places.map(place => place.figure) == (old places).map(place => place.figure)
+  claim places.map(place => place.seat) == (old places).map(place => place.seat)
+
+  for at in reverse 0..places.size {
+    while is_hidden(places, at) { places[at].books += 1 }
+  }
+}
