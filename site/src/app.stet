@@ -1,3 +1,7 @@
+import ./draw/eyes
+import ./draw/mouth { mouth }
+import ./draw/paint
+import ./life/pose { pose_at }
 import ./draw/head { Head }
 import ./draw/ink { strokes }
 import ./draw/wrinkles { wrinkles }
@@ -12,10 +16,19 @@ view Page() {
     <div>
       for reunion in Reunion.all {
         head = Head(looks_at(pupil.nature, reunion.age))
+        posed = pose_at(pupil.nature, reunion)
         <svg viewBox="-60 -70 120 140" width="150">
           <Drawing
             strokes={strokes(
-              head.ears() + head.skull() + wrinkles(head) + head.freckles() + head.nose()
+              head.ears()
+                + head.skull()
+                + wrinkles(head)
+                + head.freckles()
+                + head.nose()
+                + eyes.brows(head, posed, paint.black)
+                + mouth(head, posed)
+                + eyes.eyes(head, posed)
+                + eyes.glasses(head)
             )}
           />
         </svg>

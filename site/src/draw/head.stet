@@ -57,12 +57,12 @@ pub fn Head.crease(self) -> Paint {
 pub fn Head.jaw(self) -> List<Point> {
   looks = @looks
   square = looks.genes.squareness
-  grown_jaw = mix(0.66, 0.84, square) + 0.06 * @manliness
+  grown_jaw = mix(0.68, 0.79, square) + 0.05 * @manliness
   jaw = @width * mix(mix(0.74, 0.82, square), grown_jaw, looks.maturity)
   cheek = @width * mix(0.99, 0.94, looks.maturity) + 4.0 * looks.weight
   [
     at(cheek, @chin * 0.34 + 3.0 * looks.sag),
-    at(jaw + 5.5 * looks.weight + 2.5 * looks.sag, @chin * 0.7 + 5.0 * looks.sag),
+    at(jaw + 4.0 * looks.weight + 1.2 * looks.sag, @chin * 0.7 + 3.0 * looks.sag),
     at(@width * mix(0.32, 0.44, square) + 2.0 * looks.weight, @chin - 2.4),
     at(0.0, @chin),
   ]
