@@ -1,11 +1,10 @@
-import ./draw/eyes
-import ./draw/mouth { mouth }
-import ./draw/paint
-import ./life/pose { pose_at }
+import ./draw/face { Face }
 import ./draw/head { Head }
 import ./draw/ink { strokes }
-import ./draw/wrinkles { wrinkles }
+import ./draw/paint
 import ./life/aging { looks_at }
+import ./life/pose { pose_at }
+import ./life/style { style_at }
 import ./life/years { Reunion }
 import ./rules/class { Class }
 import ./ui/drawing { Drawing }
@@ -15,22 +14,11 @@ view Page() {
   for pupil in Class(8, 1).pupils {
     <div>
       for reunion in Reunion.all {
-        head = Head(looks_at(pupil.nature, reunion.age))
-        posed = pose_at(pupil.nature, reunion)
+        nature = pupil.nature
+        head = Head(looks_at(nature, reunion.age))
+        face = Face(head, style_at(nature, reunion), pose_at(nature, reunion), paint.rgb(0xc0392b))
         <svg viewBox="-60 -70 120 140" width="150">
-          <Drawing
-            strokes={strokes(
-              head.ears()
-                + head.skull()
-                + wrinkles(head)
-                + head.freckles()
-                + head.nose()
-                + eyes.brows(head, posed, paint.black)
-                + mouth(head, posed)
-                + eyes.eyes(head, posed)
-                + eyes.glasses(head)
-            )}
-          />
+          <Drawing strokes={strokes(face.behind + face.head + face.eyes_and_mouth + face.glasses)}/>
         </svg>
       }
     </div>
