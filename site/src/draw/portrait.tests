@@ -1,0 +1,39 @@
+// The seating is proved for figures. These tests tie a figure to the drawing that it stands for.
+import ./curve { Point, segments }
+
+// Returns points on the edge of the ink, found in another way than `measure` finds them.
+fn ink_of(marks: [Mark]) -> List<Point> {
+  var points = List<Point>()
+  for mark in marks {
+    pen = mark.width / 2.0
+    for segment in segments(mark.points, mark.is_closed) {
+      for step in 0..=7 {
+        point = segment.point(F64(step) / 7.0)
+        points.extend([point.moved(-pen, -pen), point.moved(pen, -pen), point.moved(0.0, pen)])
+      }
+    }
+  }
+
+  points
+}
+
+test "a figure's outline holds all of its drawing" (nature: Nature, age: Age, is_seated: Bool) {
+  set_time_limit(120s)
+  portrait = Portrait(nature, age)
+  outline = portrait.figure(0).outline
+  for point in ink_of(portrait.marks(is_seated)) {
+    expect outline.any(it => F64(it.left) <= point.x <= F64(it.right) and -point.y <= F64(it.top))
+  }
+}
+
+test "a figure's face holds the eyes and the mouth that are drawn" (nature: Nature, age: Age) {
+  set_time_limit(120s)
+  portrait = Portrait(nature, age)
+  face = portrait.figure(0).face
+  expect portrait.eyes_and_mouth.all(mark => portrait.upper_half.has(mark))
+  expect 36 < face.right - face.left < 62 and 20 < face.top - face.bottom < 56
+  for point in ink_of(portrait.eyes_and_mouth) {
+    expect F64(face.left) <= point.x <= F64(face.right)
+    expect F64(face.bottom) <= -point.y <= F64(face.top)
+  }
+}
