@@ -7,6 +7,7 @@ import ./head { Head }
 import ./ink { Mark, moved }
 import ./mouth { mouth }
 import ./paint { Paint }
+import ./pranks { hat }
 import ./trimmings { hair_bow, tied_hair, whiskers }
 import ./wrinkles { wrinkles }
 
@@ -33,6 +34,7 @@ pub fn Face.new(head: Head, style: Style, pose: Pose, ribbon: Paint) -> Face {
       + whiskers(hair, style.whiskers)
       + moved(head.nose(), 2.2 * across, down)
       + hair.in_front()
+      + hat(hair, pose)
       + (if style.has_bow { hair_bow(hair, ribbon) } else { [] })
       + moved(brows(head, pose, hair.color), 1.4 * across, down),
     eyes_and_mouth: moved(eyes(head, pose) + mouth(head, pose), 1.4 * across, down),

@@ -10,9 +10,10 @@ import ./body { Body }
 import ./clothes { clothes }
 import ./face { Face }
 import ./head { Head }
-import ./ink { Mark, moved, on_both_sides, turned }
+import ./ink { Mark, moved, turned }
 import ./legs { legs }
 import ./measure { box_round, outline_of }
+import ./pranks { arms }
 
 pub data Portrait { body: Body, pose: Pose, upper_half: List<Mark>, eyes_and_mouth: List<Mark> }
 
@@ -21,11 +22,10 @@ pub fn Portrait.new(nature: Nature, age: Age) -> Portrait {
   pose = pose_at(nature, reunion)
   body = Body(Head(looks_at(nature, age)), outfit_at(nature, reunion))
   face = Face(body.head, style_at(nature, reunion), pose, body.colors.tie)
-  arms = if pose.folds_arms { body.folded_arms() } else { on_both_sides(body.resting_arm()) }
   upper_half = on_neck(body, pose, face.behind)
     + body.bare_neck()
     + clothes(body)
-    + arms
+    + arms(body, pose)
     + on_neck(body, pose, face.head + face.eyes_and_mouth + face.glasses)
   Portrait { body, pose, upper_half, eyes_and_mouth: on_neck(body, pose, face.eyes_and_mouth) }
 }

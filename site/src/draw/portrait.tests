@@ -1,5 +1,6 @@
 // The seating is proved for figures. These tests tie a figure to the drawing that it stands for.
 import ./curve { Point, segments }
+import ./paint
 
 // Returns points on the edge of the ink, found in another way than `measure` finds them.
 fn ink_of(marks: [Mark]) -> List<Point> {
@@ -36,4 +37,13 @@ test "a figure's face holds the eyes and the mouth that are drawn" (nature: Natu
     expect F64(face.left) <= point.x <= F64(face.right)
     expect F64(face.bottom) <= -point.y <= F64(face.top)
   }
+}
+
+test "every prank shows in the drawing" {
+  nature = Nature { seed: 1, sex: :girl }
+  body = Portrait(nature, 7).body
+  style = style_at(nature, :infants)
+  (calm, naughty) = (Pose {}, Pose { prank: each(pose.Prank.all) })
+  expect arms(body, naughty) != arms(body, calm)
+    or Face(body.head, style, naughty, paint.white) != Face(body.head, style, calm, paint.white)
 }
