@@ -1,6 +1,6 @@
 import test_tabs { css, open_tab }
 
-test "every pupil is drawn at every reunion" with test_tabs {
+test "every pupil is in both photographs" with test_tabs {
   tab = open_tab("/")
-  expect tab.count(css("svg")) == 72
+  expect tab.count(css(".person")) == 48
 }

@@ -23,7 +23,7 @@ pub fn legs(body: Body, is_seated: Bool) -> List<Mark> {
     :skirt => on_both_sides(shin + [shoe]) + skirt(body, knee)
   }
 
-  light_on_knee = patch(oval(knee.moved(0.0, -5.0), body.waist * 0.4, 6.0), white, opacity: 0.14)
+  light_on_knee = patch(oval(knee.moved(0.0, -5.0), body.waist * 0.4, 6.0), white, opacity: 0.08)
   if is_seated { clothed + on_both_sides([light_on_knee]) } else { clothed }
 }
 

@@ -20,15 +20,15 @@ pub fn arms(body: Body, pose: Pose) -> List<Mark> {
 
 fn busy_arm(body: Body, prank: Prank?) -> List<Mark>? {
   skin = body.head.skin
-  beside_ear = at(body.shoulders + 13.0, body.eye_y + 14.0)
-  by_shoulder = at(body.shoulders + 9.0, body.shoulder_y + 2.0)
+  beside_ear = at(body.head.width + 19.0, body.eye_y + 4.0)
+  beside_chin = at(body.head.width + 17.0, body.eye_y + body.head.chin - 6.0)
   at_chest = at(body.waist * 0.4, body.shoulder_y * 0.4)
   match try prank {
     :wave => holding(body, beside_ear, fingers(skin, [-55.0, -16.0, 2.0, 19.0, 37.0], 12.5))
-    :rabbit_ears => holding(body, by_shoulder, fingers(skin, [-15.0, 15.0], 19.0))
-    :paper_plane => holding(body, beside_ear.moved(0.0, 10.0), paper_plane())
-    :toast => holding(body, by_shoulder.moved(-6.0, 24.0), glass())
-    :balloon => holding(body, by_shoulder, balloon(body.eye_y - by_shoulder.y - 62.0))
+    :rabbit_ears => holding(body, beside_chin, fingers(skin, [-15.0, 15.0], 19.0))
+    :paper_plane => holding(body, beside_ear, paper_plane())
+    :toast => holding(body, beside_chin, glass())
+    :balloon => holding(body, beside_chin, balloon(body.eye_y - beside_chin.y - 62.0))
     :frog => holding(body, at_chest, frog())
     else => none
   }
@@ -67,7 +67,7 @@ fn glass() -> List<Mark> {
 fn balloon(height: F64) -> List<Mark> {
   center = at(-4.0, height)
   [
-    line([at(0.0, 0.0), at(1.5, height * 0.4), center], white, 0.9),
+    line([at(0.0, 0.0), at(1.5, height * 0.4), center], black, 0.7),
     shape([center.moved(0.0, 17.0), center.moved(3.0, 24.0), center.moved(-3.0, 24.0)], red),
     shape(oval(center, 17.0, 20.0), red),
     patch(oval(center.moved(-6.0, -8.0), 3.4, 5.0), white, opacity: 0.5),

@@ -17,6 +17,8 @@ pub data Figure {
   outline: Frozen<List<Column>>,
 }
 
+pub fn Figure.top(self) -> Int { @outline.map(column => column.top).max() else 0 }
+
 // Row 0 is the front row, which sits on a bench of height `level`. The others stand at that level.
 pub data Seat { row: Int, x: Int, level: Int }
 

@@ -1,0 +1,92 @@
+// A class at one age: drawn, seated, framed and captioned.
+import ./draw/ink { Stroke, strokes }
+import ./draw/portrait { Portrait }
+import ./life/blend { mix, ramp }
+import ./life/pose { Pose }
+import ./life/years { Age }
+import ./rules/caption { Line, lines_of }
+import ./rules/frame { frame_round, is_in_frame }
+import ./rules/pupil { Nature }
+import ./rules/seating { Swap, arrange }
+import ./rules/seats { Spacing, Staging }
+import ./rules/sight { Box, Figure, Place, every_face_shows }
+
+// How one person came out, ready to be shown.
+pub data Likeness { pose: Pose, height_mm: Int, eye_y: F64, strokes: List<Stroke> }
+
+// A `who` in any of these is a position in the list of people that the photograph was taken of.
+pub type Photograph {
+  pub readonly age: Age,
+  pub readonly staging: Staging,
+  pub readonly likenesses: List<Likeness>,
+  // These are in the order in which they're painted.
+  pub readonly places: List<Place>,
+  pub readonly swaps: List<Swap>,
+  pub readonly caption: List<Line>,
+  pub readonly frame: Box,
+}
+  // Everyone appears exactly once.
+  claim is_permutation(@places.map(place => place.figure.who), range_list(0, @likenesses.size))
+  // The caption lists the same people, a row to a line, from back to front and from left to right.
+  claim @caption.flat_map(line => line.places) == @places
+  claim every line in @caption { line.is_true() }
+  claim every at in 1..@caption.size { @caption[at - 1].row > @caption[at].row }
+  // Nobody's eyes or mouth are behind somebody else, or cut off by the edge.
+  claim every_face_shows(@places)
+  claim every place in @places { is_in_frame(place, @frame) }
+
+pub fn Photograph.new(people: [Nature], age: Age) -> Photograph {
+  claim result.likenesses.size == people.size and result.age == age
+
+  portraits = people.map(nature => Portrait(nature, age))
+  figures = List.filled_by(portraits.size, who => portraits[who].figure(who))
+  staging = staging_for(portraits, age)
+  seating = arrange(figures, staging)
+  proof keeps_everyone(seating.places, figures)
+  likenesses = List.filled_by(portraits.size, who => {
+    is_seated = seating.places.any(place => place.figure.who == who and place.is_seated())
+    likeness_of(portraits[who], figures[who].height_mm, is_seated)
+  })
+
+  Photograph {
+    age,
+    staging,
+    likenesses,
+    places: seating.places,
+    swaps: seating.swaps,
+    caption: lines_of(seating.places),
+    frame: frame_round(seating.places),
+  }
+}
+
+proof fn keeps_everyone(places: [Place], figures: [Figure]) {
+  require is_permutation(places.map(place => place.figure), figures)
+  require every who in 0..figures.size { figures[who].who == who }
+  claim is_permutation(places.map(place => place.figure.who), range_list(0, figures.size))
+
+  permutation_map(places.map(place => place.figure), figures, figure => figure.who)
+  prove figures.map(figure => figure.who) == range_list(0, figures.size)
+  prove places.map(place => place.figure).map(figure => figure.who)
+    == places.map(place => place.figure.who)
+}
+
+fn likeness_of(portrait: Portrait, height_mm: Int, is_seated: Bool) -> Likeness {
+  Likeness {
+    pose: portrait.pose,
+    height_mm,
+    eye_y: portrait.body.eye_y,
+    strokes: strokes(portrait.marks(is_seated)),
+  }
+}
+
+// The benches suit the class's legs, and the youngest can't quite reach the ground.
+fn staging_for(portraits: [Portrait], age: Age) -> Staging {
+  grown = ramp(F64(age), 7.0, 17.0)
+  legs = portraits.sum(portrait => portrait.body.legs) / F64(max(portraits.size, 1))
+  Staging {
+    half_pitch: Spacing(mix(46.0, 51.0, grown).to_int_clamped(1, 100)),
+    rise: mix(76.0, 84.0, grown).to_int_clamped(),
+    bench: (legs * 0.62 + mix(8.0, 0.0, grown)).to_int_clamped(),
+    usual_legs: legs.to_int_clamped(),
+  }
+}

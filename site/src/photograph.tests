@@ -1,0 +1,52 @@
+import ./life/years { Reunion }
+import ./rules/class { Class, ClassSize }
+import ./rules/ranges { Span }
+
+fn people_of(class: Class) -> List<Nature> { class.pupils.map(pupil => pupil.nature) }
+
+test "rerolling one person leaves everyone else's drawing as it was" (luck: u32, age: Age) {
+  set_time_limit(120s)
+  var class = Class(5, 3)
+  before = people_of(class).map(nature => Portrait(nature, age))
+  class.reroll([2], luck)
+  after = people_of(class).map(nature => Portrait(nature, age))
+  expect after[..2] == before[..2] and after[3..] == before[3..]
+}
+
+test "each place gets the drawing of the person who was measured for it" {
+  people = people_of(Class(9, 5))
+  photograph = Photograph(people, 30)
+  for place in photograph.places {
+    portrait = Portrait(people[place.figure.who], 30)
+    expect place.figure == portrait.figure(place.figure.who)
+    expect photograph.likenesses[place.figure.who].strokes
+      == strokes(portrait.marks(place.is_seated()))
+  }
+}
+
+// Counts the swaps, and the people on books, in 27 photographs.
+fn troubles(size: ClassSize, mischief: Span) -> (Int, Int) {
+  var swaps = 0, on_books = 0
+  for luck in 0..3 {
+    var class = Class(size, u32(luck))
+    class.set_range(:mischief, mischief)
+    for reunion in Reunion.all {
+      photograph = Photograph(people_of(class), reunion.age)
+      swaps += photograph.swaps.size
+      on_books += photograph.places.count(place => place.books > 0)
+    }
+  }
+
+  (swaps, on_books)
+}
+
+test "in an ordinary class, seats are often changed and books are seldom needed" {
+  set_time_limit(120s)
+  (swaps, on_books) = troubles(24, Span {})
+  expect swaps >= 15 and on_books < 27 * 24 / 100
+}
+
+test "even the largest and unruliest class mostly keeps its feet on the ground" {
+  set_time_limit(120s)
+  expect troubles(40, Span { low: 80, high: 100 }).1 < 27 * 40 / 10
+}
