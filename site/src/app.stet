@@ -1,9 +1,14 @@
-import ./photograph { Photograph }
-import ./rules/class { Class }
-import ./ui/picture { Picture }
+import ./ui/desk
+import ./ui/mount { Mount }
+import ./ui/timeline { Timeline }
 
 view Page() {
-  for age in [7, 40] {
-    <Picture photograph={Photograph(Class(24, 1).pupils.map(pupil => pupil.nature), age)}/>
-  }
+  <div class="desk light">
+    <header><h1>"The Class Photograph"</h1></header>
+    <main>
+      <Timeline/>
+      <Mount book={desk.book} photograph={desk.photograph}/>
+    </main>
+    <aside></aside>
+  </div>
 }

@@ -71,9 +71,10 @@ pub fn segments(points: [Point], is_closed: Bool) -> List<Segment> {
 // A handle runs parallel to the point's two neighbors. Its length goes by its own segment's, so
 // that a short segment beside a long one doesn't loop.
 fn handle(behind: Point, point: Point, ahead: Point) -> Point {
-  span = behind.distance_to(ahead)
-  if point.is_corner or span == 0.0 { return point }
-  reach = 0.345 * point.distance_to(ahead) / span
+  if point.is_corner { return point }
+  (back, forth) = (behind.distance_to(point), point.distance_to(ahead))
+  if forth == 0.0 { return point }
+  reach = 0.375 * forth / (back + forth)
   at(point.x + (ahead.x - behind.x) * reach, point.y + (ahead.y - behind.y) * reach)
 }
 

@@ -11,25 +11,21 @@ const gold = rgb(0xf0c445)
 const red = rgb(0xd8433b)
 
 pub fn arms(body: Body, pose: Pose) -> List<Mark> {
-  if busy_arm(body, pose.prank) is some(busy) {
-    return on_side(-pose.side, body.resting_arm()) + on_side(pose.side, busy)
-  }
-
+  // A row is painted from the left, so on that side a raised hand is in front of the neighbor.
+  if busy_arm(body, pose.prank) is some(busy) { return body.resting_arm() + on_side(-1.0, busy) }
   if pose.folds_arms { body.folded_arms() } else { on_both_sides(body.resting_arm()) }
 }
 
 fn busy_arm(body: Body, prank: Prank?) -> List<Mark>? {
   skin = body.head.skin
-  beside_ear = at(body.head.width + 19.0, body.eye_y + 4.0)
-  beside_chin = at(body.head.width + 17.0, body.eye_y + body.head.chin - 6.0)
-  at_chest = at(body.waist * 0.4, body.shoulder_y * 0.4)
+  beside_ear = at(body.head.width + 16.0, body.eye_y + 4.0)
+  beside_chin = at(body.head.width + 15.0, body.eye_y + body.head.chin - 6.0)
   match try prank {
     :wave => holding(body, beside_ear, fingers(skin, [-55.0, -16.0, 2.0, 19.0, 37.0], 12.5))
     :rabbit_ears => holding(body, beside_chin, fingers(skin, [-15.0, 15.0], 19.0))
     :paper_plane => holding(body, beside_ear, paper_plane())
     :toast => holding(body, beside_chin, glass())
     :balloon => holding(body, beside_chin, balloon(body.eye_y - beside_chin.y - 62.0))
-    :frog => holding(body, at_chest, frog())
     else => none
   }
 }
@@ -93,10 +89,12 @@ pub fn hat(hair: Hair, pose: Pose) -> List<Mark> {
     some(:paper_crown) => paper_crown()
     some(:party_hat) => party_hat()
     some(:bird) => bird()
+    some(:frog) => moved(frog(), 0.0, 4.0)
     else => []
   }
 
-  on_side(pose.side, turned(moved(marks, 0.0, head.crown - hair.top), 9.0))
+  // A hat stays in the middle of the head, which is between the two faces behind it.
+  on_side(pose.side, moved(turned(marks, 8.0), 0.0, head.crown - hair.top))
 }
 
 fn paper_crown() -> List<Mark> {

@@ -24,7 +24,7 @@ pub table Prank | words: Str {
   wave          | "waving"
   rabbit_ears   | "making rabbit ears"
   paper_plane   | "about to launch a paper plane"
-  frog          | "holding a frog"
+  frog          | "balancing a frog"
   bird          | "ignoring a bird"
   paper_crown   | "wearing a paper crown"
   party_hat     | "wearing a party hat"
@@ -36,7 +36,7 @@ pub data Pose {
   glance: Glance = :camera,
   mood: Mood = :smile,
   prank: Prank? = none,
-  // The side that they lean to, or do the prank on, which is -1 or 1.
+  // The side that they lean to, or wink on, which is -1 or 1.
   side: F64 = 1.0,
   tilt_degrees: F64 = 0.0,
   folds_arms: Bool = false,

@@ -1,0 +1,19 @@
+.mount {
+  /* Where it can, the photograph leaves room in the window for its names. */
+  width: min(100%, max(40rem, (100dvh - 19.5rem) * 16 / 9));
+  margin: 0 auto;
+  padding: clamp(0.5rem, 1.3vw, 1.1rem);
+  border-radius: 3px;
+  background: var(--mount);
+  box-shadow: 0 1px 2px #0006, 0 12px 32px #0005;
+}
+
+figcaption { color: var(--ink); font-family: var(--font-heading); font-size: 0.92rem; text-align: center }
+
+h2 { margin: 0.55rem 0 0.25rem; font-size: 1.1rem; font-weight: 500; letter-spacing: 0.14em; text-transform: uppercase }
+
+p { margin: 0; line-height: 1.45; text-wrap: balance }
+
+i { color: var(--faded-ink) }
+
+.name { white-space: nowrap }
