@@ -61,15 +61,16 @@ pub fn turned(take marks: List<Mark>, degrees: F64) -> List<Mark> {
 
 const clear = colors.rgb(0, 0, 0).with_alpha(0)
 
-// A mark as the attributes of an SVG path.
-pub data Stroke { path: Text, fill: Color, stroke: Color, width: F64, opacity: F64 }
+// A mark as the attributes of an SVG path. Its lengths are in tenths, since whole numbers are much
+// quicker to print.
+pub data Stroke { path: Text, fill: Color, stroke: Color, width: Int, opacity: F64 }
 
 pub fn strokes(marks: [Mark]) -> List<Stroke> {
   marks.filter(mark => mark.opacity > 0.01).map(mark => Stroke {
     path: path_of(mark),
     fill: mark.fill?.color() else clear,
     stroke: mark.stroke?.color() else clear,
-    width: rounded(mark.width),
+    width: tenths(mark.width),
     opacity: (mark.opacity * 100.0).round() / 100.0,
   })
 }
@@ -89,13 +90,13 @@ fn path_of(mark: Mark) -> Text {
   path
 }
 
-fn pair(point: Point) -> Text { "{rounded(point.x)} {rounded(point.y)}" }
+fn pair(point: Point) -> Text { "{tenths(point.x)} {tenths(point.y)}" }
 
-fn rounded(number: F64) -> F64 { (number * 10.0).round() / 10.0 }
+fn tenths(number: F64) -> Int { (number * 10.0).round().to_int_clamped() }
 
 test "a mark becomes an SVG path" {
   marks = [patch(curve.rectangle(1.0, 2.0, 3.0, 4.25), paint.rgb(0x102030))]
   [stroke] = strokes(moved(marks, 10.0, 0.0)) else panic("there's one mark")
-  expect stroke.path == "M11 2L14 2L14 6.3L11 6.3L11 2Z"
+  expect stroke.path == "M110 20L140 20L140 63L110 63L110 20Z"
   expect stroke.fill == colors.rgb(16, 32, 48) and stroke.stroke.alpha() == 0
 }

@@ -1,23 +1,26 @@
 // Measures a drawing for the photographer, so that the seating goes by what's really drawn.
 // Measurements are whole numbers, rounded outward, and their y runs up.
-import ../rules/sight { Box, Column }
-import ./curve { Point, traced }
+import ../rules/sight { Box, Column, Outline }
+import ./curve { traced }
 import ./ink { Mark }
 
 const column_width = 4
 
-// Between the points that are traced, a curve strays from them by less than this.
-const slack = 1.6
+// A curve is followed in short steps, and bulges out from each by less than `slack`.
+const step = 6.0
+const slack = 1.0
 
 // Calls `visit` with small boxes which together hold the mark's edge.
 fn each_box(mark: Mark, visit: fn(Box)) {
   margin = mark.width / 2.0 + slack
-  for point in traced(mark.points, 2.0, is_closed: mark.is_closed) {
+  points = traced(mark.points, step, is_closed: mark.is_closed)
+  for i in 1..points.size {
+    (from, to) = (points[i - 1], points[i])
     visit(Box {
-      left: whole((point.x - margin).floor()),
-      right: whole((point.x + margin).ceil()),
-      bottom: whole((-point.y - margin).floor()),
-      top: whole((-point.y + margin).ceil()),
+      left: whole((min(from.x, to.x) - margin).floor()),
+      right: whole((max(from.x, to.x) + margin).ceil()),
+      bottom: whole((-max(from.y, to.y) - margin).floor()),
+      top: whole((-min(from.y, to.y) + margin).ceil()),
     })
   }
 }
@@ -41,7 +44,7 @@ fn joined(a: Box, b: Box) -> Box {
 }
 
 // Returns the highest ink in each narrow strip.
-pub fn outline_of(marks: [Mark]) -> List<Column> {
+pub fn outline_of(marks: [Mark]) -> Outline {
   var tops = Map<Int, Int>()
   for mark in marks {
     each_box(mark, box => {
@@ -52,9 +55,9 @@ pub fn outline_of(marks: [Mark]) -> List<Column> {
     })
   }
 
-  tops.map((strip, top) => Column {
+  Outline(tops.map((strip, top) => Column {
     left: strip * column_width,
     right: (strip + 1) * column_width,
     top,
-  })
+  }))
 }

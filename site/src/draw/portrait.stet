@@ -46,6 +46,6 @@ pub fn Portrait.figure(self, who: Int) -> Figure {
     height_mm: (@body.head.looks.height_cm * 10.0).to_int_clamped(),
     legs: @body.legs.to_int_clamped(),
     face: box_round(@eyes_and_mouth),
-    outline: Frozen.of(outline_of(@upper_half + legs(@body, true))),
+    outline: Frozen.of(outline_of(@marks(true))),
   }
 }

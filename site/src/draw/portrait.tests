@@ -21,7 +21,7 @@ fn ink_of(marks: [Mark]) -> List<Point> {
 test "a figure's outline holds all of its drawing" (nature: Nature, age: Age, is_seated: Bool) {
   set_time_limit(120s)
   portrait = Portrait(nature, age)
-  outline = portrait.figure(0).outline
+  outline = portrait.figure(0).outline.columns
   for point in ink_of(portrait.marks(is_seated)) {
     expect outline.any(it => F64(it.left) <= point.x <= F64(it.right) and -point.y <= F64(it.top))
   }

@@ -26,7 +26,7 @@ pub fn frame_round(places: [Place]) -> Box {
     held.right = max(held.right, place.seat.x + face.right + 2 * margin)
     held.bottom = min(held.bottom, place.y() + face.bottom)
     held.top =
-      max(held.top, place.y() + max(face.top + 2 * margin, place.figure.top()) + margin / 2)
+      max(held.top, place.y() + max(face.top + 2 * margin, place.figure.outline.top) + margin / 2)
   }
 
   widened(held)

@@ -1,4 +1,4 @@
-import ./sight { Box, Column }
+import ./sight { Box, Column, Outline }
 
 const staging = Staging { half_pitch: 50, rise: 70, bench: 50, usual_legs: 100 }
 
@@ -10,7 +10,7 @@ fn figure(who: Int, height_mm: Int, hat: Int = 0) -> Figure {
   ]
 
   face = Box { left: -20, right: 20, bottom: 95, top: 125 }
-  Figure { who, height_mm, legs: 100, face, outline: Frozen.of(outline) }
+  Figure { who, height_mm, legs: 100, face, outline: Frozen.of(Outline(outline)) }
 }
 
 fn order(seating: Seating) -> List<Int> { seating.places.map(place => place.figure.who) }

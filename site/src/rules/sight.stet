@@ -5,6 +5,26 @@ pub data Box { left: Int, right: Int, bottom: Int, top: Int }
 // A strip of somebody's silhouette. It counts as solid all the way down.
 pub data Column { left: Int, right: Int, top: Int }
 
+// The limits let most pairs of people be dismissed without a look at their columns.
+pub type Outline {
+  pub readonly columns: List<Column>,
+  left: Int,
+  right: Int,
+  pub readonly top: Int,
+}
+  claim every column in @columns {
+    @left <= column.left and column.right <= @right and column.top <= @top
+  }
+
+pub fn Outline.new(take columns: List<Column>) -> Outline {
+  claim result.columns == old columns
+
+  left = columns.map(column => column.left).min() else 0
+  right = columns.map(column => column.right).max() else 0
+  top = columns.map(column => column.top).max() else 0
+  Outline { columns, left, right, top }
+}
+
 // A person as the photographer sees them, measured from the middle of their hips.
 pub data Figure {
   // Their position on the register.
@@ -14,10 +34,8 @@ pub data Figure {
   // This holds both eyes and the mouth.
   face: Box,
   // This holds all of them, with their hair, their hat and whatever they're waving.
-  outline: Frozen<List<Column>>,
+  outline: Frozen<Outline>,
 }
-
-pub fn Figure.top(self) -> Int { @outline.map(column => column.top).max() else 0 }
 
 // Row 0 is the front row, which sits on a bench of height `level`. The others stand at that level.
 pub data Seat { row: Int, x: Int, level: Int }
@@ -34,7 +52,7 @@ pub fn Place.y(self) -> Int {
 }
 
 pub spec fn Place.covers(self, x: Int, y: Int) -> Bool {
-  any column in @figure.outline {
+  any column in @figure.outline.columns {
     column.left <= x - @seat.x <= column.right and y - @y() <= column.top
   }
 }
@@ -53,7 +71,9 @@ pub fn Place.hides(self, behind: Place) -> Bool {
   left = behind.figure.face.left + across
   right = behind.figure.face.right + across
   bottom = behind.figure.face.bottom + behind.y() - @y()
-  @figure.outline.any(
+  outline = @figure.outline
+  if right < outline.left or outline.right < left or outline.top < bottom { return false }
+  outline.columns.any(
     column => column.left <= right and left <= column.right and bottom <= column.top
   )
 }

@@ -1,7 +1,7 @@
 import ../draw/ink { Stroke }
 
 pub view Drawing(strokes: [Stroke]) {
-  <g stroke-linecap="round" stroke-linejoin="round">
+  <g transform="scale(0.1)" stroke-linecap="round" stroke-linejoin="round">
     for i, it in strokes key i {
       <path
         d={it.path}
