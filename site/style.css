@@ -40,6 +40,39 @@ h1 { margin: 0; font-size: 1.6rem; font-weight: 500; font-style: italic; letter-
 
 main { display: grid; gap: 0.5rem; min-width: 0; grid-template-columns: minmax(0, 1fr) }
 
+/* These controls lie straight on the baize, where the usual red wouldn't show. */
+.desk > header, .timeline {
+  --primary: var(--brass);
+  --primary-foreground: #22302c;
+  --ring: var(--brass);
+}
+
+.toolbar { display: flex; flex-wrap: wrap; gap: 0.25rem; margin-inline-start: auto }
+.toolbar .primary { min-width: 11rem; margin-inline-start: 0.5rem }
+.toolbar .ghost { color: var(--mount) }
+.toolbar .ghost:hover { background: #ffffff22 }
+
+.panel {
+  display: grid;
+  grid-template-columns: minmax(0, 1fr);
+  gap: 0.6rem;
+  padding: 1rem 1.1rem 1.2rem;
+  border-radius: 3px;
+  background: var(--mount);
+  box-shadow: 0 1px 2px #0006, 0 12px 32px #0005;
+}
+
+.panel h2 { margin: 0; font-size: 1.3rem; font-weight: 500 }
+
+.panel h3 {
+  margin: 0.4rem 0 0;
+  padding-top: 0.6rem;
+  border-top: 1px solid #382c2426;
+  font-size: 1.05rem;
+  font-style: italic;
+  font-weight: 500;
+}
+
 @media (max-width: 60rem) {
   .desk { grid-template: auto auto 1fr / minmax(0, 1fr); padding: 0.75rem }
 }

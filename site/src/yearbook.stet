@@ -1,7 +1,6 @@
 // All that the novelist has made.
 import json { Json }
 import ./life/years { Age, youngest }
-import ./photograph { Photograph }
 import ./rules/class { Class }
 
 pub type Year = Int where 1800 <= it <= 2200, "Choose a year from 1800 to 2200."
@@ -16,10 +15,6 @@ pub fn Yearbook.year_at(self, age: Age) -> Int { @first_year + age - youngest }
 
 pub fn Yearbook.title(self, age: Age) -> Text {
   if @school.is_blank() { "{@year_at(age)}" } else { "{@school.trim()}, {@year_at(age)}" }
-}
-
-pub fn Yearbook.photograph(self, age: Age) -> Photograph {
-  Photograph(@class.pupils.map(pupil => pupil.nature), age)
 }
 
 expect Yearbook().title(80) == "Larkfield School, 2027"

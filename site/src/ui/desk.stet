@@ -1,25 +1,88 @@
-// The page's state, and every change to it.
-import ../life/years { Age, oldest, youngest }
-import ../yearbook { Yearbook }
+// The yearbook that's open, and every change to it. Each is saved at once, and can be undone.
+import storage
+import extra/undo
+import ../photograph { Photograph }
+import ../rules/class { Class, ClassSize, Intake }
+import ../rules/ranges { Feature, Span }
+import ../yearbook { Year, Yearbook }
+import ./year
 
-pub var book = Yearbook()
-pub var age: Age = youngest
+// A run of changes by one slider or field is a single step for Undo.
+type Control = size | range(Feature) | school | first_year
 
-pub live photograph = @book.photograph(@age)
+// How things stood when the size slider began to move.
+data Resizing { class: Class, luck: u32 }
 
-// Choosing a year by hand stops the years from playing.
-pub fn go_to(wanted: Age) {
-  play.stop()
-  @age = wanted
+var history = undo.History<Yearbook>.new(max_steps: 200)
+var last_control: Control? = none
+var resizing: Resizing? = none
+
+live saved = storage.slot("yearbook", Yearbook(), on.outside_change: forget_history())
+
+pub live book = @saved.value
+pub live can_undo = @history.can_undo()
+pub live can_redo = @history.can_redo()
+
+// Names, notes and locks aren't in this, so changing them doesn't take the photograph again.
+pub live people = @book.class.pupils.map(pupil => pupil.nature)
+pub live photograph = Photograph(@people, year.age)
+
+// Undo would otherwise erase what another tab has done.
+fn forget_history() {
+  @history.clear()
+  @last_control = none
 }
 
-pub action play() {
-  skip if running
+fn new_luck() -> u32 { u32(Random.below(1 << 32)) }
 
-  if @age == oldest { @age = youngest }
-  while @age < oldest {
-    // Childhood goes by more slowly, since it changes so much.
-    await sleep(if @age < 20 { 450ms } else { 220ms })
-    @age += 1
+fn change(make_change: fn(edit Yearbook), control: Control? = none) {
+  var changed = copy @book
+  make_change(edit changed)
+  if changed == @book { return }
+  if control is none or control != @last_control { @history.record(@book) }
+  @last_control = control
+  @saved.set(changed)
+}
+
+pub fn undo_change() {
+  var earlier = copy @book
+  if @history.undo(edit earlier) { @saved.set(earlier) }
+  @last_control = none
+}
+
+pub fn redo_change() {
+  var later = copy @book
+  if @history.redo(edit later) { @saved.set(later) }
+  @last_control = none
+}
+
+pub fn reroll_unlocked() {
+  luck = new_luck()
+  change(it => it.class.reroll(it.class.pupils.map(pupil => pupil.id), luck))
+}
+
+// Each size is worked out from where the slider began, so sliding back brings the same people back.
+pub fn resize(size: ClassSize) {
+  if @last_control != :size {
+    @resizing = Resizing { class: @book.class, luck: new_luck() }
   }
+
+  start = @resizing else panic("the slider's first move set this")
+  change(it => {
+    it.class = start.class
+    it.class.resize(size, start.luck)
+  }, control: :size)
 }
+
+pub fn set_intake(intake: Intake) {
+  luck = new_luck()
+  change(it => it.class.set_intake(intake, luck))
+}
+
+pub fn set_range(feature: Feature, span: Span) {
+  change(it => it.class.set_range(feature, span), control: :range(feature))
+}
+
+pub fn set_school(name: Str) { change(it => it.school = name, control: :school) }
+
+pub fn set_first_year(first: Year) { change(it => it.first_year = first, control: :first_year) }

@@ -1,4 +1,4 @@
-.timeline { display: flex; align-items: center; gap: 0.9rem; color: var(--mount); --primary: var(--brass); --primary-foreground: var(--baize); --ring: var(--brass) }
+.timeline { display: flex; align-items: center; gap: 0.9rem; color: var(--mount) }
 
 .timeline > button { flex: none; border-radius: 50% }
 

@@ -1,19 +1,19 @@
 import icons { Icon }
 import ../life/years { Reunion, oldest, youngest }
-import ./desk
+import ./year
 
 pub view Timeline() {
   <div class="timeline">
-    if desk.play.running {
-      <button class="icon primary" aria-label="Pause" on.click={desk.play.stop()}>
+    if year.play.running {
+      <button class="icon primary" aria-label="Pause" on.click={year.play.stop()}>
         <Icon name={icons.pause}/>
       </button>
     } else {
-      <button class="icon primary" aria-label="Play the years" on.click={desk.play()}>
+      <button class="icon primary" aria-label="Play the years" on.click={year.play()}>
         <Icon name={icons.play}/>
       </button>
     }
-    <output for="age"><small>"Age"</small>" {desk.age}"</output>
+    <output for="age"><small>"Age"</small>" {year.age}"</output>
     <div class="years">
       <input
         id="age"
@@ -21,17 +21,17 @@ pub view Timeline() {
         aria-label="Age"
         min={youngest}
         max={oldest}
-        value={desk.age}
-        on.input={desk.go_to(value)}
+        value={year.age}
+        on.input={year.go_to(value)}
       />
       <div class="stops">
         for reunion in Reunion.all {
           <button
             class="plain"
             aria-label="Age {reunion.age}: {reunion.title}"
-            aria-pressed={reunion.age == desk.age}
+            aria-pressed={reunion.age == year.age}
             style.left="{F64(reunion.age - youngest) * 100.0 / F64(oldest - youngest)}%"
-            on.click={desk.go_to(reunion.age)}
+            on.click={year.go_to(reunion.age)}
           >
             "{reunion.age}"
           </button>

@@ -1,0 +1,73 @@
+import widgets/range_slider { Range }
+import ../rules/class { ClassSize, Intake, largest_class, smallest_class }
+import ../rules/ranges { Feature, Percent, Span }
+import ./desk
+
+pub view ClassPanel() {
+  class = desk.book.class
+
+  <section class="panel" aria-label="The class">
+    <h2>"The class"</h2>
+    <label class="size">
+      <span>"Class size " <b>"{class.pupils.size}"</b></span>
+      <input
+        type="range"
+        aria-label="Class size"
+        min={smallest_class}
+        max={largest_class}
+        value={class.pupils.size}
+        on.input={desk.resize(ClassSize(value))}
+      />
+    </label>
+    <div class="segmented" role="group" aria-label="Intake">
+      for intake in Intake.all {
+        <button aria-pressed={intake == class.intake} on.click={desk.set_intake(intake)}>
+          {intake.label}
+        </button>
+      }
+    </div>
+    <h3>"Range of features"</h3>
+    for feature in Feature.all {
+      <FeatureRange feature={feature} span={class.ranges.of(feature)}/>
+    }
+    <div class="school">
+      <label>
+        "School" <input maxlength="40" value={desk.book.school} on.input={desk.set_school(value)}/>
+      </label>
+      <label>
+        "First year"
+        <input
+          inputmode="numeric"
+          value={desk.book.first_year}
+          on.change={desk.set_first_year(value)}
+        />
+      </label>
+    </div>
+  </section>
+}
+
+view FeatureRange(feature: Feature, span: Span) {
+  var range = Range { low: span.low, high: span.high }
+
+  // Undo and other tabs change the span without touching the slider.
+  task follow_span {
+    restart on span
+
+    @range = Range { low: span.low, high: span.high }
+  }
+
+  <div class="feature">
+    <p><small>{feature.least}</small><span>{feature.label}</span><small>{feature.most}</small></p>
+    <range_slider.Slider
+      aria-label={feature.label}
+      low_label="{feature.label}, from"
+      high_label="{feature.label}, to"
+      step={5}
+      value={edit @range}
+      on.input={desk.set_range(feature, Span {
+        low: Percent(@range.low),
+        high: Percent(@range.high),
+      })}
+    />
+  </div>
+}

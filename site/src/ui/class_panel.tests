@@ -1,0 +1,86 @@
+import test_tabs { css, open_tab }
+import ./helpers { names, saved_book }
+
+with test_tabs
+
+test "sliding the size down and back up brings the same people back" {
+  tab = open_tab("/")
+  before = names(tab)
+  tab.type("Class size", "9")
+  expect names(tab).size == 9 and tab.count(css(".person")) == 9
+  expect tab.texts(css(".size b")) == ["9"]
+  tab.type("Class size", "30")
+  larger = names(tab)
+  expect larger.size == 30 and before.all(name => larger.has(name))
+  tab.click("Undo")
+  expect names(tab) == before and tab.is_disabled("Undo")
+  tab.click("Redo")
+  expect names(tab) == larger
+}
+
+test "a range changes the same people, and Undo puts its slider back" {
+  tab = open_tab("/")
+  before = names(tab)
+  tab.type("Skin, from", "50")
+  tab.type("Skin, from", "80")
+  tab.type("Curl, to", "20")
+  expect names(tab).sorted() == before.sorted()
+  for pupil in saved_book(tab).class.pupils {
+    expect pupil.nature.ranges.skin == Span { low: 80, high: 100 }
+    expect pupil.nature.ranges.curl == Span { low: 0, high: 20 }
+  }
+
+  tab.click("Undo")
+  expect tab.value("Curl, to") == "100" and tab.value("Skin, from") == "80"
+  tab.click("Undo")
+  expect tab.value("Skin, from") == "0" and tab.is_disabled("Undo")
+}
+
+test "a girls' school keeps its girls and replaces its boys" {
+  tab = open_tab("/")
+  girls = saved_book(tab).class.pupils.filter(pupil => pupil.nature.sex == :girl)
+  tab.click("Girls")
+  pupils = saved_book(tab).class.pupils
+  expect pupils.size == 24 and pupils.all(pupil => pupil.nature.sex == :girl)
+  expect girls.all(girl => pupils.has(girl))
+}
+
+test "the school and the year head the caption, and a year that isn't one is refused" {
+  tab = open_tab("/")
+  tab.type("School", "St Brigid's")
+  tab.type("First year", "1921")
+  tab.press("enter")
+  tab.type("Age", "18")
+  expect tab.texts(css("figcaption h2")) == ["St Brigid's, 1932"]
+  tab.type("First year", each("", "soon", "19"))
+  tab.press("enter")
+  expect tab.texts(css("figcaption h2")) == ["St Brigid's, 1932"]
+}
+
+test "a rerolled class is still there after a reload" {
+  tab = open_tab("/")
+  before = names(tab)
+  tab.click("Reroll everyone")
+  after = names(tab)
+  expect after.size == 24 and not after.any(name => before.has(name))
+  tab.reload()
+  expect names(tab) == after
+}
+
+test "two tabs share the class, and neither can undo the other's work" {
+  (first, second) = (open_tab("/"), open_tab("/"))
+  first.type("Class size", "10")
+  second.click("Reroll everyone")
+  expect names(first) == names(second) and first.is_disabled("Undo")
+  rerolled = names(second)
+  first.type("Class size", "11")
+  expect rerolled.all(name => names(second).has(name))
+}
+
+test "a damaged save gives way to the first class" {
+  tab = open_tab("/")
+  before = names(tab)
+  tab.store(:local, "yearbook", `{"class": 3}`)
+  tab.reload()
+  expect names(tab) == before
+}

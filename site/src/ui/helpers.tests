@@ -1,0 +1,11 @@
+import json
+import test_tabs { BrowserTab, css }
+import ../yearbook { Yearbook }
+
+// The names under the photograph, in the order in which they're printed.
+pub fn names(tab: BrowserTab) -> List<Text> { tab.texts(css("figcaption .name")) }
+
+pub fn saved_book(tab: BrowserTab) -> Yearbook {
+  text = tab.stored(:local, "yearbook") else return Yearbook()
+  json.try_decode<Yearbook>(text) else panic("what the page saves can be read")
+}
