@@ -52,6 +52,8 @@ main { display: grid; gap: 0.5rem; min-width: 0; grid-template-columns: minmax(0
 .toolbar .ghost { color: var(--mount) }
 .toolbar .ghost:hover { background: #ffffff22 }
 
+.remarks { max-width: 60rem; margin: 0.25rem auto 0; color: #cdd6c8; font-family: var(--font-heading); font-style: italic; text-align: center; text-wrap: balance }
+
 .panel {
   display: grid;
   grid-template-columns: minmax(0, 1fr);
@@ -61,6 +63,8 @@ main { display: grid; gap: 0.5rem; min-width: 0; grid-template-columns: minmax(0
   background: var(--mount);
   box-shadow: 0 1px 2px #0006, 0 12px 32px #0005;
 }
+
+.panel :is(h2, h3) { font-family: var(--font-heading) }
 
 .panel h2 { margin: 0; font-size: 1.3rem; font-weight: 500 }
 

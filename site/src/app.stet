@@ -1,9 +1,12 @@
 import widgets/tooltips
+import ./remarks { seating_notes }
 import ./ui/class_panel { ClassPanel }
-import ./ui/toolbar { Toolbar }
 import ./ui/desk
 import ./ui/mount { Mount }
+import ./ui/pupil_panel { PupilPanel }
+import ./ui/spotlight
 import ./ui/timeline { Timeline }
+import ./ui/toolbar { Toolbar }
 
 view Page() {
   <div class="desk light">
@@ -11,8 +14,15 @@ view Page() {
     <main>
       <Timeline/>
       <Mount book={desk.book} photograph={desk.photograph}/>
+      <p class="remarks">{seating_notes(desk.photograph, desk.book.class.pupils).join(" ")}</p>
     </main>
-    <aside><ClassPanel/></aside>
+    <aside>
+      if spotlight.chosen is some(pupil) {
+        <PupilPanel key={pupil.id} pupil={pupil}/>
+      } else {
+        <ClassPanel/>
+      }
+    </aside>
     <tooltips.Tooltips/>
   </div>
 }

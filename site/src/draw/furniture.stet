@@ -2,7 +2,7 @@
 import ../rules/caption { Line }
 import ../rules/sight { Place, book_thickness }
 import ./curve { at, oval, rectangle }
-import ./ink { Mark, patch, shape }
+import ./ink { Mark, line, patch, shape }
 import ./paint { along, black, rgb }
 
 const wood = rgb(0x9a6c43)
@@ -40,5 +40,16 @@ pub fn slate() -> List<Mark> {
   [
     shape(rectangle(-52.0, slate_y - 27.0, 104.0, 54.0), wood),
     patch(rectangle(-47.0, slate_y - 22.0, 94.0, 44.0), rgb(0x2c3532)),
+  ]
+}
+
+// A locked pupil wears this badge just below the face, where it can't cover anyone's.
+pub fn padlock(place: Place) -> List<Mark> {
+  y = F64(24 - place.figure.face.bottom)
+  shackle = [at(-2.8, y - 1.0), at(-2.0, y - 5.0), at(2.0, y - 5.0), at(2.8, y - 1.0)]
+  [
+    shape(oval(at(0.0, y), 9.0, 9.0), rgb(0xf3d488)),
+    line(shackle, black, 1.4),
+    patch(rectangle(-4.4, y - 1.4, 8.8, 6.6), black),
   ]
 }

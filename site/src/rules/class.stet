@@ -153,3 +153,31 @@ pub fn Class.set_intake(edit self, intake: Intake, luck: u32) {
   leavers = @pupils.filter(pupil => not intake.admits(pupil.nature.sex))
   @reroll(leavers.map(pupil => pupil.id), luck)
 }
+
+pub table Refusal | reason: Str {
+  blank           | "A name can't be blank."
+  too_long        | "That name is too long for the caption."
+  taken           | "Somebody in the class already has that name."
+}
+
+// Whoever she renames or writes about is locked, so that a reroll can't throw her work away.
+pub fn Class.rename(edit self, id: Int, typed: Str) {
+  claim if fails { identical(self, old self) }
+  claim @pupils.map(it => it.nature) == (old @pupils).map(it => it.nature)
+
+  at = @pupils.find_where(pupil => pupil.id == id) else return
+  tidied = typed.words().list().join(" ")
+  if tidied.is_empty() { fail Refusal.blank }
+  name = Name.of(tidied) else fail Refusal.too_long
+  if name == @pupils[at].name { return }
+  if @pupils.any(pupil => pupil.name == name) { fail Refusal.taken }
+  @pupils[at] = Pupil { ..@pupils[at], name, is_locked: true }
+}
+
+pub fn Class.set_notes(edit self, id: Int, notes: Str) {
+  claim @pupils.map(it => it.nature) == (old @pupils).map(it => it.nature)
+
+  at = @pupils.find_where(pupil => pupil.id == id) else return
+  @pupils[at].notes = notes
+  if not notes.is_blank() { @pupils[at].is_locked = true }
+}

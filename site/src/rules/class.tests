@@ -48,3 +48,13 @@ test "a class reads back as it was saved, unless it lists someone twice" {
   expect json.try_decode<Class>(saved) == class
   expect json.try_decode<Class>(saved.replace(`"id":1,`, `"id":0,`)) is none
 }
+
+test "a new name is tidied and locks its owner, and a bad one is refused" {
+  var class = Class(4, 1)
+  class.rename(1, "  Zoë   de Witt ")
+  expect class.pupils[1].name == "Zoë de Witt" and class.locked_count() == 1
+  expect class.rename(0, "Zoë de  Witt") fails Refusal.taken
+  expect class.rename(0, "  ") fails Refusal.blank
+  expect class.rename(0, "é".repeat(33)) fails Refusal.too_long
+  class.rename(0, "é".repeat(32))
+}

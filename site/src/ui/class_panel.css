@@ -1,3 +1,5 @@
+.hint { margin: -0.3rem 0 0; color: var(--faded-ink); font-size: 0.88rem }
+
 .size span { display: flex; justify-content: space-between }
 
 .segmented { display: flex }

@@ -8,6 +8,7 @@ pub view ClassPanel() {
 
   <section class="panel" aria-label="The class">
     <h2>"The class"</h2>
+    <p class="hint">"Pick any face or name to lock it, reroll it or read its story."</p>
     <label class="size">
       <span>"Class size " <b>"{class.pupils.size}"</b></span>
       <input

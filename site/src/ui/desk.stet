@@ -2,13 +2,13 @@
 import storage
 import extra/undo
 import ../photograph { Photograph }
-import ../rules/class { Class, ClassSize, Intake }
+import ../rules/class { Class, ClassSize, Intake, Refusal }
 import ../rules/ranges { Feature, Span }
 import ../yearbook { Year, Yearbook }
 import ./year
 
 // A run of changes by one slider or field is a single step for Undo.
-type Control = size | range(Feature) | school | first_year
+type Control = size | range(Feature) | school | first_year | notes(id: Int)
 
 // How things stood when the size slider began to move.
 data Resizing { class: Class, luck: u32 }
@@ -86,3 +86,22 @@ pub fn set_range(feature: Feature, span: Span) {
 pub fn set_school(name: Str) { change(it => it.school = name, control: :school) }
 
 pub fn set_first_year(first: Year) { change(it => it.first_year = first, control: :first_year) }
+
+pub fn reroll(id: Int) {
+  luck = new_luck()
+  change(it => it.class.reroll([id], luck))
+}
+
+pub fn set_locked(id: Int, is_locked: Bool) { change(it => it.class.set_locked(id, is_locked)) }
+
+// Returns why the name was refused, if it was.
+pub fn rename(id: Int, name: Str) -> Refusal? {
+  var class = copy @book.class
+  class.rename(id, name) catch refusal { return refusal }
+  change(it => it.class = class)
+  none
+}
+
+pub fn set_notes(id: Int, notes: Str) {
+  change(it => it.class.set_notes(id, notes), control: :notes(id))
+}

@@ -9,3 +9,9 @@ pub fn saved_book(tab: BrowserTab) -> Yearbook {
   text = tab.stored(:local, "yearbook") else return Yearbook()
   json.try_decode<Yearbook>(text) else panic("what the page saves can be read")
 }
+
+// Returns the name of somebody in the first class, by their position on its register.
+pub fn name_of(who: Int) -> Text { Yearbook().class.pupils[who].name }
+
+// Matches that person in the photograph.
+pub fn person(name: Str) -> Text { css(".person[data-tip=\"{name}\"]") }

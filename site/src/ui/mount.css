@@ -16,4 +16,11 @@ p { margin: 0; line-height: 1.45; text-wrap: balance }
 
 i { color: var(--faded-ink) }
 
-.name { white-space: nowrap }
+span { white-space: nowrap }
+
+.name { display: inline; width: auto; border-radius: 3px; font: inherit }
+.name :global(svg) { display: inline; width: 0.75em; height: 0.75em; margin-inline-end: 0.2em; color: var(--primary); vertical-align: baseline }
+
+@media screen {
+  .name.pointed-at, .name[aria-pressed="true"] { background: #f0d692; box-shadow: 0 0 0 2px #f0d692 }
+}

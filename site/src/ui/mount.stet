@@ -1,25 +1,47 @@
 // A photograph on its card, with the names underneath.
+import icons { Icon }
+import extra/zoomable { Zoomable }
 import ../photograph { Photograph }
 import ../rules/caption { row_name }
+import ../rules/pupil { Pupil }
 import ../yearbook { Yearbook }
 import ./picture { Picture }
+import ./spotlight
 
 pub view Mount(book: Yearbook, photograph: Photograph) {
-  title = book.title(photograph.age)
-
   <figure class="mount">
-    <Picture photograph={photograph} title={title} year={book.year_at(photograph.age)}/>
+    <Zoomable label="The photograph" most={4.0}>
+      <Picture book={book} photograph={photograph}/>
+    </Zoomable>
     <figcaption>
-      <h2>{title}</h2>
+      <h2>{book.title(photograph.age)}</h2>
       for line in photograph.caption {
         <p>
           <i>"{row_name(line.row, photograph.caption.size)}, from left: "</i>
           for at, place in line.places key place.figure.who {
-            if at > 0 { ", " }
-            <span class="name">{book.class.pupils[place.figure.who].name}</span>
+            <span>
+              <Name pupil={book.class.pupils[place.figure.who]}/> if at + 1 < line.places.size {
+                ","
+              }
+            </span>
+            " "
           }
         </p>
       }
     </figcaption>
   </figure>
+}
+
+view Name(pupil: Pupil) {
+  <button
+    class="plain name"
+    class.pointed-at={spotlight.pointed_at == pupil.id}
+    aria-pressed={spotlight.is_chosen(pupil.id)}
+    on.click={spotlight.choose(pupil.id)}
+    on.pointerenter={spotlight.point_at(pupil.id)}
+    on.pointerleave={spotlight.point_at(none)}
+  >
+    if pupil.is_locked { <Icon name={icons.lock}/> }
+    {pupil.name}
+  </button>
 }

@@ -5,3 +5,13 @@
 @media (prefers-reduced-motion: no-preference) {
   .person { transition: transform 0.2s ease-out }
 }
+
+.person { cursor: pointer }
+
+@media screen {
+  .lit { filter: drop-shadow(0 0 1.5px #fff) drop-shadow(0 0 1.5px #fff) drop-shadow(0 0 4px #ffd86b) }
+}
+
+@media print {
+  .padlock { display: none }
+}

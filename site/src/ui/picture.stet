@@ -1,10 +1,14 @@
-import ../draw/furniture { bench, books, slate, slate_y }
+import ../draw/furniture { bench, books, padlock, slate, slate_y }
 import ../draw/ink { strokes }
 import ../draw/yard { yard }
-import ../photograph { Photograph }
+import ../photograph { Likeness, Photograph }
+import ../rules/pupil { Pupil }
+import ../rules/sight { Place }
+import ../yearbook { Yearbook }
 import ./drawing { Drawing }
+import ./spotlight
 
-pub view Picture(photograph: Photograph, title: Str, year: Int) {
+pub view Picture(book: Yearbook, photograph: Photograph) {
   live steps = strokes(photograph.caption.filter(line => line.row > 0).flat_map(bench))
   live front_bench = strokes(photograph.caption.filter(line => line.row == 0).flat_map(bench))
   live first_seated = photograph.places.find_where(place => place.is_seated())
@@ -14,20 +18,38 @@ pub view Picture(photograph: Photograph, title: Str, year: Int) {
   <svg
     class="picture"
     role="img"
-    aria-label="{title}: the class at {photograph.age}"
+    aria-label="The class at {photograph.age}"
     viewBox="{frame.left} {-frame.top} {frame.right - frame.left} {frame.top - frame.bottom}"
   >
     <Drawing strokes={strokes(yard(frame, photograph.age))}/>
     <Drawing strokes={@steps}/>
     for at, place in photograph.places key place.figure.who {
       if at == @first_seated { <Drawing strokes={@front_bench}/> }
-      <g class="person" style.transform="translate({place.seat.x}px, {-place.y()}px)">
-        <Drawing strokes={strokes(books(place))}/>
-        <Drawing strokes={photograph.likenesses[place.figure.who].strokes}/>
-      </g>
+      who = place.figure.who
+      <Person pupil={book.class.pupils[who]} likeness={photograph.likenesses[who]} place={place}/>
     }
     <Drawing strokes={strokes(slate())}/>
     <text class="chalk" y={slate_y - 2.0} font-size="17">"Age {photograph.age}"</text>
-    <text class="chalk" y={slate_y + 15.0} font-size="13">"{year}"</text>
+    <text class="chalk" y={slate_y + 15.0} font-size="13">"{book.year_at(photograph.age)}"</text>
   </svg>
+}
+
+// The keyboard reaches each person by their name in the caption.
+view Person(pupil: Pupil, likeness: Likeness, place: Place) {
+  <g
+    class="person"
+    role="presentation"
+    class.lit={spotlight.is_chosen(pupil.id) or spotlight.pointed_at == pupil.id}
+    data-tip={pupil.name}
+    style.transform="translate({place.seat.x}px, {-place.y()}px)"
+    on.click={spotlight.choose(pupil.id)}
+    on.pointerenter={spotlight.point_at(pupil.id)}
+    on.pointerleave={spotlight.point_at(none)}
+  >
+    <Drawing strokes={strokes(books(place))}/>
+    <Drawing strokes={likeness.strokes}/>
+    if pupil.is_locked {
+      <g class="padlock"><Drawing strokes={strokes(padlock(place))}/></g>
+    }
+  </g>
 }

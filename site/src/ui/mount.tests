@@ -1,0 +1,41 @@
+import test_tabs { css, open_tab, wait }
+import ./helpers { name_of, names, person }
+
+with test_tabs
+
+test "the caption reads as the people stand on the screen" {
+  set_time_limit(120s)
+  tab = open_tab("/")
+  tab.type("Age", each("7", "14", "80"))
+  wait(1s)
+  expect tab.texts(css("figcaption i"))
+    == ["Back row, from left:", "Middle row, from left:", "Front row, from left:"]
+  var row_above = -1000.0
+  for line in 1..=3 {
+    row = tab.texts(css("figcaption p:nth-of-type({line}) .name"))
+
+    // A person's last mark is part of their face.
+    boxes = row.map(
+      name => tab.bounding_box(
+        css(".person[data-tip=\"{name}\"] > g:nth-child(2) > path:last-child")
+      )
+    )
+    expect boxes.map(box => box.x).sorted() == boxes.map(box => box.x)
+    middle = boxes.sum(box => box.y) / F64(boxes.size)
+    expect middle > row_above + 30.0
+    row_above = middle
+  }
+
+  expect names(tab).sorted() == List.filled_by(24, name_of).sorted()
+}
+
+test "pressing a face in the photograph opens that pupil's card" {
+  tab = open_tab("/")
+  name = names(tab)[9]
+  box = tab.bounding_box(person(name))
+  tab.point_at(person(name), box.width / 2.0, box.height * 0.2)
+  tab.pointer_down()
+  tab.pointer_up()
+  expect tab.value("Name") == name
+  expect tab.texts(css(".name[aria-pressed=true]")) == [name]
+}

@@ -1,0 +1,102 @@
+import icons { Icon }
+import ../life/story { story_of }
+import ../life/years { Reunion, reunion_of }
+import ../remarks { whereabouts }
+import ../rules/class { Refusal }
+import ../rules/pupil { Pupil }
+import ./bust { Bust }
+import ./desk
+import ./spotlight
+import ./year
+
+pub view PupilPanel(pupil: Pupil) {
+  live story = story_of(pupil.nature)
+  live who = desk.book.class.pupils.find_where(it => it.id == pupil.id)
+
+  <section class="panel" aria-label="About {pupil.name}">
+    <button class="link back" on.click={spotlight.clear()}>
+      <Icon name={icons.arrow_left}/>"Back to the class"
+    </button>
+    <NameField pupil={pupil}/>
+    <div class="choices">
+      <button
+        class.primary={pupil.is_locked}
+        data-tip="A locked face is never rerolled"
+        data-tip-keys="L"
+        on.click={desk.set_locked(pupil.id, not pupil.is_locked)}
+      >
+        if pupil.is_locked {
+          <Icon name={icons.lock}/>"Unlock"
+        } else {
+          <Icon name={icons.lock_open}/>"Lock"
+        }
+      </button>
+      <button
+        data-tip="Put somebody new in this place"
+        data-tip-keys="R"
+        disabled={pupil.is_locked}
+        on.click={desk.reroll(pupil.id)}
+      >
+        <Icon name={icons.dices}/>"Reroll"
+      </button>
+    </div>
+    <Life pupil={pupil}/>
+    <dl>
+      if @who is some(who) {
+        <dt>"Here"</dt>
+        <dd>{whereabouts(desk.photograph, desk.book.class.pupils, who)}</dd>
+      }
+      <dt>"At seven"</dt><dd>{@story.at_seven}</dd>
+      <dt>"Later"</dt><dd>{@story.later}</dd>
+      <dt>"Secret"</dt><dd>{@story.secret}</dd>
+    </dl>
+    <textarea
+      aria-label="Your notes"
+      rows="2"
+      placeholder="Your own notes. Writing one locks the face."
+      value={pupil.notes}
+      on.input={desk.set_notes(pupil.id, value)}
+    ></textarea>
+  </section>
+}
+
+view NameField(pupil: Pupil) {
+  var draft: Text = pupil.name
+  var refusal: Refusal? = none
+  live name = pupil.name
+
+  // A reroll or an Undo changes the name from outside the field.
+  task follow_name {
+    restart on @name
+
+    @draft = @name
+    @refusal = none
+  }
+
+  <input
+    class="name"
+    aria-label="Name"
+    aria-invalid={@refusal is not none}
+    spellcheck="false"
+    value={edit @draft}
+    on.change={@refusal = desk.rename(pupil.id, @draft)}
+  />
+  if @refusal is some(refusal) { <p class="danger" role="alert">{refusal.reason}</p> }
+}
+
+// The same face at every reunion.
+view Life(pupil: Pupil) {
+  <div class="life">
+    for reunion in Reunion.all {
+      <button
+        class="plain"
+        aria-label="See {pupil.name} at {reunion.age}"
+        aria-pressed={reunion == reunion_of(year.age)}
+        on.click={year.go_to(reunion.age)}
+      >
+        <Bust nature={pupil.nature} age={reunion.age}/>
+        <span>"{reunion.age}"</span>
+      </button>
+    }
+  </div>
+}

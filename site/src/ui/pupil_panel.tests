@@ -1,0 +1,124 @@
+import test_tabs { BrowserTab, css, open_tab }
+import ../life/aging
+import ./helpers { name_of, names, saved_book }
+
+with test_tabs
+
+// Returns the outlines of somebody's last twenty marks, which are all on their face.
+fn face_of(tab: BrowserTab, name: Str) -> List<Text?> {
+  List.filled_by(20, i => {
+    tab.attribute(
+      css(".person[data-tip=\"{name}\"] > g:nth-child(2) > path:nth-last-child({i + 1})"),
+      "d",
+    )
+  })
+}
+
+test "rerolling one pupil leaves every other face as it was drawn" {
+  tab = open_tab("/")
+  tab.type("Class size", "6")
+  others = names(tab).filter(name => name != name_of(3))
+  before = others.map(name => face_of(tab, name))
+  tab.click(name_of(3))
+  tab.click("Reroll")
+  newcomers = names(tab).filter(name => not others.has(name))
+  expect newcomers == [tab.value("Name")] and newcomers != [name_of(3)]
+  expect others.map(name => face_of(tab, name)) == before and before[0] != before[1]
+  tab.click("Undo")
+  expect tab.value("Name") == name_of(3)
+}
+
+test "a locked face comes through every other change" {
+  tab = open_tab("/")
+  name = name_of(20)
+  before = face_of(tab, name)
+  tab.click(name)
+  tab.click("Lock")
+  expect tab.is_disabled("Reroll") and tab.count(css(".padlock")) == 1
+  tab.click("Back to the class")
+  tab.click("Reroll 23 unlocked")
+  tab.click("Girls")
+  tab.click("Boys")
+  tab.type("Face, from", "100")
+  tab.type("Class size", "4")
+  expect names(tab).size == 4 and face_of(tab, name) == before
+}
+
+test "the size slider stops at the number who are locked" {
+  tab = open_tab("/")
+  for who in 0..6 {
+    tab.click(name_of(who))
+    tab.click("Lock")
+  }
+
+  tab.click("Back to the class")
+  tab.type("Class size", "6")
+  tab.type("Class size", "4")
+  expect names(tab).size == 6 and tab.value("Class size") == "6"
+  expect tab.is_disabled("Everyone is locked")
+}
+
+test "a new name reaches the caption, and locks its owner" {
+  tab = open_tab("/")
+  tab.click(name_of(0))
+  tab.type("Name", " Jane  Eyre")
+  tab.press("enter")
+  expect names(tab).has("Jane Eyre") and not names(tab).has(name_of(0))
+  expect tab.value("Name") == "Jane Eyre" and tab.is_visible("Unlock")
+}
+
+test "a name that's taken or blank is refused, and doesn't follow her to the next pupil" {
+  tab = open_tab("/")
+  before = names(tab)
+  tab.click(name_of(0))
+  tab.type("Name", name_of(1))
+  tab.press("enter")
+  expect tab.texts(css(".panel .danger")) == ["Somebody in the class already has that name."]
+  tab.type("Name", " ")
+  tab.press("enter")
+  expect tab.texts(css(".panel .danger")) == ["A name can't be blank."]
+  tab.click(name_of(2))
+  expect tab.value("Name") == name_of(2) and tab.count(css(".panel .danger")) == 0
+  expect names(tab) == before
+}
+
+test "a name that's left half typed goes to the pupil it was typed for" {
+  tab = open_tab("/")
+  tab.click(name_of(0))
+  tab.type("Name", "Pip")
+  tab.click(name_of(2))
+  expect saved_book(tab).class.pupils[..3].map(pupil => Text(pupil.name))
+    == ["Pip", name_of(1), name_of(2)]
+}
+
+test "notes are kept with their pupil, and protect them from a reroll" {
+  tab = open_tab("/")
+  tab.click(name_of(5))
+  tab.type("Your notes", "The narrator?")
+  tab.click(name_of(6))
+  expect tab.value("Your notes") == ""
+  tab.click("Reroll 23 unlocked")
+  tab.reload()
+  tab.click(name_of(5))
+  expect tab.value("Your notes") == "The narrator?"
+}
+
+test "the card tells this pupil's story, and its portraits go to their years" {
+  tab = open_tab("/")
+  nature = saved_book(tab).class.pupils[7].nature
+  story = story_of(nature)
+  tab.click(name_of(7))
+  tab.click("See {name_of(7)} at 60")
+  expect tab.value("Age") == "60"
+  lines = tab.texts(css("dd"))
+  expect lines[1..] == [story.at_seven, story.later, story.secret]
+  expect lines[0].starts_with("{aging.looks_at(nature, 60).height_cm.to_fixed(0)} cm.")
+}
+
+test "the card closes when Undo takes its pupil out of the class" {
+  tab = open_tab("/")
+  tab.type("Class size", "25")
+  tab.click(saved_book(tab).class.pupils[24].name)
+  tab.click("Undo")
+  expect tab.value("Class size") == "24"
+}
