@@ -38,7 +38,16 @@ body { background: var(--baize) }
 
 h1 { margin: 0; font-size: 1.6rem; font-weight: 500; font-style: italic; letter-spacing: 0 }
 
-main { display: grid; gap: 0.5rem; min-width: 0; grid-template-columns: minmax(0, 1fr) }
+header [role="tablist"] { --foreground: var(--brass); border: 0; box-shadow: none }
+header [role="tab"] { color: #cdd6c8 }
+header [role="tab"]:is(:hover, [aria-selected="true"]) { color: var(--brass) }
+
+main:not(:has(+ aside)) { grid-column: 1 / -1 }
+
+[role="tabpanel"] { display: grid; grid-template-columns: minmax(0, 1fr); gap: 0.5rem; padding: 0 }
+
+/* Where it can, the photograph leaves room in the window for its names. */
+.one-photograph { width: min(100%, max(40rem, (100dvh - 19rem) * 16 / 9)); margin-inline: auto }
 
 /* These controls lie straight on the baize, where the usual red wouldn't show. */
 .desk > header, .timeline {
@@ -52,7 +61,7 @@ main { display: grid; gap: 0.5rem; min-width: 0; grid-template-columns: minmax(0
 .toolbar .ghost { color: var(--mount) }
 .toolbar .ghost:hover { background: #ffffff22 }
 
-.remarks { max-width: 60rem; margin: 0.25rem auto 0; color: #cdd6c8; font-family: var(--font-heading); font-style: italic; text-align: center; text-wrap: balance }
+.remarks { max-width: 60rem; margin: 0.6rem auto 0; color: #cdd6c8; font-family: var(--font-heading); font-style: italic; text-align: center; text-wrap: balance }
 
 .panel {
   display: grid;

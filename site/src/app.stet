@@ -1,28 +1,58 @@
+import widgets/tabs
 import widgets/tooltips
-import ./remarks { seating_notes }
+import ./ui/album { Album }
 import ./ui/class_panel { ClassPanel }
-import ./ui/desk
-import ./ui/mount { Mount }
+import ./ui/faces { Faces }
+import ./ui/one_photograph { OnePhotograph }
 import ./ui/pupil_panel { PupilPanel }
 import ./ui/spotlight
 import ./ui/timeline { Timeline }
 import ./ui/toolbar { Toolbar }
 
+table Screen | label: Str {
+  photograph | "Photograph"
+  faces      | "Faces"
+  album      | "Album"
+}
+
+var screen = Screen.photograph
+
 view Page() {
   <div class="desk light">
-    <header><h1>"The Class Photograph"</h1><Toolbar/></header>
+    <header>
+      <h1>"The Class Photograph"</h1>
+      <tabs.Tabs
+        id="screens"
+        aria-label="Screens"
+        items={Screen.all}
+        selected={@screen}
+        on.select={@screen = value}
+      >
+        view label(it) { {it.label} }
+      </tabs.Tabs>
+      <Toolbar/>
+    </header>
     <main>
-      <Timeline/>
-      <Mount book={desk.book} photograph={desk.photograph}/>
-      <p class="remarks">{seating_notes(desk.photograph, desk.book.class.pupils).join(" ")}</p>
+      <tabs.Panel id="screens">
+        if @screen != :album { <Timeline/> }
+        match @screen {
+          :photograph => <OnePhotograph/>
+          :faces => <Faces/>
+          :album => <Album/>
+        }
+      </tabs.Panel>
     </main>
-    <aside>
-      if spotlight.chosen is some(pupil) {
-        <PupilPanel key={pupil.id} pupil={pupil}/>
-      } else {
-        <ClassPanel/>
-      }
-    </aside>
+    if @screen != :album { <SidePanel/> }
     <tooltips.Tooltips/>
   </div>
+}
+
+view SidePanel() {
+  <aside>
+    if spotlight.chosen is some(pupil) {
+      <PupilPanel key={pupil.id} pupil={pupil}/>
+    } else {
+      <ClassPanel/>
+    }
+  </aside>
 }

@@ -1,7 +1,5 @@
 .mount {
-  /* Where it can, the photograph leaves room in the window for its names. */
-  width: min(100%, max(40rem, (100dvh - 19.5rem) * 16 / 9));
-  margin: 0 auto;
+  margin: 0;
   padding: clamp(0.5rem, 1.3vw, 1.1rem);
   border-radius: 3px;
   background: var(--mount);

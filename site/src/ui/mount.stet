@@ -1,18 +1,16 @@
 // A photograph on its card, with the names underneath.
 import icons { Icon }
-import extra/zoomable { Zoomable }
 import ../photograph { Photograph }
 import ../rules/caption { row_name }
 import ../rules/pupil { Pupil }
-import ../yearbook { Yearbook }
-import ./picture { Picture }
+import ./desk
 import ./spotlight
 
-pub view Mount(book: Yearbook, photograph: Photograph) {
+pub view Mount(photograph: Photograph, children: view()) {
+  book = desk.book
+
   <figure class="mount">
-    <Zoomable label="The photograph" most={4.0}>
-      <Picture book={book} photograph={photograph}/>
-    </Zoomable>
+    children()
     <figcaption>
       <h2>{book.title(photograph.age)}</h2>
       for line in photograph.caption {

@@ -1,0 +1,18 @@
+.album { display: grid; grid-template-columns: repeat(auto-fit, minmax(min(100%, 36rem), 1fr)); gap: 1.5rem 2rem; margin-top: 0.75rem }
+
+section { display: grid; grid-template: auto 1fr / minmax(0, 1fr); gap: 0.4rem }
+
+h2 { margin: 0; color: var(--brass); font-family: var(--font-heading); font-size: 1.15rem; font-style: italic; font-weight: 500 }
+
+.link { color: var(--brass); font: inherit }
+
+@media screen {
+  .following :global(.person:not(.lit)) { filter: grayscale(0.9) contrast(0.75) }
+}
+
+@media print {
+  .album { display: block; margin: 0 }
+  section { display: block; break-inside: avoid }
+  section + section { break-before: page }
+  h2 { color: var(--ink); text-align: center }
+}

@@ -1,0 +1,30 @@
+// Every reunion, side by side.
+import ../life/years { Reunion }
+import ../photograph { Photograph }
+import ./desk
+import ./mount { Mount }
+import ./picture { Picture }
+import ./spotlight
+
+pub view Album() {
+  <p class="remarks">
+    if spotlight.chosen is some(pupil) {
+      "Following {pupil.name}. "
+      <button class="link" on.click={spotlight.clear()}>"Show everyone"</button>
+    } else {
+      "Pick a face or a name to follow that person from seven to eighty."
+    }
+  </p>
+  <div class="album" class.following={spotlight.chosen is not none}>
+    for reunion in Reunion.all { <AlbumPage reunion={reunion}/> }
+  </div>
+}
+
+view AlbumPage(reunion: Reunion) {
+  live photograph = Photograph(desk.people, reunion.age)
+
+  <section>
+    <h2>{reunion.title}</h2>
+    <Mount photograph={@photograph}><Picture book={desk.book} photograph={@photograph}/></Mount>
+  </section>
+}
