@@ -89,3 +89,13 @@ main:not(:has(+ aside)) { grid-column: 1 / -1 }
 @media (max-width: 60rem) {
   .desk { grid-template: auto auto 1fr / minmax(0, 1fr); padding: 0.75rem }
 }
+
+@page { size: landscape; margin: 10mm }
+
+@media print {
+  body { background: none }
+  .desk { display: block; min-height: 0; padding: 0 }
+  .desk > header, aside, .timeline, .remarks { display: none !important }
+  [role="tabpanel"] { display: block }
+  .one-photograph { width: auto }
+}

@@ -17,6 +17,14 @@ table Screen | label: Str {
 
 var screen = Screen.photograph
 
+action print_album() {
+  skip if running
+
+  @screen = :album
+  await next_draw()
+  Window.print()
+}
+
 view Page() {
   <div class="desk light">
     <header>
@@ -30,7 +38,7 @@ view Page() {
       >
         view label(it) { {it.label} }
       </tabs.Tabs>
-      <Toolbar/>
+      <Toolbar on.print_album={print_album()}/>
     </header>
     <main>
       <tabs.Panel id="screens">

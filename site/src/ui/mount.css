@@ -22,3 +22,8 @@ span { white-space: nowrap }
 @media screen {
   .name.pointed-at, .name[aria-pressed="true"] { background: #f0d692; box-shadow: 0 0 0 2px #f0d692 }
 }
+
+@media print {
+  .mount { max-width: 225mm; margin: auto; background: none; box-shadow: none }
+  .name :global(svg) { display: none }
+}

@@ -1,16 +1,15 @@
-import ../draw/furniture { bench, books, padlock, slate, slate_y }
+import ../draw/furniture { books, padlock, slate_y }
 import ../draw/ink { strokes }
-import ../draw/yard { yard }
 import ../photograph { Likeness, Photograph }
 import ../rules/pupil { Pupil }
 import ../rules/sight { Place }
+import ../scenery { Scenery }
 import ../yearbook { Yearbook }
 import ./drawing { Drawing }
 import ./spotlight
 
 pub view Picture(book: Yearbook, photograph: Photograph) {
-  live steps = strokes(photograph.caption.filter(line => line.row > 0).flat_map(bench))
-  live front_bench = strokes(photograph.caption.filter(line => line.row == 0).flat_map(bench))
+  live scenery = Scenery(photograph)
   live first_seated = photograph.places.find_where(place => place.is_seated())
 
   frame = photograph.frame
@@ -21,14 +20,13 @@ pub view Picture(book: Yearbook, photograph: Photograph) {
     aria-label="The class at {photograph.age}"
     viewBox="{frame.left} {-frame.top} {frame.right - frame.left} {frame.top - frame.bottom}"
   >
-    <Drawing strokes={strokes(yard(frame, photograph.age))}/>
-    <Drawing strokes={@steps}/>
+    <Drawing strokes={@scenery.behind}/>
     for at, place in photograph.places key place.figure.who {
-      if at == @first_seated { <Drawing strokes={@front_bench}/> }
+      if at == @first_seated { <Drawing strokes={@scenery.bench}/> }
       who = place.figure.who
       <Person pupil={book.class.pupils[who]} likeness={photograph.likenesses[who]} place={place}/>
     }
-    <Drawing strokes={strokes(slate())}/>
+    <Drawing strokes={@scenery.slate}/>
     <text class="chalk" y={slate_y - 2.0} font-size="17">"Age {photograph.age}"</text>
     <text class="chalk" y={slate_y + 15.0} font-size="13">"{book.year_at(photograph.age)}"</text>
   </svg>

@@ -1,7 +1,8 @@
 import icons { Icon }
 import ./desk
+import ./save_menu { SaveMenu }
 
-pub view Toolbar() {
+pub view Toolbar(on.print_album) {
   live unlocked = desk.book.class.pupils.size - desk.book.class.locked_count()
 
   <div class="toolbar">
@@ -23,6 +24,7 @@ pub view Toolbar() {
     >
       <Icon name={icons.redo_2}/>
     </button>
+    <SaveMenu on.print_album={on.print_album()}/>
     <button class="primary" disabled={@unlocked == 0} on.click={desk.reroll_unlocked()}>
       <Icon name={icons.dices}/>
       if @unlocked == 0 {

@@ -1,0 +1,25 @@
+import icons { Icon }
+import widgets/menus
+import ../keepsakes { cast_list, mounted_print }
+import ./desk
+import ./year
+
+pub view SaveMenu(on.print_album) {
+  <menus.Menu class="ghost">
+    view label() { <Icon name={icons.download}/>"Save" }
+    <menus.MenuItem on.click={save_photograph()}>
+      "The photograph at {year.age}, as SVG"
+    </menus.MenuItem>
+    <menus.MenuItem on.click={save_cast_list()}>"The cast list, with your notes"</menus.MenuItem>
+    <menus.MenuItem on.click={on.print_album()}>"Print the album"</menus.MenuItem>
+  </menus.Menu>
+}
+
+fn save_photograph() {
+  file = mounted_print(desk.book, desk.photograph)
+  Files.download(Files.from_bytes("class-at-{year.age}.svg", "image/svg+xml", file))
+}
+
+fn save_cast_list() {
+  Files.download(Files.from_bytes("cast-list.txt", "text/plain", cast_list(desk.book)))
+}
