@@ -3,6 +3,7 @@ import widgets/tooltips
 import ./ui/album { Album }
 import ./ui/class_panel { ClassPanel }
 import ./ui/faces { Faces }
+import ./ui/keys
 import ./ui/one_photograph { OnePhotograph }
 import ./ui/pupil_panel { PupilPanel }
 import ./ui/spotlight
@@ -26,7 +27,7 @@ action print_album() {
 }
 
 view Page() {
-  <div class="desk light">
+  <div class="desk light" on.keydown={keys.press(event)}>
     <header>
       <h1>"The Class Photograph"</h1>
       <tabs.Tabs

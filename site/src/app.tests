@@ -29,3 +29,21 @@ test "the years play until they're paused, taken in hand or over" {
   tab.click("Play the years")
   expect tab.value("Age") == "7"
 }
+
+test "nothing runs off the side of a phone" {
+  set_time_limit(120s)
+  tab = open_tab("/")
+  tab.resize(360, 740)
+  tab.type("Class size", "12")
+  for name in ["Faces", "Album", "Photograph"] {
+    tab.click(name)
+    expect not tab.overflows_horizontally(css("html"))
+  }
+}
+
+test "pressing things at random breaks nothing" {
+  set_time_limit(120s)
+  tab = open_tab("/")
+  tab.type("Class size", "6")
+  tab.run_random_steps(60)
+}

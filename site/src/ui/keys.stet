@@ -1,0 +1,28 @@
+// Keyboard shortcuts.
+import widgets/shortcuts { Command }
+import ./desk
+import ./spotlight
+
+type Shortcut = undo | redo | lock | reroll | close
+
+const commands: List<Command<Shortcut>> = [
+  Command { id: :undo, label: "Undo", keys: "mod+z" },
+  Command { id: :redo, label: "Redo", keys: "mod+shift+z" },
+  Command { id: :lock, label: "Lock or unlock the chosen pupil", keys: "l" },
+  Command { id: :reroll, label: "Reroll the chosen pupil", keys: "r" },
+  Command { id: :close, label: "Go back to the class", keys: "escape" },
+]
+
+var listener = shortcuts.Listener()
+
+pub fn press(key: KeyEvent) {
+  shortcut = @listener.press(key, commands) else return
+  match (shortcut, spotlight.chosen) {
+    (:undo, _) => desk.undo_change()
+    (:redo, _) => desk.redo_change()
+    (:lock, some(pupil)) => desk.set_locked(pupil.id, not pupil.is_locked)
+    (:reroll, some(pupil)) => desk.reroll(pupil.id)
+    (:close, _) => spotlight.clear()
+    else => {}
+  }
+}
