@@ -59,9 +59,17 @@ main:not(:has(+ aside)) { grid-column: 1 / -1 }
 .toolbar { display: flex; flex-wrap: wrap; gap: 0.25rem; margin-inline-start: auto }
 .toolbar .primary { min-width: 11rem; margin-inline-start: 0.5rem }
 .toolbar .ghost { color: var(--mount) }
-.toolbar .ghost:hover { background: #ffffff22 }
+.toolbar .ghost:is(:hover, [aria-expanded="true"]) { background: #ffffff22 }
 
-.remarks { max-width: 60rem; margin: 0.6rem auto 0; color: #cdd6c8; font-family: var(--font-heading); font-style: italic; text-align: center; text-wrap: balance }
+.remarks {
+  max-width: 60rem;
+  margin: 0.6rem auto 0;
+  color: #cdd6c8;
+  font-family: var(--font-heading);
+  font-style: italic;
+  text-align: center;
+  text-wrap: balance;
+}
 
 .panel {
   display: grid;
@@ -88,6 +96,23 @@ main:not(:has(+ aside)) { grid-column: 1 / -1 }
 
 @media (max-width: 60rem) {
   .desk { grid-template: auto auto 1fr / minmax(0, 1fr); padding: 0.75rem }
+
+  /* A pupil's card comes up from the bottom, so that it's in view when their face is picked. */
+  .desk:has(.pupil) { padding-bottom: 48dvh }
+  .panel.pupil {
+    position: fixed;
+    inset: auto 0 0;
+    z-index: 2;
+    max-height: 46dvh;
+    overflow-y: auto;
+    border-radius: 12px 12px 0 0;
+    box-shadow: 0 -4px 24px #0008;
+  }
+}
+
+/* On a phone the zoom buttons would cover faces, and a pinch does the same job. */
+@media (max-width: 40rem) {
+  .one-photograph .zoomable button { display: none }
 }
 
 @page { size: landscape; margin: 10mm }

@@ -3,13 +3,13 @@ import json { Json }
 import ./life/years { Age, youngest }
 import ./rules/class { Class }
 
-pub type Year = Int where 1800 <= it <= 2200, "Choose a year from 1800 to 2200."
+pub type Year = Int where 1000 <= it <= 9999
 
 pub data Yearbook { class: Class, school: Text = "Larkfield School", first_year: Year = 1954 }
 pub Yearbook is Json
 
 // This is the class that a new visitor meets.
-pub fn Yearbook.new() -> Yearbook { Yearbook { class: Class(24, 1) } }
+pub fn Yearbook.new() -> Yearbook { Yearbook { class: Class(24, 821) } }
 
 pub fn Yearbook.year_at(self, age: Age) -> Int { @first_year + age - youngest }
 

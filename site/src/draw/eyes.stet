@@ -113,7 +113,7 @@ table lens(frames: Frames) -> List<Point> {
 pub fn glasses(head: Head) -> List<Mark> {
   if not head.looks.has_glasses { return [] }
   genes = head.looks.genes
-  color = along([0x2b2326, 0x6b3a1e, 0xb08a3c, 0x8c2f39], genes.favorite_color)
+  color = along([0x2b2326, 0x4a2a18, 0x2f3b55, 0x7c2230], genes.favorite_color)
   width = if genes.frames == :round { 1.1 } else { 1.6 }
   rim = lens(genes.frames).map(point => point.moved(head.eye_x, 0.0))
   on_both_sides([

@@ -21,7 +21,7 @@ fn busy_arm(body: Body, prank: Prank?) -> List<Mark>? {
   beside_ear = at(body.head.width + 16.0, body.eye_y + 4.0)
   beside_chin = at(body.head.width + 15.0, body.eye_y + body.head.chin - 6.0)
   match try prank {
-    :wave => holding(body, beside_ear, fingers(skin, [-55.0, -16.0, 2.0, 19.0, 37.0], 12.5))
+    :wave => holding(body, beside_ear, fingers(skin, [-55.0, -16.0, 2.0, 19.0, 37.0], 15.0))
     :rabbit_ears => holding(body, beside_chin, fingers(skin, [-15.0, 15.0], 19.0))
     :paper_plane => holding(body, beside_ear, paper_plane())
     :toast => holding(body, beside_chin, glass())

@@ -42,7 +42,7 @@ pub fn genes_of(nature: Nature) -> Genes {
   skin = within(ranges.skin, dice.share())
 
   // Within their own ranges, hair and eyes lean the way that they usually do with such skin.
-  hair = within(ranges.hair, mix(dice.share(), 1.0, min(skin * skin * 2.4, 0.9)))
+  hair = within(ranges.hair, mix(dice.share().pow(1.6), 1.0, min(skin * skin * 2.4, 0.9)))
   curl = within(ranges.curl, dice.share().pow(mix(2.4, 0.35, skin)))
   eye_color = mix(dice.share(), 1.0, min(skin * 1.2, 0.85))
   nose_size = within(ranges.nose, dice.share())

@@ -55,10 +55,11 @@ pub fn Class.find(self, id: Int) -> Pupil? { @pupils.first_where(pupil => pupil.
 pub fn Class.locked_count(self) -> Int { @pupils.count(pupil => pupil.is_locked) }
 
 // Invents somebody who fits the ranges and the intake. The same luck gives each id its own person.
-fn Class.newcomer(self, id: Int, luck: u32) -> Pupil {
+fn Class.newcomer(self, id: Int, luck: u32, left: [Name] = []) -> Pupil {
   claim result.id == id and not result.is_locked
   claim result.nature.ranges == @ranges and @intake.admits(result.nature.sex)
   claim every pupil in @pupils { pupil.name != result.name }
+  claim not left.has(result.name)
 
   var rng = random.stream(luck, id)
   coin: Sex = if rng.chance(0.5) { :girl } else { :boy }
@@ -69,7 +70,7 @@ fn Class.newcomer(self, id: Int, luck: u32) -> Pupil {
   }
 
   nature = Nature { seed: u32.wrap(rng.next()), sex, ranges: @ranges }
-  Pupil { id, name: names.invent(nature, @pupils.map(pupil => pupil.name)), nature }
+  Pupil { id, name: names.invent(nature, @pupils.map(pupil => pupil.name), left), nature }
 }
 
 // Puts somebody new in place of each chosen pupil who isn't locked.
@@ -78,6 +79,7 @@ pub fn Class.reroll(edit self, chosen: [Int], luck: u32) {
   claim every at, before in old @pupils {
     if chosen.has(before.id) and not before.is_locked {
       @pupils[at].id == before.id
+        and @pupils[at].name != before.name
         and @pupils[at].nature.ranges == @ranges
         and @intake.admits(@pupils[at].nature.sex)
     } else {
@@ -85,9 +87,12 @@ pub fn Class.reroll(edit self, chosen: [Int], luck: u32) {
     }
   }
 
+  left = @pupils.map(pupil => pupil.name)
   for at in 0..@pupils.size {
     id = @pupils[at].id
-    if chosen.has(id) and not @pupils[at].is_locked { @pupils[at] = @newcomer(id, luck) }
+    if chosen.has(id) and not @pupils[at].is_locked {
+      @pupils[at] = @newcomer(id, luck, left: left)
+    }
   }
 }
 

@@ -58,3 +58,12 @@ test "a new name is tidied and locks its owner, and a bad one is refused" {
   expect class.rename(0, "é".repeat(33)) fails Refusal.too_long
   class.rename(0, "é".repeat(32))
 }
+
+test "a reroll never hands an old name to a new face" {
+  before = Class(24, 821)
+  for luck in 0..200 {
+    var class = copy before
+    class.reroll(ids(class), u32(luck))
+    expect not class.pupils.any(pupil => before.pupils.any(it => it.name == pupil.name))
+  }
+}

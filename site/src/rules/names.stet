@@ -29,19 +29,19 @@ const surnames = words("""
 
 fn words(text: Str) -> List<Text> { text.words().list().map(word => Text(word)) }
 
-// Invents a name whose first name and surname are both new to the class.
-pub fn invent(nature: Nature, taken: [Name]) -> Name {
-  claim not taken.has(result)
+// Invents a name whose first name and surname are both new to the class. It isn't the whole
+// name of anyone who has just `left`, either, or they would seem to have come back with a new face.
+pub fn invent(nature: Nature, taken: [Name], left: [Name]) -> Name {
+  claim not taken.has(result) and not left.has(result)
 
   var rng = random.new(nature.seed)
   listed = if nature.sex == :girl { girls } else { boys }
   first_names = listed.filter(word => not taken.any(name => name.starts_with("{word} ")))
-  last_names = surnames.filter(word => not taken.any(name => name.ends_with(" {word}")))
 
-  // Each list is longer than the largest class, so some of it is always left.
+  // Each list is longer than the largest class can use up, so some of it is always free.
   first = first_names[rng.below(first_names.size)]
-  last = last_names[rng.below(last_names.size)]
-  name = Name.of("{first} {last}") else panic("every listed name is short")
-  prove name.starts_with("{first} ")
-  name
+  last_names = surnames.filter(word => not taken.any(name => name.ends_with(" {word}")))
+  whole_names = last_names.map(last => "{first} {last}").filter_map(name => Name.of(name))
+  free = whole_names.filter(name => not taken.has(name) and not left.has(name))
+  free[rng.below(free.size)]
 }

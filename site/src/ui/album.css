@@ -1,8 +1,20 @@
-.album { display: grid; grid-template-columns: repeat(auto-fit, minmax(min(100%, 36rem), 1fr)); gap: 1.5rem 2rem; margin-top: 0.75rem }
+.album {
+  display: grid;
+  grid-template-columns: repeat(auto-fit, minmax(min(100%, 36rem), 1fr));
+  gap: 1.5rem 2rem;
+  margin-top: 0.75rem;
+}
 
 section { display: grid; grid-template: auto 1fr / minmax(0, 1fr); gap: 0.4rem }
 
-h2 { margin: 0; color: var(--brass); font-family: var(--font-heading); font-size: 1.15rem; font-style: italic; font-weight: 500 }
+h2 {
+  margin: 0;
+  color: var(--brass);
+  font-family: var(--font-heading);
+  font-size: 1.15rem;
+  font-style: italic;
+  font-weight: 500;
+}
 
 .link { color: var(--brass); font: inherit }
 

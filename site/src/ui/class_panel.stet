@@ -1,6 +1,7 @@
 import widgets/range_slider { Range }
 import ../rules/class { ClassSize, Intake, largest_class, smallest_class }
 import ../rules/ranges { Feature, Percent, Span }
+import ../yearbook { Year }
 import ./desk
 
 pub view ClassPanel() {
@@ -35,16 +36,27 @@ pub view ClassPanel() {
       <label>
         "School" <input maxlength="40" value={desk.book.school} on.input={desk.set_school(value)}/>
       </label>
-      <label>
-        "First year"
-        <input
-          inputmode="numeric"
-          value={desk.book.first_year}
-          on.change={desk.set_first_year(value)}
-        />
-      </label>
+      <FirstYear/>
     </div>
   </section>
+}
+
+view FirstYear() {
+  var is_refused = false
+
+  fn set_year(typed: Str) {
+    year = Year.of(typed.trim().to_int() else 0)
+    @is_refused = year is none
+    if year is some(first) { desk.set_first_year(first) }
+  }
+
+  <label>
+    "First year"
+    <input inputmode="numeric" value="{desk.book.first_year}" on.change={set_year(value)}/>
+  </label>
+  if @is_refused {
+    <p class="danger" role="alert">"Give the year in full, such as 1954."</p>
+  }
 }
 
 view FeatureRange(feature: Feature, span: Span) {

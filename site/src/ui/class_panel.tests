@@ -55,6 +55,7 @@ test "the school and the year head the caption, and a year that isn't one is ref
   tab.type("First year", each("", "soon", "19"))
   tab.press("enter")
   expect tab.texts(css("figcaption h2")) == ["St Brigid's, 1932"]
+  expect tab.is_visible("Give the year in full, such as 1954.")
 }
 
 test "a rerolled class is still there after a reload" {

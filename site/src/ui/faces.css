@@ -21,7 +21,15 @@ li.locked { background: #f0d692 }
 li:has(.portrait[aria-pressed="true"]) { outline: 3px solid var(--brass); outline-offset: 2px }
 
 .portrait { display: block; min-width: 0; background: none }
-.portrait span { display: block; margin-top: 0.3rem; font-family: var(--font-heading); font-size: 0.9rem; line-height: 1.15; text-align: center; overflow-wrap: anywhere }
+.portrait span {
+  display: block;
+  margin-top: 0.3rem;
+  font-family: var(--font-heading);
+  font-size: 0.9rem;
+  line-height: 1.15;
+  text-align: center;
+  overflow-wrap: anywhere;
+}
 
 div { display: flex; justify-content: center; gap: 0.5rem }
 div [aria-pressed="true"] { color: var(--primary); background: none }

@@ -6,9 +6,20 @@
   box-shadow: 0 1px 2px #0006, 0 12px 32px #0005;
 }
 
-figcaption { color: var(--ink); font-family: var(--font-heading); font-size: 0.92rem; text-align: center }
+figcaption {
+  color: var(--ink);
+  font-family: var(--font-heading);
+  font-size: 0.92rem;
+  text-align: center;
+}
 
-h2 { margin: 0.55rem 0 0.25rem; font-size: 1.1rem; font-weight: 500; letter-spacing: 0.14em; text-transform: uppercase }
+h2 {
+  margin: 0.55rem 0 0.25rem;
+  font-size: 1.1rem;
+  font-weight: 500;
+  letter-spacing: 0.14em;
+  text-transform: uppercase;
+}
 
 p { margin: 0; line-height: 1.45; text-wrap: balance }
 
@@ -17,10 +28,20 @@ i { color: var(--faded-ink) }
 span { white-space: nowrap }
 
 .name { display: inline; width: auto; border-radius: 3px; font: inherit }
-.name :global(svg) { display: inline; width: 0.75em; height: 0.75em; margin-inline-end: 0.2em; color: var(--primary); vertical-align: baseline }
+.name :global(svg) {
+  display: inline;
+  width: 0.75em;
+  height: 0.75em;
+  margin-inline-end: 0.2em;
+  color: var(--primary);
+  vertical-align: baseline;
+}
 
 @media screen {
-  .name.pointed-at, .name[aria-pressed="true"] { background: #f0d692; box-shadow: 0 0 0 2px #f0d692 }
+  .name.pointed-at, .name[aria-pressed="true"] {
+    background: #f0d692;
+    box-shadow: 0 0 0 2px #f0d692;
+  }
 }
 
 @media print {

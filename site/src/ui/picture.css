@@ -9,7 +9,9 @@
 .person { cursor: pointer }
 
 @media screen {
-  .lit { filter: drop-shadow(0 0 1.5px #fff) drop-shadow(0 0 1.5px #fff) drop-shadow(0 0 4px #ffd86b) }
+  .lit {
+    filter: drop-shadow(0 0 1.5px #fff) drop-shadow(0 0 1.5px #fff) drop-shadow(0 0 4px #ffd86b);
+  }
 }
 
 @media print {

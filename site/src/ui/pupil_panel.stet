@@ -13,7 +13,7 @@ pub view PupilPanel(pupil: Pupil) {
   live story = story_of(pupil.nature)
   live who = desk.book.class.pupils.find_where(it => it.id == pupil.id)
 
-  <section class="panel" aria-label="About {pupil.name}">
+  <section class="panel pupil" aria-label="About {pupil.name}">
     <button class="link back" on.click={spotlight.clear()}>
       <Icon name={icons.arrow_left}/>"Back to the class"
     </button>
