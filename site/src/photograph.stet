@@ -12,12 +12,11 @@ import ./rules/seats { Spacing, Staging }
 import ./rules/sight { Box, Figure, Place, every_face_shows }
 
 // How one person came out, ready to be shown.
-pub data Likeness { pose: Pose, height_mm: Int, eye_y: F64, strokes: List<Stroke> }
+pub data Likeness { pose: Pose, height_mm: Int, strokes: List<Stroke> }
 
 // A `who` in any of these is a position in the list of people that the photograph was taken of.
 pub type Photograph {
   pub readonly age: Age,
-  pub readonly staging: Staging,
   pub readonly likenesses: List<Likeness>,
   // These are in the order in which they're painted.
   pub readonly places: List<Place>,
@@ -40,8 +39,7 @@ pub fn Photograph.new(people: [Nature], age: Age) -> Photograph {
 
   portraits = people.map(nature => Portrait(nature, age))
   figures = List.filled_by(portraits.size, who => portraits[who].figure(who))
-  staging = staging_for(portraits, age)
-  seating = arrange(figures, staging)
+  seating = arrange(figures, staging_for(portraits, age))
   proof keeps_everyone(seating.places, figures)
   likenesses = List.filled_by(portraits.size, who => {
     is_seated = seating.places.any(place => place.figure.who == who and place.is_seated())
@@ -50,7 +48,6 @@ pub fn Photograph.new(people: [Nature], age: Age) -> Photograph {
 
   Photograph {
     age,
-    staging,
     likenesses,
     places: seating.places,
     swaps: seating.swaps,
@@ -71,12 +68,7 @@ proof fn keeps_everyone(places: [Place], figures: [Figure]) {
 }
 
 fn likeness_of(portrait: Portrait, height_mm: Int, is_seated: Bool) -> Likeness {
-  Likeness {
-    pose: portrait.pose,
-    height_mm,
-    eye_y: portrait.body.eye_y,
-    strokes: strokes(portrait.marks(is_seated)),
-  }
+  Likeness { pose: portrait.pose, height_mm, strokes: strokes(portrait.marks(is_seated)) }
 }
 
 // The benches suit the class's legs, and the youngest can't quite reach the ground.

@@ -50,3 +50,11 @@ test "even the largest and unruliest class mostly keeps its feet on the ground" 
   set_time_limit(120s)
   expect troubles(40, Span { low: 80, high: 100 }).1 < 27 * 40 / 10
 }
+
+test "the camera has room for every hat and balloon" (luck: u32, age: Age) {
+  set_time_limit(120s)
+  var class = Class(5, luck)
+  class.set_range(:mischief, Span { low: 100, high: 100 })
+  photograph = Photograph(people_of(class), age)
+  expect photograph.places.all(place => place.y() + place.figure.outline.top < photograph.frame.top)
+}

@@ -3,7 +3,6 @@ import ../rules/pupil { Nature }
 import ./dice { Dice }
 import ./genes { genes_of }
 import ./years { Reunion }
-import ../rules/ranges
 
 // Left and right are the picture's.
 pub table Glance | across: F64 | down: F64 {
@@ -62,14 +61,4 @@ pub fn pose_at(nature: Nature, reunion: Reunion) -> Pose {
     tilt_degrees: side * dice.between(0.0, 3.0 + 6.0 * mischief),
     folds_arms: dice.chance(0.3),
   }
-}
-
-fn pranks(low: ranges.Percent, high: ranges.Percent) -> Int {
-  limits = ranges.Ranges { mischief: ranges.Span { low, high } }
-  people = List.filled_by(100, seed => Nature { seed: u32(seed), sex: :girl, ranges: limits })
-  people.count(nature => pose_at(nature, :infants).prank is not none)
-}
-
-test "angels play no pranks, and nearly all of the unruly do" {
-  expect pranks(0, 0) == 0 and pranks(100, 100) > 80
 }

@@ -50,8 +50,6 @@ pub fn Class.new(size: ClassSize, luck: u32) -> Class {
   class
 }
 
-pub fn Class.find(self, id: Int) -> Pupil? { @pupils.first_where(pupil => pupil.id == id) }
-
 pub fn Class.locked_count(self) -> Int { @pupils.count(pupil => pupil.is_locked) }
 
 // Invents somebody who fits the ranges and the intake. The same luck gives each id its own person.
@@ -129,6 +127,10 @@ pub fn Class.set_locked(edit self, id: Int, is_locked: Bool) {
 // Everyone who isn't locked stays the same person, with that one feature moved into the new span.
 pub fn Class.set_range(edit self, feature: Feature, span: Span) {
   claim @ranges.of(feature) == span and @pupils.size == old @pupils.size
+  claim every at, before in old @pupils {
+    @pupils[at].name == before.name and @pupils[at].nature.seed == before.nature.seed
+  }
+
   claim every at, before in old @pupils {
     if before.is_locked {
       @pupils[at] == before

@@ -12,11 +12,17 @@ pub fn arrange(figures: [Figure], staging: Staging) -> Seating {
   claim are_in_order(result.places.map(place => place.seat))
   claim every_face_shows(result.places)
 
-  // Nobody is moved out of the order of height without a reason.
+  // Nobody is moved out of the order of height, or raised, without a reason.
+  claim if hidden_count(by_height(figures, staging)) == 0 {
+    result.places == by_height(figures, staging)
+  }
+
   claim if hidden_count(by_height(figures, staging)) == 0 { is_by_height(result.places) }
 
   var places = by_height(figures, staging)
+  spec first_try = places
   swaps = change_seats(edit places)
+  prove if hidden_count(first_try) == 0 { places == first_try and hidden_count(places) == 0 }
   hand_out_books(edit places)
   Seating { places, swaps }
 }
@@ -41,7 +47,11 @@ fn by_height(figures: [Figure], staging: Staging) -> List<Place> {
   var places =
     List.filled_by(seats.size, at => Place { figure: tallest_first[at], seat: seats[at] })
   for a in 0..places.size {
+    invariant is_by_height(places)
+
     for b in a + 1..places.size {
+      invariant is_by_height(places)
+
       is_same_row = places[a].seat.row == places[b].seat.row
       if is_same_row and places[b].figure.who < places[a].figure.who {
         places = swapped(places, a, b)
@@ -148,6 +158,7 @@ fn hidden_people(places: [Place]) -> List<Int> {
 // This is the last resort. Raising somebody can only hide those behind, so it starts at the front.
 fn hand_out_books(edit places: List<Place>) {
   claim every_face_shows(places)
+  claim if hidden_count(old places) == 0 { places == old places }
   claim places.map(place => place.figure) == (old places).map(place => place.figure)
   claim places.map(place => place.seat) == (old places).map(place => place.seat)
 

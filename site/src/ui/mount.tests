@@ -39,3 +39,14 @@ test "pressing a face in the photograph opens that pupil's card" {
   expect tab.value("Name") == name
   expect tab.texts(css(".name[aria-pressed=true]")) == [name]
 }
+
+test "the note under the first photograph names the two who changed seats" {
+  tab = open_tab("/")
+  expect tab.texts(css(".remarks"))
+    == ["Monty Chaudhry was hidden, and changed seats with Pearl Stroud."]
+
+  // Pearl is ahead of Monty on the register, so she would otherwise have been on his left.
+  register = List.filled_by(24, name_of)
+  expect (register.find("Pearl Stroud") else 99) < (register.find("Monty Chaudhry") else 0)
+  expect names(tab)[2..4] == ["Monty Chaudhry", "Pearl Stroud"]
+}
