@@ -1,5 +1,5 @@
 import test_tabs { css, open_tab }
-import ./helpers { name_of }
+import ./helpers { last_mark, name_of }
 
 with test_tabs
 
@@ -15,4 +15,14 @@ test "the sheet locks and rerolls one face at a time" {
   expect after[..2] == before[..2] and after[2] != before[2] and after[3..] == before[3..]
   tab.click("Lock {name_of(1)}")
   expect tab.is_visible("Reroll everyone")
+}
+
+test "the sheet shows each pupil at the age on the slider" {
+  tab = open_tab("/")
+  tab.click("Faces")
+  tab.type("Age", "47")
+  for who in [0, 9, 23] {
+    drawn = tab.attribute(css(".faces li:nth-child({who + 1}) .bust path:last-child"), "d")
+    expect drawn == last_mark(who, 47)
+  }
 }

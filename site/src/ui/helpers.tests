@@ -1,5 +1,8 @@
 import json
 import test_tabs { BrowserTab, css }
+import ../draw/ink { strokes }
+import ../draw/portrait { Portrait }
+import ../life/years { Age }
 import ../yearbook { Yearbook }
 
 // The names under the photograph, in the order in which they're printed.
@@ -15,3 +18,9 @@ pub fn name_of(who: Int) -> Text { Yearbook().class.pupils[who].name }
 
 // Matches that person in the photograph.
 pub fn person(name: Str) -> Text { css(".person[data-tip=\"{name}\"]") }
+
+// Returns the last mark in the portrait of somebody in the first class, which is on their face.
+pub fn last_mark(who: Int, age: Age) -> Text? {
+  portrait = Portrait(Yearbook().class.pupils[who].nature, age)
+  strokes(portrait.upper_half).last()?.path
+}

@@ -50,3 +50,9 @@ test "the note under the first photograph names the two who changed seats" {
   expect (register.find("Pearl Stroud") else 99) < (register.find("Monty Chaudhry") else 0)
   expect names(tab)[2..4] == ["Monty Chaudhry", "Pearl Stroud"]
 }
+
+test "people are painted in the order of the caption, which is the order that's proved" {
+  tab = open_tab("/")
+  order = names(tab).map(name => ".person[data-tip=\"{name}\"]")
+  for at in 1..order.size { expect tab.count(css("{order[at - 1]} ~ {order[at]}")) == 1 }
+}

@@ -1,6 +1,6 @@
 import test_tabs { BrowserTab, css, open_tab }
 import ../life/aging
-import ./helpers { name_of, names, saved_book }
+import ./helpers { last_mark, name_of, names, saved_book }
 
 with test_tabs
 
@@ -121,4 +121,13 @@ test "the card closes when Undo takes its pupil out of the class" {
   tab.click(saved_book(tab).class.pupils[24].name)
   tab.click("Undo")
   expect tab.value("Class size") == "24"
+}
+
+test "each of the card's nine portraits is this pupil at its own age" {
+  tab = open_tab("/")
+  tab.click(name_of(7))
+  for i, reunion in Reunion.all {
+    drawn = tab.attribute(css(".life button:nth-child({i + 1}) path:last-child"), "d")
+    expect drawn == last_mark(7, reunion.age)
+  }
 }
