@@ -30,7 +30,7 @@ pub type Class {
   pub readonly intake: Intake = :mixed,
   next_id: Int,
 }
-  claim @pupils.size <= largest_class
+  claim smallest_class <= @pupils.size <= largest_class
   // Nobody is on the register twice, and no two people share a name.
   // allow(slow-guard): The claim above keeps the list short.
   claim every later in 0..@pupils.size {
@@ -45,30 +45,38 @@ pub Class is Json
 pub fn Class.new(size: ClassSize, luck: u32) -> Class {
   claim result.pupils.size == size
 
-  var class = Class { pupils: [], next_id: 0 }
-  class.resize(size, luck)
-  class
+  var pupils = List<Pupil>()
+  for id in 0..size { pupils.push(newcomer(id, luck, pupils, Ranges {}, :mixed)) }
+
+  Class { pupils, next_id: size }
 }
 
 pub fn Class.locked_count(self) -> Int { @pupils.count(pupil => pupil.is_locked) }
 
 // Invents somebody who fits the ranges and the intake. The same luck gives each id its own person.
-fn Class.newcomer(self, id: Int, luck: u32, left: [Name] = []) -> Pupil {
+fn newcomer(
+  id: Int,
+  luck: u32,
+  pupils: [Pupil],
+  ranges: Ranges,
+  intake: Intake,
+  left: [Name] = [],
+) -> Pupil {
   claim result.id == id and not result.is_locked
-  claim result.nature.ranges == @ranges and @intake.admits(result.nature.sex)
-  claim every pupil in @pupils { pupil.name != result.name }
+  claim result.nature.ranges == ranges and intake.admits(result.nature.sex)
+  claim every pupil in pupils { pupil.name != result.name }
   claim not left.has(result.name)
 
   var rng = random.stream(luck, id)
   coin: Sex = if rng.chance(0.5) { :girl } else { :boy }
-  sex: Sex = match @intake {
+  sex: Sex = match intake {
     :girls => :girl
     :boys => :boy
     :mixed => coin
   }
 
-  nature = Nature { seed: u32.wrap(rng.next()), sex, ranges: @ranges }
-  Pupil { id, name: names.invent(nature, @pupils.map(pupil => pupil.name), left), nature }
+  nature = Nature { seed: u32.wrap(rng.next()), sex, ranges }
+  Pupil { id, name: names.invent(nature, pupils.map(pupil => pupil.name), left), nature }
 }
 
 // Puts somebody new in place of each chosen pupil who isn't locked.
@@ -89,7 +97,7 @@ pub fn Class.reroll(edit self, chosen: [Int], luck: u32) {
   for at in 0..@pupils.size {
     id = @pupils[at].id
     if chosen.has(id) and not @pupils[at].is_locked {
-      @pupils[at] = @newcomer(id, luck, left: left)
+      @pupils[at] = newcomer(id, luck, @pupils, @ranges, @intake, left: left)
     }
   }
 }
@@ -112,7 +120,7 @@ pub fn Class.resize(edit self, size: ClassSize, luck: u32) {
   }
 
   while @pupils.size < size {
-    @pupils.push(@newcomer(@next_id, luck))
+    @pupils.push(newcomer(@next_id, luck, @pupils, @ranges, @intake))
     @next_id += 1
   }
 }

@@ -49,6 +49,24 @@ test "a class reads back as it was saved, unless it lists someone twice" {
   expect json.try_decode<Class>(saved.replace(`"id":1,`, `"id":0,`)) is none
 }
 
+// Returns what would be saved for a class of this size, even if there can be no such class.
+pub fn saved_class_of(size: Size) -> Text {
+  pupils = List.filled_by(size, id => Pupil {
+    id,
+    name: Name("Pupil {id}"),
+    nature: Nature { seed: 1, sex: :girl },
+  })
+
+  "\{\"pupils\":{json.encode(pupils)},\"next_id\":{size}}"
+}
+
+test "a saved class is read only if it has from 4 to 40 pupils" {
+  sizes = [0, 1, 3, 4, 5, 40, 41].filter(
+    size => json.try_decode<Class>(saved_class_of(Size(size))) is not none
+  )
+  expect sizes == [4, 5, 40]
+}
+
 test "a new name is tidied and locks its owner, and a bad one is refused" {
   var class = Class(4, 1)
   class.rename(1, "  Zoë   de Witt ")

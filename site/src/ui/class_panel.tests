@@ -1,4 +1,5 @@
 import test_tabs { css, open_tab }
+import ../rules/class { saved_class_of }
 import ./helpers { names, saved_book }
 
 with test_tabs
@@ -84,4 +85,17 @@ test "a damaged save gives way to the first class" {
   tab.store(:local, "yearbook", `{"class": 3}`)
   tab.reload()
   expect names(tab) == before
+}
+
+test "a saved class of three gives way too, and its text is put aside rather than lost" {
+  tab = open_tab("/")
+  before = names(tab)
+  tab.store(:local, "yearbook", "\{\"class\":{saved_class_of(4)}}")
+  expect names(tab).size == 4
+  too_small = "\{\"class\":{saved_class_of(3)}}"
+  tab.store(:local, "yearbook", too_small)
+  tab.reload()
+  expect names(tab) == before
+  tab.type("Class size", "5")
+  expect tab.stored(:local, "yearbook.unread") == too_small
 }
