@@ -2,7 +2,7 @@
 import json { Json }
 import random
 import ./names
-import ./pupil { Name, Nature, Pupil, Sex }
+import ./pupil { Name, Nature, Pupil, Sex, longest_name }
 import ./ranges { Feature, Ranges, Span }
 
 pub const smallest_class = 4
@@ -53,6 +53,14 @@ pub fn Class.new(size: ClassSize, luck: u32) -> Class {
 
 pub fn Class.locked_count(self) -> Int { @pupils.count(pupil => pupil.is_locked) }
 
+// They fit the ranges and the intake, and have nothing of anybody who came before them.
+spec fn Class.is_newcomer(self, pupil: Pupil) -> Bool {
+  pupil.nature.ranges == @ranges
+    and @intake.admits(pupil.nature.sex)
+    and not pupil.is_locked
+    and pupil.notes == ""
+}
+
 // Invents somebody who fits the ranges and the intake. The same luck gives each id its own person.
 fn newcomer(
   id: Int,
@@ -62,7 +70,7 @@ fn newcomer(
   intake: Intake,
   left: [Name] = [],
 ) -> Pupil {
-  claim result.id == id and not result.is_locked
+  claim result.id == id and not result.is_locked and result.notes == ""
   claim result.nature.ranges == ranges and intake.admits(result.nature.sex)
   claim every pupil in pupils { pupil.name != result.name }
   claim not left.has(result.name)
@@ -84,10 +92,7 @@ pub fn Class.reroll(edit self, chosen: [Int], luck: u32) {
   claim @pupils.size == old @pupils.size and @ranges == old @ranges and @intake == old @intake
   claim every at, before in old @pupils {
     if chosen.has(before.id) and not before.is_locked {
-      @pupils[at].id == before.id
-        and @pupils[at].name != before.name
-        and @pupils[at].nature.ranges == @ranges
-        and @intake.admits(@pupils[at].nature.sex)
+      @pupils[at].id == before.id and @pupils[at].name != before.name and @is_newcomer(@pupils[at])
     } else {
       @pupils[at] == before
     }
@@ -104,7 +109,8 @@ pub fn Class.reroll(edit self, chosen: [Int], luck: u32) {
 
 // The latest arrivals leave first. Locked pupils never do, so the class may stay larger than asked.
 pub fn Class.resize(edit self, size: ClassSize, luck: u32) {
-  claim @pupils.size == max(size, old @locked_count())
+  claim @pupils.size == max(size, (old @pupils).count(pupil => pupil.is_locked))
+  claim @ranges == old @ranges and @intake == old @intake
   claim every pupil in old @pupils {
     if pupil.is_locked { @pupils.has(pupil) }
   }
@@ -113,6 +119,8 @@ pub fn Class.resize(edit self, size: ClassSize, luck: u32) {
   claim if size <= old @pupils.size {
     every pupil in @pupils { (old @pupils).has(pupil) }
   }
+
+  claim every at in (old @pupils.size)..@pupils.size { @is_newcomer(@pupils[at]) }
 
   while @pupils.size > size {
     last_unlocked = @pupils.find_last_where(pupil => not pupil.is_locked) else break
@@ -127,6 +135,7 @@ pub fn Class.resize(edit self, size: ClassSize, luck: u32) {
 
 pub fn Class.set_locked(edit self, id: Int, is_locked: Bool) {
   claim @pupils == (old @pupils).map(it => if it.id == id { Pupil { ..it, is_locked } } else { it })
+  claim @ranges == old @ranges and @intake == old @intake
 
   at = @pupils.find_where(pupil => pupil.id == id) else return
   @pupils[at].is_locked = is_locked
@@ -134,16 +143,15 @@ pub fn Class.set_locked(edit self, id: Int, is_locked: Bool) {
 
 // Everyone who isn't locked stays the same person, with that one feature moved into the new span.
 pub fn Class.set_range(edit self, feature: Feature, span: Span) {
-  claim @ranges.of(feature) == span and @pupils.size == old @pupils.size
+  claim @ranges.is_moved_from(old @ranges, feature, span)
+  claim @pupils.size == old @pupils.size and @intake == old @intake
   claim every at, before in old @pupils {
-    @pupils[at].name == before.name and @pupils[at].nature.seed == before.nature.seed
-  }
-
-  claim every at, before in old @pupils {
+    ranges = @pupils[at].nature.ranges
     if before.is_locked {
       @pupils[at] == before
     } else {
-      @pupils[at].nature.ranges.of(feature) == span
+      @pupils[at] == Pupil { ..before, nature: Nature { ..before.nature, ranges } }
+        and ranges.is_moved_from(before.nature.ranges, feature, span)
     }
   }
 
@@ -155,12 +163,12 @@ pub fn Class.set_range(edit self, feature: Feature, span: Span) {
 
 // Those whom the new intake doesn't admit are rerolled, unless they're locked.
 pub fn Class.set_intake(edit self, intake: Intake, luck: u32) {
-  claim @intake == intake and @pupils.size == old @pupils.size
+  claim @intake == intake and @pupils.size == old @pupils.size and @ranges == old @ranges
   claim every at, before in old @pupils {
     if before.is_locked or intake.admits(before.nature.sex) {
       @pupils[at] == before
     } else {
-      intake.admits(@pupils[at].nature.sex)
+      @is_newcomer(@pupils[at])
     }
   }
 
@@ -177,20 +185,43 @@ pub table Refusal | reason: Str {
 
 // Whoever she renames or writes about is locked, so that a reroll can't throw her work away.
 pub fn Class.rename(edit self, id: Int, typed: Str) {
+  spec wanted = tidied(typed)
+  spec is_free = every other in old @pupils { other.id == id or other.name != wanted }
+  claim if (old @pupils).any(pupil => pupil.id == id) {
+    succeeds == (1 <= wanted.char_count() <= longest_name and is_free)
+  }
+
   claim if fails { identical(self, old self) }
-  claim @pupils.map(it => it.nature) == (old @pupils).map(it => it.nature)
+  claim @pupils.size == old @pupils.size and @ranges == old @ranges and @intake == old @intake
+  claim every at, before in old @pupils {
+    if succeeds and before.id == id and before.name != wanted {
+      @pupils[at].name == wanted
+        and @pupils[at] == Pupil { ..before, name: @pupils[at].name, is_locked: true }
+    } else {
+      @pupils[at] == before
+    }
+  }
 
   at = @pupils.find_where(pupil => pupil.id == id) else return
-  tidied = typed.words().list().join(" ")
-  if tidied.is_empty() { fail Refusal.blank }
-  name = Name.of(tidied) else fail Refusal.too_long
+  text = tidied(typed)
+  if text.is_empty() { fail Refusal.blank }
+  name = Name.of(text) else fail Refusal.too_long
   if name == @pupils[at].name { return }
   if @pupils.any(pupil => pupil.name == name) { fail Refusal.taken }
   @pupils[at] = Pupil { ..@pupils[at], name, is_locked: true }
 }
 
+fn tidied(typed: Str) -> Text { typed.words().list().join(" ") }
+
 pub fn Class.set_notes(edit self, id: Int, notes: Str) {
-  claim @pupils.map(it => it.nature) == (old @pupils).map(it => it.nature)
+  claim @pupils.size == old @pupils.size and @ranges == old @ranges and @intake == old @intake
+  claim every at, before in old @pupils {
+    if before.id == id {
+      @pupils[at] == Pupil { ..before, notes, is_locked: before.is_locked or not notes.is_blank() }
+    } else {
+      @pupils[at] == before
+    }
+  }
 
   at = @pupils.find_where(pupil => pupil.id == id) else return
   @pupils[at].notes = notes

@@ -49,9 +49,15 @@ pub fn Ranges.of(self, feature: Feature) -> Span {
   }
 }
 
+// That one feature has the new span, and every other has the one that it had before.
+pub spec fn Ranges.is_moved_from(self, before: Ranges, feature: Feature, span: Span) -> Bool {
+  every it: Feature {
+    @of(it) == if it == feature { span } else { before.of(it) }
+  }
+}
+
 pub fn Ranges.set(edit self, feature: Feature, span: Span) {
-  claim @of(feature) == span
-  claim every other: Feature { other == feature or @of(other) == (old self).of(other) }
+  claim @is_moved_from(old self, feature, span)
 
   match feature {
     :skin => @skin = span
@@ -65,3 +71,13 @@ pub fn Ranges.set(edit self, feature: Feature, span: Span) {
 }
 
 expect Span { low: 20, high: 60 }.at(25) == 30
+
+test "each feature has the field of its own name" {
+  var ranges = Ranges {}
+  for low, feature in [Feature.skin, :hair, :curl, :face, :nose, :height, :mischief] {
+    ranges.set(feature, Span { low })
+  }
+
+  Ranges { skin, hair, curl, face, nose, height, mischief } = ranges
+  expect [skin, hair, curl, face, nose, height, mischief].map(it => it.low) == [0, 1, 2, 3, 4, 5, 6]
+}
