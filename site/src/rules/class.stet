@@ -1,6 +1,7 @@
 // Who is in the class, and every way in which that can change.
 import json { Json }
 import random
+import unicode
 import ./names
 import ./pupil { Name, Nature, Pupil, Sex, longest_name }
 import ./ranges { Feature, Ranges, Span }
@@ -188,7 +189,7 @@ pub fn Class.rename(edit self, id: Int, typed: Str) {
   spec wanted = tidied(typed)
   spec is_free = every other in old @pupils { other.id == id or other.name != wanted }
   claim if (old @pupils).any(pupil => pupil.id == id) {
-    succeeds == (1 <= wanted.char_count() <= longest_name and is_free)
+    succeeds == (not wanted.is_blank() and wanted.char_count() <= longest_name and is_free)
   }
 
   claim if fails { identical(self, old self) }
@@ -204,14 +205,14 @@ pub fn Class.rename(edit self, id: Int, typed: Str) {
 
   at = @pupils.find_where(pupil => pupil.id == id) else return
   text = tidied(typed)
-  if text.is_empty() { fail Refusal.blank }
+  if text.is_blank() { fail Refusal.blank }
   name = Name.of(text) else fail Refusal.too_long
   if name == @pupils[at].name { return }
   if @pupils.any(pupil => pupil.name == name) { fail Refusal.taken }
   @pupils[at] = Pupil { ..@pupils[at], name, is_locked: true }
 }
 
-fn tidied(typed: Str) -> Text { typed.words().list().join(" ") }
+fn tidied(typed: Str) -> Text { unicode.words(typed).join(" ") }
 
 pub fn Class.set_notes(edit self, id: Int, notes: Str) {
   claim @pupils.size == old @pupils.size and @ranges == old @ranges and @intake == old @intake

@@ -77,6 +77,15 @@ test "a new name is tidied and locks its owner, and a bad one is refused" {
   class.rename(0, "é".repeat(32))
 }
 
+test "spaces that can't be seen make neither a name, nor a second owner of one" {
+  var class = Class(4, 1)
+  class.rename(1, "Jane Eyre")
+  space = each("\u{a0}", "\u{2009}", "\u{3000}")
+  expect class.rename(0, space) fails Refusal.blank
+  expect class.rename(0, "\u{200b}{space}") fails Refusal.blank
+  expect class.rename(0, "Jane{space}Eyre{space}") fails Refusal.taken
+}
+
 test "a reroll never hands an old name to a new face" {
   before = Class(24, 821)
   for luck in 0..200 {
