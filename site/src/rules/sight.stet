@@ -1,9 +1,9 @@
 // Who hides whom from the camera. Here x runs to the right, and y runs up from the ground.
 
-pub data Box { left: Int, right: Int, bottom: Int, top: Int }
+pub data Box { left: Int, right: Int, bottom: Int, top: Int } where left <= right and bottom <= top
 
 // A strip of somebody's silhouette. It counts as solid all the way down.
-pub data Column { left: Int, right: Int, top: Int }
+pub data Column { left: Int, right: Int, top: Int } where left <= right
 
 // The limits let most pairs of people be dismissed without a look at their columns.
 pub type Outline {
@@ -48,24 +48,13 @@ pub fn Place.is_seated(self) -> Bool { @seat.row == 0 }
 
 // How high their hips are.
 pub fn Place.y(self) -> Int {
+  claim result == @hips()
+
   @seat.level + @books * book_thickness + (if @is_seated() { 0 } else { @figure.legs })
 }
 
-pub spec fn Place.covers(self, x: Int, y: Int) -> Bool {
-  any column in @figure.outline.columns {
-    column.left <= x - @seat.x <= column.right and y - @y() <= column.top
-  }
-}
-
-pub spec fn Place.has_face_at(self, x: Int, y: Int) -> Bool {
-  @figure.face.left <= x - @seat.x <= @figure.face.right
-    and @figure.face.bottom <= y - @y() <= @figure.face.top
-}
-
 pub fn Place.hides(self, behind: Place) -> Bool {
-  claim result or every x: Int {
-    every y: Int { not (behind.has_face_at(x, y) and @covers(x, y)) }
-  }
+  claim result == @covers_face_of(behind)
 
   across = behind.seat.x - @seat.x
   left = behind.figure.face.left + across
@@ -73,6 +62,13 @@ pub fn Place.hides(self, behind: Place) -> Bool {
   bottom = behind.figure.face.bottom + behind.y() - @y()
   outline = @figure.outline
   if right < outline.left or outline.right < left or outline.top < bottom { return false }
+  prove every column in outline.columns {
+    spot = Spot { x: @seat.x + max(left, column.left), y: @hips() + bottom }
+    if column.left <= right and left <= column.right and bottom <= column.top {
+      behind.has_face_at(spot) and @covers(spot)
+    }
+  }
+
   outline.columns.any(
     column => column.left <= right and left <= column.right and bottom <= column.top
   )
@@ -81,25 +77,62 @@ pub fn Place.hides(self, behind: Place) -> Bool {
 // Places are listed in the order in which they're painted, so only a later one can be in the way.
 pub fn is_hidden(places: [Place], at: Int) -> Bool {
   require 0 <= at < places.size
+  claim result == is_covered(places[at], places[at + 1..])
 
   places[at + 1..].any(front => front.hides(places[at]))
 }
 
 pub fn hidden_count(places: [Place]) -> Int {
+  claim result == covered_count(places)
+
   positions(places.size).count(at => is_hidden(places, at))
 }
 
-pub fn positions(size: Size) -> List<Int> { List.filled_by(size, at => at) }
+pub fn positions(size: Size) -> List<Int> {
+  claim result == range_list(0, size)
+
+  List.filled_by(size, at => at)
+}
+
+// What follows says what it is to be hidden, a point at a time. It shares no code with what's
+// above.
+
+pub spec data Spot { x: Int, y: Int }
+
+// Those who sit have their hips on the bench, and the others have their feet on the step.
+pub spec fn Place.hips(self) -> Int {
+  underneath = @seat.level + book_thickness * @books
+  if @seat.row == 0 { underneath } else { underneath + @figure.legs }
+}
+
+pub spec fn Place.covers(self, spot: Spot) -> Bool {
+  any column in @figure.outline.columns {
+    column.left <= spot.x - @seat.x <= column.right and spot.y - @hips() <= column.top
+  }
+}
+
+pub spec fn Place.has_face_at(self, spot: Spot) -> Bool {
+  @figure.face.left <= spot.x - @seat.x <= @figure.face.right
+    and @figure.face.bottom <= spot.y - @hips() <= @figure.face.top
+}
+
+pub spec fn Place.covers_face_of(self, behind: Place) -> Bool {
+  opaque
+
+  any spot: Spot { behind.has_face_at(spot) and @covers(spot) }
+}
+
+pub spec fn is_covered(place: Place, in_front: [Place]) -> Bool {
+  any front in in_front { front.covers_face_of(place) }
+}
+
+pub spec fn covered_count(places: [Place]) -> Int {
+  range_list(0, places.size).count(at => is_covered(places[at], places[at + 1..]))
+}
 
 // No point of anyone's eyes or mouth is covered by somebody who's painted after them.
 pub spec fn every_face_shows(places: [Place]) -> Bool {
   every back in 0..places.size {
-    every front in back + 1..places.size {
-      every x: Int {
-        every y: Int {
-          not (places[back].has_face_at(x, y) and places[front].covers(x, y))
-        }
-      }
-    }
+    every front in back + 1..places.size { not places[front].covers_face_of(places[back]) }
   }
 }
