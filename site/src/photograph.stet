@@ -36,6 +36,7 @@ pub type Photograph {
 
 pub fn Photograph.new(people: [Nature], age: Age) -> Photograph {
   claim result.likenesses.size == people.size and result.age == age
+  claim terminates
 
   portraits = people.map(nature => Portrait(nature, age))
   figures = List.filled_by(portraits.size, who => portraits[who].figure(who))

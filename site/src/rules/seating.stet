@@ -1,6 +1,8 @@
 // The photographer's job: rows by height, then changes of seat until every face can be seen.
 import ./seats { Staging, are_in_order, seats_for }
-import ./sight { Figure, Place, every_face_shows, hidden_count, is_hidden, positions }
+import ./sight {
+  Figure, Place, covered_count, every_face_shows, hidden_count, is_hidden, positions,
+}
 
 // Somebody was in the way of `hidden`, so `first` and `second` changed seats. Each is a `who`.
 pub data Swap { hidden: Int, first: Int, second: Int }
@@ -11,6 +13,7 @@ pub fn arrange(figures: [Figure], staging: Staging) -> Seating {
   claim is_permutation(result.places.map(place => place.figure), figures)
   claim are_in_order(result.places.map(place => place.seat))
   claim every_face_shows(result.places)
+  claim terminates
 
   // Nobody is moved out of the order of height, or raised, without a reason.
   claim if hidden_count(by_height(figures, staging)) == 0 {
@@ -97,6 +100,8 @@ fn change_seats(edit places: List<Place>) -> List<Swap> {
 
   var swaps = List<Swap>()
   while gentlest_swap(places) is some((a, b)) {
+    decreases covered_count(places)
+
     changed = swapped(places, a, b)
     swaps.push(Swap {
       hidden: who_came_into_view(places, changed),
@@ -163,6 +168,22 @@ fn hand_out_books(edit places: List<Place>) {
   claim places.map(place => place.seat) == (old places).map(place => place.seat)
 
   for at in reverse 0..places.size {
-    while is_hidden(places, at) { places[at].books += 1 }
+    spec in_front = places[at + 1..]
+    while is_hidden(places, at) {
+      invariant places[at + 1..] == in_front
+      decreases skyline(in_front) - places[at].hips() - places[at].figure.face.bottom
+
+      places[at].books += 1
+    }
   }
+}
+
+// Nobody reaches higher than this, so a face that's been raised above it is clear of them all.
+spec fn skyline(places: [Place]) -> Int {
+  claim every place in places {
+    every column in place.figure.outline.columns { place.hips() + column.top <= result }
+  }
+
+  first = places.first() else return 0
+  max(first.hips() + first.figure.outline.top, skyline(places[1..]))
 }
