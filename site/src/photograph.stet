@@ -5,9 +5,10 @@ import ./life/blend { mix, ramp }
 import ./life/pose { Pose }
 import ./life/years { Age }
 import ./rules/caption { Line, lines_of }
+import ./rules/fairness { Swap }
 import ./rules/frame { frame_round, is_in_frame }
 import ./rules/pupil { Nature }
-import ./rules/seating { Swap, arrange }
+import ./rules/seating { arrange }
 import ./rules/seats { Spacing, Staging }
 import ./rules/sight { Box, Figure, Place, every_face_shows }
 

@@ -1,41 +1,29 @@
 // The photographer's job: rows by height, then changes of seat until every face can be seen.
+import ./fairness {
+  Swap, exchanged, follows_register, has_just_enough_books, is_by_height, is_fair, is_in_turn,
+  is_named, no_swap_helps, swap_helps, without_books,
+}
 import ./seats { Staging, are_in_order, seats_for }
 import ./sight {
-  Figure, Place, covered_count, every_face_shows, hidden_count, is_hidden, positions,
+  Figure, Place, covered_count, every_face_shows, hidden_count, is_covered, is_hidden, positions,
 }
 
-// Somebody was in the way of `hidden`, so `first` and `second` changed seats. Each is a `who`.
-pub data Swap { hidden: Int, first: Int, second: Int }
-
-pub data Seating { places: List<Place>, swaps: List<Swap> }
+// `first_try` is where everyone was put by height, before the photographer looked.
+pub data Seating { places: List<Place>, swaps: List<Swap>, first_try: ProofOnly<List<Place>> }
 
 pub fn arrange(figures: [Figure], staging: Staging) -> Seating {
   claim is_permutation(result.places.map(place => place.figure), figures)
   claim are_in_order(result.places.map(place => place.seat))
   claim every_face_shows(result.places)
+  claim result.first_try == by_height(figures, staging)
+  claim is_fair(result.first_try, result.swaps, result.places)
   claim terminates
-
-  // Nobody is moved out of the order of height, or raised, without a reason.
-  claim if hidden_count(by_height(figures, staging)) == 0 {
-    result.places == by_height(figures, staging)
-  }
-
-  claim if hidden_count(by_height(figures, staging)) == 0 { is_by_height(result.places) }
 
   var places = by_height(figures, staging)
   spec first_try = places
   swaps = change_seats(edit places)
-  prove if hidden_count(first_try) == 0 { places == first_try and hidden_count(places) == 0 }
   hand_out_books(edit places)
-  Seating { places, swaps }
-}
-
-spec fn is_by_height(places: [Place]) -> Bool {
-  every back in places {
-    every front in places {
-      back.seat.row <= front.seat.row or back.figure.height_mm >= front.figure.height_mm
-    }
-  }
+  Seating { places, swaps, first_try: proof_only(first_try) }
 }
 
 // The tallest go at the back. Each row then takes the order of the register, so that people stay
@@ -43,7 +31,8 @@ spec fn is_by_height(places: [Place]) -> Bool {
 fn by_height(figures: [Figure], staging: Staging) -> List<Place> {
   claim is_permutation(result.map(place => place.figure), figures)
   claim are_in_order(result.map(place => place.seat))
-  claim is_by_height(result)
+  claim is_by_height(result) and follows_register(result)
+  claim every place in result { place.books == 0 }
 
   seats = seats_for(figures.size, staging)
   tallest_first = figures.sorted_by(figure => -figure.height_mm)
@@ -51,9 +40,17 @@ fn by_height(figures: [Figure], staging: Staging) -> List<Place> {
     List.filled_by(seats.size, at => Place { figure: tallest_first[at], seat: seats[at] })
   for a in 0..places.size {
     invariant is_by_height(places)
+    invariant every done in 0..a {
+      every later in done + 1..places.size { is_in_turn(places[done], places[later]) }
+    }
 
     for b in a + 1..places.size {
       invariant is_by_height(places)
+      invariant every done in 0..a {
+        every later in done + 1..places.size { is_in_turn(places[done], places[later]) }
+      }
+
+      invariant every later in a + 1..b { is_in_turn(places[a], places[later]) }
 
       is_same_row = places[a].seat.row == places[b].seat.row
       if is_same_row and places[b].figure.who < places[a].figure.who {
@@ -69,6 +66,7 @@ fn swapped(places: [Place], a: Int, b: Int) -> List<Place> {
   require 0 <= a < places.size and 0 <= b < places.size
   claim is_permutation(result.map(place => place.figure), places.map(place => place.figure))
   claim result.map(place => place.seat) == places.map(place => place.seat)
+  claim result == exchanged(places, a, b)
 
   var changed = places.list()
   changed[a].figure = places[b].figure
@@ -76,26 +74,14 @@ fn swapped(places: [Place], a: Int, b: Int) -> List<Place> {
   changed
 }
 
-spec fn swap_helps(places: [Place], a: Int, b: Int) -> Bool {
-  require 0 <= a < places.size and 0 <= b < places.size
-
-  hidden_count(swapped(places, a, b)) < hidden_count(places)
-}
-
-// Either everyone can be seen, or no two people could show another face by changing seats.
-spec fn no_swap_helps(places: [Place]) -> Bool {
-  hidden_count(places) == 0
-    or (every b in 0..places.size {
-      every a in 0..b { not swap_helps(places, a, b) }
-    })
-}
-
 // Each swap shows at least one more face, so this ends.
 fn change_seats(edit places: List<Place>) -> List<Swap> {
   claim is_permutation(places.map(place => place.figure), (old places).map(place => place.figure))
   claim places.map(place => place.seat) == (old places).map(place => place.seat)
-  claim if hidden_count(old places) == 0 { places == old places }
-
+  claim places.map(place => place.books) == (old places).map(place => place.books)
+  claim every at, place in places { place == (old places)[at] or is_named(result, place) }
+  claim result.size <= covered_count(old places) - covered_count(places)
+  claim if result.is_empty() { places == old places }
   claim no_swap_helps(places)
 
   var swaps = List<Swap>()
@@ -162,8 +148,11 @@ fn hidden_people(places: [Place]) -> List<Int> {
 
 // This is the last resort. Raising somebody can only hide those behind, so it starts at the front.
 fn hand_out_books(edit places: List<Place>) {
+  proved require every place in places { place.books == 0 }
   claim every_face_shows(places)
-  claim if hidden_count(old places) == 0 { places == old places }
+  claim without_books(places) == old places
+  claim every at in 0..places.size { has_just_enough_books(places[at], places[at + 1..]) }
+  claim if every_face_shows(old places) { places == old places }
   claim places.map(place => place.figure) == (old places).map(place => place.figure)
   claim places.map(place => place.seat) == (old places).map(place => place.seat)
 
