@@ -5,7 +5,7 @@ import ./life/blend { mix, ramp }
 import ./life/pose { Pose }
 import ./life/years { Age }
 import ./rules/caption { Line, lines_of }
-import ./rules/fairness { Swap }
+import ./rules/fairness { Swap, is_fair, is_named }
 import ./rules/frame { frame_round, is_in_frame }
 import ./rules/pupil { Nature }
 import ./rules/seating { arrange }
@@ -24,6 +24,8 @@ pub type Photograph {
   pub readonly swaps: List<Swap>,
   pub readonly caption: List<Line>,
   pub readonly frame: Box,
+  // Where everyone was put by height, before the photographer looked.
+  first_try: ProofOnly<List<Place>>,
 }
   // Everyone appears exactly once.
   claim is_permutation(@places.map(place => place.figure.who), range_list(0, @likenesses.size))
@@ -34,10 +36,23 @@ pub type Photograph {
   // Nobody's eyes or mouth are behind somebody else, or cut off by the edge.
   claim every_face_shows(@places)
   claim every place in @places { is_in_frame(place, @frame) }
+  // People are seated by height, and only moved or raised so that a face can be seen.
+  claim is_fair(@first_try, @swaps, @places)
 
 pub fn Photograph.new(people: [Nature], age: Age) -> Photograph {
   claim result.likenesses.size == people.size and result.age == age
   claim terminates
+
+  // Each person is measured and drawn from their own nature alone, whoever else is in the class.
+  claim every place in result.places {
+    who = place.figure.who
+    portrait = Portrait(people[who], age)
+    place.figure == portrait.figure(who)
+      and identical(
+        result.likenesses[who],
+        likeness_of(portrait, place.figure.height_mm, place.is_seated()),
+      )
+  }
 
   portraits = people.map(nature => Portrait(nature, age))
   figures = List.filled_by(portraits.size, who => portraits[who].figure(who))
@@ -55,6 +70,27 @@ pub fn Photograph.new(people: [Nature], age: Age) -> Photograph {
     swaps: seating.swaps,
     caption: lines_of(seating.places),
     frame: frame_round(seating.places),
+    first_try: seating.first_try,
+  }
+}
+
+// Whoever stands behind somebody taller has a note to say that one of the two changed seats.
+pub proof fn keeps_height_order(photograph: Photograph, back: Place, front: Place) {
+  require photograph.places.has(back) and photograph.places.has(front)
+  require back.seat.row > front.seat.row and back.figure.height_mm < front.figure.height_mm
+  claim is_named(photograph.swaps, back) or is_named(photograph.swaps, front)
+}
+
+// Two classes that share a pupil show the same face, so rerolling the others can't change it. Only
+// the legs depend on the seat.
+pub proof fn keeps_features(before: [Nature], after: [Nature], age: Age, was: Place, now: Place) {
+  require Photograph(before, age).places.has(was) and Photograph(after, age).places.has(now)
+  require before[was.figure.who] == after[now.figure.who]
+  claim if was.is_seated() == now.is_seated() {
+    identical(
+      Photograph(before, age).likenesses[was.figure.who],
+      Photograph(after, age).likenesses[now.figure.who],
+    )
   }
 }
 
