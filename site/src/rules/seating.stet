@@ -12,6 +12,7 @@ import ./sight {
 pub data Seating { places: List<Place>, swaps: List<Swap>, first_try: ProofOnly<List<Place>> }
 
 pub fn arrange(figures: [Figure], staging: Staging) -> Seating {
+  proved require figures.all_distinct(figure => figure.who)
   claim is_permutation(result.places.map(place => place.figure), figures)
   claim are_in_order(result.places.map(place => place.seat))
   claim every_face_shows(result.places)
@@ -76,6 +77,7 @@ fn swapped(places: [Place], a: Int, b: Int) -> List<Place> {
 
 // Each swap shows at least one more face, so this ends.
 fn change_seats(edit places: List<Place>) -> List<Swap> {
+  proved require places.all_distinct(place => place.figure.who)
   claim is_permutation(places.map(place => place.figure), (old places).map(place => place.figure))
   claim places.map(place => place.seat) == (old places).map(place => place.seat)
   claim places.map(place => place.books) == (old places).map(place => place.books)
@@ -137,12 +139,36 @@ fn upheaval(a: Place, b: Place) -> (Int, Int) {
 }
 
 fn who_came_into_view(before: [Place], after: [Place]) -> Int {
+  proved require before.all_distinct(place => place.figure.who)
+  proved require covered_count(after) < covered_count(before)
+  claim is_covered_in(before, result) and not is_covered_in(after, result)
+
+  // Only a height or a distance that doesn't fit in an Int could stop it.
+  claim never panics except [Place.y, Place.hides]
+
   still_hidden = hidden_people(after)
-  hidden_people(before).first_where(who => not still_hidden.has(who))
+  were_hidden = hidden_people(before)
+  prove any who in were_hidden { not still_hidden.has(who) } by {
+    if were_hidden.all(who => still_hidden.has(who)) {
+      pigeonhole(were_hidden, who => who, still_hidden)
+    }
+  }
+
+  were_hidden.first_where(who => not still_hidden.has(who))
     else panic("fewer people are hidden than before")
 }
 
+spec fn is_covered_in(places: [Place], who: Int) -> Bool {
+  any at, place in places {
+    place.figure.who == who and is_covered(place, places[at + 1..])
+  }
+}
+
 fn hidden_people(places: [Place]) -> List<Int> {
+  claim every who: Int { result.has(who) == is_covered_in(places, who) }
+  claim result.size == covered_count(places)
+  claim if places.all_distinct(place => place.figure.who) { result.all_distinct(who => who) }
+
   positions(places.size).filter(at => is_hidden(places, at)).map(at => places[at].figure.who)
 }
 

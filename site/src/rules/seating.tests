@@ -44,3 +44,58 @@ test "when everyone has a tall hat, the back row stands on just enough books" {
 }
 
 test "nobody at all needs no seats" { expect arrange([], staging).places.is_empty() }
+
+// With so few heights and hats, there are many ties, and somebody is usually hidden.
+table Hat | height: Int {
+  bare    | 0
+  cap     | 12
+  topper  | 40
+  steeple | 300
+}
+
+type Build = Int where 0 <= it <= 3
+type Crowd = List<(Build, Hat)> where it.size <= 16
+
+fn position_of(places: [Place], who: Int) -> Int {
+  places.find_where(place => place.figure.who == who) else panic("everyone has a place")
+}
+
+test "the notes retell the changes of seat, each made within a row if it could be" (crowd: Crowd) {
+  figures =
+    List.filled_by(crowd.size, who => figure(who, 1200 + crowd[who].0, hat: crowd[who].1.height))
+  seating = arrange(figures, staging)
+  var places = by_height(figures, staging)
+  for swap in seating.swaps {
+    (a, b) = (position_of(places, swap.first), position_of(places, swap.second))
+    changed = swapped(places, a, b)
+    expect is_hidden(places, position_of(places, swap.hidden))
+    expect not is_hidden(changed, position_of(changed, swap.hidden))
+    expect places[a].seat.row == places[b].seat.row or not can_mend_within_a_row(places)
+    places = changed
+  }
+
+  expect places.map(place => place.figure.who) == order(seating)
+}
+
+fn can_mend_within_a_row(places: [Place]) -> Bool {
+  for a, first in places {
+    for b, second in places {
+      if first.seat.row == second.seat.row
+          and hidden_count(swapped(places, a, b)) < hidden_count(places) {
+        return true
+      }
+    }
+  }
+
+  false
+}
+
+test "a tall hat is moved along its row before it's sent to the back" {
+  figures = List.filled_by(6, who => figure(who, 1200 + who, hat: if who == 0 { 40 } else { 0 }))
+  seating = arrange(figures, staging)
+
+  // It hides 3 and 4 from the left of the front row, and only 5 from the right.
+  expect seating.swaps
+    == [Swap { hidden: 3, first: 0, second: 2 }, Swap { hidden: 5, first: 3, second: 0 }]
+  expect order(seating) == [0, 4, 5, 2, 1, 3]
+}

@@ -67,3 +67,10 @@ test "nobody has a seat right behind somebody in the next row" {
   seats = seats_for(each(4..=40), Staging { half_pitch: 10, rise: 70, bench: 50, usual_legs: 100 })
   expect seats.all(back => not seats.any(front => front.row == back.row - 1 and front.x == back.x))
 }
+
+test "no row is left empty, so the caption's names for the rows are right" {
+  people = each(4..=40)
+  seats = seats_for(people, Staging { half_pitch: 10, rise: 70, bench: 50, usual_legs: 100 })
+  rows = Set.of(seats.map(seat => seat.row))
+  expect rows.size == row_count(people) and seats.all(seat => 0 <= seat.row < rows.size)
+}
