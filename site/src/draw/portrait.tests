@@ -1,9 +1,10 @@
 // The seating is proved for figures. These tests tie a figure to the drawing that it stands for.
+import ../rules/sight { Outline }
 import ./curve { Point, segments }
 import ./paint
 
 // Returns points on the edge of the ink, found in another way than `measure` finds them.
-fn ink_of(marks: [Mark]) -> List<Point> {
+pub fn ink_of(marks: [Mark]) -> List<Point> {
   var points = List<Point>()
   for mark in marks {
     pen = mark.width / 2.0
@@ -18,13 +19,15 @@ fn ink_of(marks: [Mark]) -> List<Point> {
   points
 }
 
+pub fn is_within(outline: Outline, point: Point) -> Bool {
+  outline.columns.any(it => F64(it.left) <= point.x <= F64(it.right) and -point.y <= F64(it.top))
+}
+
 test "a figure's outline holds all of its drawing" (nature: Nature, age: Age, is_seated: Bool) {
   set_time_limit(120s)
   portrait = Portrait(nature, age)
-  outline = portrait.figure(0).outline.columns
-  for point in ink_of(portrait.marks(is_seated)) {
-    expect outline.any(it => F64(it.left) <= point.x <= F64(it.right) and -point.y <= F64(it.top))
-  }
+  outline = portrait.figure(0).outline
+  for point in ink_of(portrait.marks(is_seated)) { expect is_within(outline, point) }
 }
 
 test "a figure's face holds the eyes and the mouth that are drawn" (nature: Nature, age: Age) {
@@ -36,6 +39,29 @@ test "a figure's face holds the eyes and the mouth that are drawn" (nature: Natu
   for point in ink_of(portrait.eyes_and_mouth) {
     expect F64(face.left) <= point.x <= F64(face.right)
     expect F64(face.bottom) <= -point.y <= F64(face.top)
+  }
+}
+
+test "nothing of their own is painted over the eyes and mouth, but for clear glasses" (
+  nature: Nature,
+  age: Age,
+) {
+  portrait = Portrait(nature, age)
+  marks = portrait.marks(false)
+  glasses = if portrait.body.head.looks.has_glasses { 8 } else { 0 }
+  expect marks[..marks.size - glasses].ends_with(portrait.eyes_and_mouth)
+  expect marks[marks.size - glasses..].all(
+    mark => mark.width < 2.0 and (mark.fill is none or mark.opacity < 0.2)
+  )
+}
+
+test "whoever is measured as taller is drawn taller" (first: Nature, second: Nature, age: Age) {
+  set_time_limit(120s)
+  [shorter, taller] = [Portrait(first, age), Portrait(second, age)].sorted_by(
+    it => it.figure(0).height_mm
+  ) else panic("there are two")
+  if shorter.figure(0).height_mm < taller.figure(0).height_mm {
+    expect shorter.body.legs - shorter.body.eye_y < taller.body.legs - taller.body.eye_y
   }
 }
 
