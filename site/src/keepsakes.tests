@@ -1,4 +1,8 @@
+import ./draw/curve { Point, Segment, at }
+import ./draw/portrait { Portrait }
+import ./life/years { Age }
 import ./rules/class { Class }
+import ./yearbook { unruly_book }
 
 fn photograph_of(book: Yearbook) -> Photograph {
   Photograph(book.class.pupils.map(pupil => pupil.nature), 30)
@@ -26,4 +30,156 @@ test "long names wrap without losing their order, and can't break the file" {
   numbers = lines.join(" ").replace(",", "").words().list().filter_map(word => word.to_int())
   expect numbers == photograph.places.map(place => place.figure.who)
   expect mounted_print(book, photograph).contains(">Smith &amp; &lt;Jones&gt;, 1977<")
+}
+
+// The tests below read the file as a drawing program would, and take no measurement on trust.
+
+// As in the file, y runs down.
+data Area { left: F64, right: F64, top: F64, bottom: F64 }
+
+// One <path>, with small areas that together hold its edge.
+data Painted { path: Text, edge: List<Area> }
+
+// Returns the text between `start` and the next `end`.
+fn between(text: Str, start: Str, end: Str) -> Str {
+  rest = text.cut_text(start).1 else panic("there's no {start}")
+  rest.cut_text(end).0
+}
+
+fn numbers_in(text: Str) -> List<F64> {
+  text.words().list().map(word => word.to_float() else panic("{word} isn't a number"))
+}
+
+// Returns each group's paths, in the order in which they're painted.
+fn groups_in(file: Str) -> List<List<Painted>> {
+  file.split_text("<g ").list()[1..].map(group => {
+    [x, y] = numbers_in(between(group, "transform='translate(", ")")) else panic("it has two")
+    [scale] = numbers_in(between(group, ") scale(", ")'")) else panic("it has one")
+    group.split_text("<path").list()[1..].map(tag => {
+      path = between(tag, " d='", "'")
+      pen = numbers_in(between(tag, " stroke-width='", "'"))[0] * scale / 2.0
+      Painted { path, edge: curves_in(path, at(x, y), scale).flat_map(it => areas_along(it, pen)) }
+    })
+  })
+}
+
+fn curves_in(path: Str, origin: Point, scale: F64) -> List<Segment> {
+  var curves = List<Segment>(), start = origin
+  for index, step in path.replace("M", "").replace("Z", "").replace("L", "C").split('C').list() {
+    points = numbers_in(step).chunks(2).map(it => origin.moved(it[0] * scale, it[1] * scale))
+    end = points[points.size - 1]
+    if index > 0 {
+      (pull, push) = if points.size == 3 { (points[0], points[1]) } else { (start, end) }
+      curves.push(Segment { start, pull, push, end })
+    }
+
+    start = end
+  }
+
+  curves
+}
+
+fn areas_along(curve: Segment, pen: F64) -> List<Area> {
+  steps = (curve.start.distance_to(curve.end) / 3.0).to_int_clamped(2, 40)
+  List.filled_by(steps, step => {
+    (from, to) = (curve.point(F64(step) / F64(steps)), curve.point(F64(step + 1) / F64(steps)))
+    Area {
+      left: min(from.x, to.x) - pen,
+      right: max(from.x, to.x) + pen,
+      top: min(from.y, to.y) - pen,
+      bottom: max(from.y, to.y) + pen,
+    }
+  })
+}
+
+fn area_round(paths: [Painted]) -> Area {
+  var all = paths[0].edge[0]
+  for it in paths.flat_map(path => path.edge) {
+    all = Area {
+      left: min(all.left, it.left),
+      right: max(all.right, it.right),
+      top: min(all.top, it.top),
+      bottom: max(all.bottom, it.bottom),
+    }
+  }
+
+  all
+}
+
+// A shape that covers any of a face has some of its edge on that face or straight above it.
+fn Area.reaches(self, face: Area) -> Bool {
+  @left < face.right and face.left < @right and @top < face.bottom
+}
+
+// Expects each pupil's own eyes and mouth to be in the file once, in the picture and uncovered.
+fn expect_every_face(book: Yearbook, age: Age) -> Photograph {
+  photograph = Photograph(book.class.pupils.map(pupil => pupil.nature), age)
+  file = mounted_print(book, photograph)
+  groups = groups_in(file)
+  wholes = groups.map(group => area_round(group))
+  [left, top, width, height] =
+    numbers_in(between(file, "height='900' viewBox='", "'")) else panic("a viewBox has four")
+  for pupil in book.class.pupils {
+    paths = strokes(Portrait(pupil.nature, age).eyes_and_mouth).map(it => it.path)
+    found = List
+      .filled_by(groups.size, it => it)
+      .filter(it => paths.all(path => groups[it].any(painted => painted.path == path)))
+    [own] = found else panic("{pupil.name} is in the file {found.size} times")
+    face = area_round(groups[own].filter(painted => paths.has(painted.path)))
+    expect left < face.left and face.right < left + width
+    expect top < face.top and face.bottom < top + height
+    for later in own + 1..groups.size {
+      if not wholes[later].reaches(face) { continue }
+      expect not groups[later].any(painted => painted.edge.any(it => it.reaches(face)))
+    }
+  }
+
+  photograph
+}
+
+test "in a saved photograph, nothing covers the faces of those who were raised or moved" {
+  set_time_limit(120s)
+  photograph = expect_every_face(unruly_book(40, 6), 7)
+  expect photograph.swaps.size > 0 and photograph.places.count(place => place.books > 0) > 1
+}
+
+test "nothing covers a face in the saved photograph of a small class" (luck: u32, age: Age) {
+  set_time_limit(120s)
+  _ = expect_every_face(unruly_book(6, luck), age)
+}
+
+test "a saved photograph has each person at their proved place, with their books and no more" {
+  set_time_limit(120s)
+  book = unruly_book(40, 6)
+  photograph = Photograph(book.class.pupils.map(pupil => pupil.nature), 7)
+  scenery = Scenery(photograph)
+  var expected: List<(Text, List<Stroke>)> = [("0 0", scenery.behind)]
+  for index, place in photograph.places {
+    if place.is_seated() and not photograph.places[index - 1].is_seated() {
+      expected.push(("0 0", scenery.bench))
+    }
+
+    person = strokes(books(place)) + photograph.likenesses[place.figure.who].strokes
+    expected.push(("{place.seat.x} {-place.y()}", person))
+  }
+
+  expected.push(("0 0", scenery.slate))
+  groups = mounted_print(book, photograph).split_text("<g ").list()[1..]
+  expect groups.map(group => Text(between(group, "translate(", ")"))) == expected.map(it => it.0)
+  for index, group in groups {
+    paths = group.split_text("<path").list()[1..].map(tag => Text(between(tag, " d='", "'")))
+    expect paths == expected[index].1.map(it => it.path)
+  }
+}
+
+test "a saved caption names the rows from the back, each from the left, by who is drawn there" {
+  set_time_limit(120s)
+  book = unruly_book(15, 0)
+  photograph = Photograph(book.class.pupils.map(pupil => pupil.nature), 7)
+  for (row, title) in [(2, "Back row"), (1, "Middle row"), (0, "Front row")] {
+    places = photograph.places.filter(place => place.seat.row == row).sorted_by(it => it.seat.x)
+    names = places.map(place => Text(book.class.pupils[place.figure.who].name)).join(", ")
+    expect mounted_print(book, photograph)
+      .contains("y='{1112 - 36 * row}' font-size='24'>{title}, from left: {names}<")
+  }
 }
