@@ -1,5 +1,5 @@
 import json
-import test_tabs { BrowserTab, css }
+import test_tabs { BrowserTab, css, open_blank_tab }
 import ../draw/ink { strokes }
 import ../draw/portrait { Portrait }
 import ../life/years { Age }
@@ -11,6 +11,14 @@ pub fn names(tab: BrowserTab) -> List<Text> { tab.texts(css("figcaption .name"))
 pub fn saved_book(tab: BrowserTab) -> Yearbook {
   text = tab.stored(:local, "yearbook") else return Yearbook()
   json.try_decode<Yearbook>(text) else panic("what the page saves can be read")
+}
+
+// Opens the page as if she had saved this book.
+pub fn open_with(book: Yearbook) -> BrowserTab {
+  tab = open_blank_tab()
+  tab.store(:local, "yearbook", json.encode(book))
+  tab.visit("/")
+  tab
 }
 
 // Returns the name of somebody in the first class, by their position on its register.
