@@ -33,9 +33,13 @@ fn forget_history() {
   @last_control = none
 }
 
+// Word of another tab's save can come late. A change that began from the older book would erase it.
+fn catch_up() { @saved.read_again() }
+
 fn new_luck() -> u32 { u32(Random.below(1 << 32)) }
 
 fn change(make_change: fn(edit Yearbook), control: Control? = none) {
+  catch_up()
   var changed = copy @book
   make_change(edit changed)
   if changed == @book { return }
@@ -45,12 +49,14 @@ fn change(make_change: fn(edit Yearbook), control: Control? = none) {
 }
 
 pub fn undo_change() {
+  catch_up()
   var earlier = copy @book
   if @history.undo(edit earlier) { @saved.set(earlier) }
   @last_control = none
 }
 
 pub fn redo_change() {
+  catch_up()
   var later = copy @book
   if @history.redo(edit later) { @saved.set(later) }
   @last_control = none
@@ -63,6 +69,7 @@ pub fn reroll_unlocked() {
 
 // Each size is worked out from where the slider began, so sliding back brings the same people back.
 pub fn resize(size: ClassSize) {
+  catch_up()
   if @last_control != :size {
     @resizing = Resizing { class: @book.class, luck: new_luck() }
   }
@@ -96,6 +103,7 @@ pub fn set_locked(id: Int, is_locked: Bool) { change(it => it.class.set_locked(i
 
 // Returns why the name was refused, if it was.
 pub fn rename(id: Int, name: Str) -> Refusal? {
+  catch_up()
   var class = copy @book.class
   class.rename(id, name) catch refusal { return refusal }
   change(it => it.class = class)
