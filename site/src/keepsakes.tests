@@ -1,4 +1,5 @@
 import ./draw/curve { Point, Segment, at }
+import ./draw/paint { rgb }
 import ./draw/portrait { Portrait }
 import ./life/years { Age }
 import ./rules/class { Class }
@@ -169,7 +170,25 @@ test "a saved photograph has each person at their proved place, with their books
   for index, group in groups {
     paths = group.split_text("<path").list()[1..].map(tag => Text(between(tag, " d='", "'")))
     expect paths == expected[index].1.map(it => it.path)
+
+    // A path's lengths are in tenths.
+    expect between(group, ") scale(", ")'") == "0.1"
   }
+}
+
+test "a saved mark keeps its colors and its width" {
+  mark = ink.line([at(0.0, 0.0), at(1.0, 0.0)], rgb(0x0a80ff), 1.5, opacity: 0.25)
+  expect path(strokes([mark])[0])
+    .text()
+    .ends_with("fill='none' stroke='#0a80ff' stroke-width='15' opacity='0.25'/>")
+}
+
+test "the only words in a saved picture are on the slate" {
+  book = Yearbook { class: Class(4, 2) }
+  picture = Text(between(mounted_print(book, photograph_of(book)), "<svg x=", "</svg>"))
+  chalk = picture.split_text("<text y='").list()[1..]
+  expect chalk.map(it => Text(between(it, ">", "<"))) == ["Age 30", "1977"]
+  expect chalk.all(it => slate_y - 10.0 < numbers_in(it.cut_text("'").0)[0] < slate_y + 20.0)
 }
 
 test "a saved caption names the rows from the back, each from the left, by who is drawn there" {

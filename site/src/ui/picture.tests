@@ -139,3 +139,24 @@ test "so is each page of the album, with its own caption" {
     }
   }
 }
+
+test "each mark of a person is painted in its own colors and width" {
+  set_time_limit(120s)
+  book = unruly_book(4, 0)
+  photograph = photograph_of(book, 7)
+  tab = open_with(book)
+  person = ".person[data-tip=\"{book.class.pupils[1].name}\"] > :nth-child(2)"
+  for at, it in photograph.likenesses[1].strokes {
+    path = css("{person} > :nth-child({at + 1})")
+    drawn = ["d", "fill", "stroke", "stroke-width", "opacity"].map(
+      name => tab.attribute(path, name) else ""
+    )
+    expect drawn == [
+      it.path,
+      "#{it.fill.rgba.hex(8)}",
+      "#{it.stroke.rgba.hex(8)}",
+      "{it.width}",
+      "{it.opacity}",
+    ]
+  }
+}
