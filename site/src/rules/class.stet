@@ -25,6 +25,9 @@ pub table Intake.admits(self, sex: Sex) -> Bool {
   _      | _     => true
 }
 
+expect Intake.all.map(it => [it.admits(:girl), it.admits(:boy)])
+  == [[true, false], [true, true], [false, true]]
+
 pub type Class {
   pub readonly pupils: List<Pupil>,
   pub readonly ranges: Ranges = Ranges {},

@@ -40,12 +40,14 @@ fn by_height(figures: [Figure], staging: Staging) -> List<Place> {
   var places =
     List.filled_by(seats.size, at => Place { figure: tallest_first[at], seat: seats[at] })
   for a in 0..places.size {
+    invariant is_permutation(places.map(place => place.figure), tallest_first)
     invariant is_by_height(places)
     invariant every done in 0..a {
       every later in done + 1..places.size { is_in_turn(places[done], places[later]) }
     }
 
     for b in a + 1..places.size {
+      invariant is_permutation(places.map(place => place.figure), tallest_first)
       invariant is_by_height(places)
       invariant every done in 0..a {
         every later in done + 1..places.size { is_in_turn(places[done], places[later]) }
