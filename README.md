@@ -30,38 +30,66 @@ The tallest go at the back, and each row follows the register. If that hides any
 people change seats, within a row if they can. When no exchange of two seats would show another face,
 whoever is still hidden is put on a pile of books. A note under the photograph says what was done.
 
-**Proved,** for every class and age (site/src/photograph.stet and site/src/rules/):
+**Proved of every photograph,** for any class and age (site/src/photograph.stet and rules/):
 
-- Everyone has exactly one place in a photograph.
+- Everyone has exactly one place in it.
 - The caption has those same places, a row at a time from the back, and each row from left to right.
 - No point of anyone's measured eyes and mouth is inside the measured outline of somebody who's
-  painted after them, or outside the frame.
-- If seating by height hides nobody, then nobody is moved or raised, and nobody is taller than anyone
-  in a row behind. Otherwise, the changing of seats only stops when nobody is hidden or no exchange
-  of two would help.
-- A reroll leaves the whole record of every other pupil as it was, and of anyone who's locked.
-- Changing the size, the intake or a range never changes or removes a locked pupil.
-- No two pupils have exactly the same name.
+  painted after them, or outside the frame. Somebody counts as hidden only if such a point is covered.
+- People are first seated by height, with each row in the order of the register. If that hides
+  nobody, then nobody is moved or raised.
+- Anyone who's moved from that seat is in the photograph's list of exchanges. So if somebody is
+  behind a taller person, one of the two is in that list.
+- Books are only used once no exchange of two seats would leave fewer faces hidden. With one book
+  fewer, their owner would be hidden.
+- Each person's measurements and drawing come from their own seed, sex and ranges, the age, and
+  whether they sit or stand. Nothing else about the class can change them.
+- Taking the photograph always comes to an end.
 
-The proofs are about calls that return. That the seating always finishes is only tested.
+**Proved of the class** (rules/class.stet):
+
+- It has from 4 to 40 pupils, and no two have exactly the same name.
+- A reroll leaves the whole record of every other pupil as it was, and of anyone who's locked.
+- Changing the size, the intake or a range never changes or removes a locked pupil. For the rest,
+  moving a range changes that one range and nothing else.
+- Locking changes only that pupil's lock. Renaming or writing a note changes only their name or
+  notes, and their lock. A name is refused exactly when, with its spaces tidied, it's blank, too long
+  or somebody else's.
+
+**Where the proofs stop.** They're about measurements and lists, and none says what's on the screen
+or in a file. They're about calls that return: coming to an end includes a panic, as on a number too
+large for an Int, and sets no limit on time. Those about the class are each about one change, and
+not about which changes the page asks for.
+
+**Checked at run time:** a saved class is checked as it's read. If it has too few or too many
+pupils, or lists somebody twice, the page opens on the first class, and puts the old text aside in
+the browser's storage as `yearbook.unread`.
 
 **Only tested:**
 
-- That the measurements hold what's drawn, and that the bench and the slate stay below every face.
-- That a record which is unchanged gives an unchanged drawing, and that a reroll gives a new face.
-- That features stay within their ranges, and that aging only goes one way.
-- The page itself: that it paints and names people in the proved order, and its controls, saving,
-  Undo and files.
+- That the measurements hold what's drawn, that the books and the padlock stay within their owner's
+  outline, and that the bench, the slate and a person's own hair cover no face.
+- That the screen, the album and a saved SVG paint each person at their proved place, in the proved
+  order and over the right name. The tests read these back, for classes in which people are on books.
+- That exchanges are made within a row if they can be, that the note under the photograph tells of
+  them truly, and that no row is empty.
+- That a saved pupil keeps the face, the aging and the story that they had in the first release. A
+  save holds only seeds, so yearbook.tests pins 900 drawings, 100 lives and 1,000 stories.
+- That a reroll gives a new face, that features stay within their ranges, and that aging only goes
+  one way.
+- The tidying of a name's spaces, and whom each intake admits.
+- The page's controls, saving, Undo and files. That includes mixed runs of steps, which must leave
+  locked pupils alone, and a lock that another tab has only just saved.
 
 The rules are about a photograph at rest. People glide to new seats for a fifth of a second, and may
-pass in front of each other. A reroll can move other people's seats, though not their features.
-A saved class holds seeds, so changing how a seed becomes a face would change saved faces too.
+pass in front of each other. A reroll can move other people's seats, though not their features. A
+browser has no lock on its storage, so if two tabs save at the very same moment, one change may be lost.
 
 ## The code
 
 | In site/src | |
 |-|-|
-| rules/ | The class, the seating, the caption and the frame, with their claims |
+| rules/ | The class, the seating, the caption and the frame, with their claims. fairness.stet says what the seating may do |
 | life/ | Genes, aging, haircuts, clothes, poses and stories, as plain data |
 | draw/ | Turns those into curves, and measures them |
 | photograph.stet | Puts the three together |
