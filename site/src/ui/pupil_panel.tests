@@ -131,3 +131,12 @@ test "each of the card's nine portraits is this pupil at its own age" {
     expect drawn == last_mark(7, reunion.age)
   }
 }
+
+test "a pupil whom she names and then sets out to lock outlasts a reroll" {
+  tab = open_tab("/")
+  tab.click(name_of(0))
+  tab.type("Name", "Jane Eyre")
+  if tab.is_visible("Lock") { tab.click("Lock") }
+  tab.click(css(".toolbar .primary"))
+  expect names(tab).has("Jane Eyre")
+}
