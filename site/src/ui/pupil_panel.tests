@@ -1,6 +1,8 @@
 import test_tabs { BrowserTab, css, open_tab }
 import ../life/aging
-import ./helpers { last_mark, name_of, names, saved_book }
+import ../rules/class { Class }
+import ../yearbook { Yearbook }
+import ./helpers { last_mark, name_of, names, open_with, saved_book }
 
 with test_tabs
 
@@ -139,4 +141,27 @@ test "a pupil whom she names and then sets out to lock outlasts a reroll" {
   if tab.is_visible("Lock") { tab.click("Lock") }
   tab.click(css(".toolbar .primary"))
   expect names(tab).has("Jane Eyre")
+}
+
+// A field hears that she has left it between her aiming at a button and the button's press.
+test "whatever she has just typed, a lock button does what it said it would" {
+  set_time_limit(120s)
+  tab = open_with(Yearbook { class: Class(4, 1) })
+  pupil = saved_book(tab).class.pupils[0]
+  tab.click("Faces")
+  tab.click(pupil.name)
+  tab.type(each("Name", "Your notes"), each("Pip", ""))
+  says_lock = tab.is_visible("Lock")
+  tab.click(css(each(".choices button:first-child", ".faces li:first-child .icon:first-child")))
+  expect saved_book(tab).class.pupils[0].is_locked == says_lock
+}
+
+test "a pupil whom she's writing about is safe from a reroll, even if the name is refused" {
+  set_time_limit(120s)
+  tab = open_with(Yearbook { class: Class(4, 1) })
+  pupils = saved_book(tab).class.pupils
+  tab.click(pupils[0].name)
+  tab.type(each("Name", "Your notes"), each("Pip", "Pip".repeat(11), Text(pupils[1].name)))
+  tab.click(css(".toolbar .primary"))
+  expect saved_book(tab).class.pupils[0].nature == pupils[0].nature
 }
