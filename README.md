@@ -17,7 +17,7 @@ It's written in Stet, whose pages are experimental. It has only been tried in Ch
 - **Set the size** (4 to 40) **and the range of features.** Moving a range changes the unlocked faces
   as you watch. Within their ranges, hair and eyes tend to suit the skin, so they shift with it.
 - **Pick a face or a name** to see that person's whole life and three lines of their story. Lock them
-  (L), reroll them (R), rename them or keep notes. Renaming or writing a note locks them.
+  (L), reroll them (R), rename them or keep notes. Typing a name or a note locks them.
 - **Faces** is a contact sheet, for locking and rerolling quickly. **Album** has the nine photographs
   together, and can follow one person through them.
 - **Save** gives the photograph as an SVG file or the cast as text, or prints the album. The class is

@@ -215,6 +215,13 @@ pub fn Class.rename(edit self, id: Int, typed: Str) {
   @pupils[at] = Pupil { ..@pupils[at], name, is_locked: true }
 }
 
+// Returns why `rename` would refuse this name, if it would.
+pub fn Class.refusal_of(self, id: Int, typed: Str) -> Refusal? {
+  var trial = copy self
+  trial.rename(id, typed) catch refusal { return refusal }
+  none
+}
+
 fn tidied(typed: Str) -> Text { unicode.words(typed).join(" ") }
 
 pub fn Class.set_notes(edit self, id: Int, notes: Str) {

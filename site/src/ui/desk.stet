@@ -2,13 +2,13 @@
 import storage
 import extra/undo
 import ../photograph { Photograph }
-import ../rules/class { Class, ClassSize, Intake, Refusal }
+import ../rules/class { Class, ClassSize, Intake }
 import ../rules/ranges { Feature, Span }
 import ../yearbook { Year, Yearbook }
 import ./year
 
 // A run of changes by one slider or field is a single step for Undo.
-type Control = size | range(Feature) | school | first_year | notes(id: Int)
+type Control = size | range(Feature) | school | first_year | name(id: Int) | notes(id: Int)
 
 // How things stood when the size slider began to move.
 data Resizing { class: Class, luck: u32 }
@@ -101,13 +101,15 @@ pub fn reroll(id: Int) {
 
 pub fn set_locked(id: Int, is_locked: Bool) { change(it => it.class.set_locked(id, is_locked)) }
 
-// Returns why the name was refused, if it was.
-pub fn rename(id: Int, name: Str) -> Refusal? {
-  catch_up()
-  var class = copy @book.class
-  class.rename(id, name) catch refusal { return refusal }
-  change(it => it.class = class)
-  none
+// The first key locks them. If that waited until she left the field, a press on Lock would unlock.
+pub fn begin_name(id: Int) {
+  change(it => it.class.set_locked(id, true), control: :name(id))
+}
+
+// A name that's refused changes nothing, and the card is already saying why.
+pub fn rename(id: Int, name: Str) {
+  change(it => it.class.rename(id, name) catch _ {}, control: :name(id))
+  @last_control = none
 }
 
 pub fn set_notes(id: Int, notes: Str) {

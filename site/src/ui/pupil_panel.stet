@@ -2,7 +2,6 @@ import icons { Icon }
 import ../life/story { story_of }
 import ../life/years { Reunion, reunion_of }
 import ../remarks { whereabouts }
-import ../rules/class { Refusal }
 import ../rules/pupil { Pupil }
 import ./bust { Bust }
 import ./desk
@@ -62,15 +61,17 @@ pub view PupilPanel(pupil: Pupil) {
 
 view NameField(pupil: Pupil) {
   var draft: Text = pupil.name
-  var refusal: Refusal? = none
   live name = pupil.name
+
+  // This shows as she types. If it came when she left the field, it would move the button that she
+  // was pressing.
+  live refusal = desk.book.class.refusal_of(pupil.id, @draft)
 
   // A reroll or an Undo changes the name from outside the field.
   task follow_name {
     restart on @name
 
     @draft = @name
-    @refusal = none
   }
 
   <input
@@ -79,7 +80,8 @@ view NameField(pupil: Pupil) {
     aria-invalid={@refusal is not none}
     spellcheck="false"
     value={edit @draft}
-    on.change={@refusal = desk.rename(pupil.id, @draft)}
+    on.input={desk.begin_name(pupil.id)}
+    on.change={desk.rename(pupil.id, @draft)}
   />
   if @refusal is some(refusal) { <p class="danger" role="alert">{refusal.reason}</p> }
 }

@@ -67,6 +67,8 @@ test "a new name reaches the caption, and locks its owner" {
   tab.press("enter")
   expect names(tab).has("Jane Eyre") and not names(tab).has(name_of(0))
   expect tab.value("Name") == "Jane Eyre" and tab.is_visible("Unlock")
+  tab.click("Undo")
+  expect tab.value("Name") == name_of(0) and tab.is_visible("Lock") and tab.is_disabled("Undo")
 }
 
 test "a name that's taken or blank is refused, and doesn't follow her to the next pupil" {
