@@ -1,4 +1,5 @@
 // The seating is proved for figures. These tests tie a figure to the drawing that it stands for.
+import ../rules/ranges { Feature, Ranges, Span }
 import ../rules/sight { Outline }
 import ./curve { Point, segments }
 import ./paint
@@ -30,16 +31,28 @@ test "a figure's outline holds all of its drawing" (nature: Nature, age: Age, is
   for point in ink_of(portrait.marks(is_seated)) { expect is_within(outline, point) }
 }
 
-test "a figure's face holds the eyes and the mouth that are drawn" (nature: Nature, age: Age) {
-  set_time_limit(120s)
+fn expect_face_measured(nature: Nature, age: Age) {
   portrait = Portrait(nature, age)
   face = portrait.figure(0).face
   expect portrait.eyes_and_mouth.all(mark => portrait.upper_half.has(mark))
-  expect 36 < face.right - face.left < 62 and 20 < face.top - face.bottom < 56
+
+  // The closest-set eyes are 31 from corner to corner, and the pen and the slack add 3.
+  expect 34 <= face.right - face.left < 62 and 20 < face.top - face.bottom < 56
   for point in ink_of(portrait.eyes_and_mouth) {
     expect F64(face.left) <= point.x <= F64(face.right)
     expect F64(face.bottom) <= -point.y <= F64(face.top)
   }
+}
+
+test "a figure's face holds the eyes and the mouth that are drawn" (nature: Nature, age: Age) {
+  set_time_limit(120s)
+  expect_face_measured(nature, age)
+}
+
+test "so does that of a child with the narrowest of heads" {
+  var least = Ranges {}
+  for feature in Feature.all { least.set(feature, Span { high: 0 }) }
+  expect_face_measured(Nature { seed: 3043125051, sex: :boy, ranges: least }, 10)
 }
 
 test "nothing of their own is painted over the eyes and mouth, but for clear glasses" (
