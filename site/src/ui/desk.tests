@@ -133,3 +133,15 @@ test "when the browser can't save, each change still builds on the last" {
   expect names(tab).has("P1") and names(tab).has("P2") and not names(tab).has(pupils[2].name)
   expect saved_book(tab).class.pupils == pupils
 }
+
+test "Undo brings back a note that she deleted on a later visit" {
+  tab = open_with(Yearbook { class: Class(4, 1) })
+  name = saved_book(tab).class.pupils[0].name
+  tab.click(name)
+  tab.type("Your notes", "The narrator?")
+  tab.click("Back to the class")
+  tab.click(name)
+  tab.type("Your notes", "")
+  tab.click("Undo")
+  expect tab.value("Your notes") == "The narrator?"
+}
