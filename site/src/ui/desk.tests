@@ -145,3 +145,65 @@ test "Undo brings back a note that she deleted on a later visit" {
   tab.click("Undo")
   expect tab.value("Your notes") == "The narrator?"
 }
+
+// Returns each book that Undo goes back through.
+fn undo_all(tab: BrowserTab) -> List<Yearbook> {
+  var earlier = List<Yearbook>()
+  while tab.is_enabled("Undo") {
+    tab.click("Undo")
+    earlier.push(saved_book(tab))
+  }
+
+  earlier
+}
+
+test "Undo goes back through everything that she stopped at, with any control" {
+  set_time_limit(120s)
+  tab = open_with(Yearbook { class: Class(4, 1) })
+  (control, values) = each(
+    ("Class size", ["7", "5", "6"]),
+    ("Skin, from", ["20", "60", "40"]),
+    ("School", ["St Ann", "St Anne", ""]),
+    ("First year", ["1900", "1910", "1920"]),
+    ("Name", ["Pip", "Pippa", "Jo"]),
+    ("Your notes", ["Did", "Did it.", ""]),
+  )
+
+  if control == "Name" or control == "Your notes" { tab.click(names(tab)[0]) }
+  var stops = List<Yearbook>()
+  for value in values {
+    stops.push(saved_book(tab))
+    tab.type(control, value)
+    tab.click("Age 30: The first reunion")
+  }
+
+  earlier = undo_all(tab)
+  expect stops.map(stop => earlier.has(stop)) == [true, true, true]
+}
+
+test "Undo brings back what she wiped out without leaving the field" {
+  tab = open_with(Yearbook { class: Class(4, 1) })
+  field = each("School", "Your notes")
+  if field == "Your notes" { tab.click(names(tab)[0]) }
+  tab.type(field, "St Ann")
+  written = saved_book(tab)
+  tab.type(field, each("", "x", "Something longer"))
+  expect undo_all(tab).has(written)
+}
+
+test "each drag of a slider is one step for Undo" {
+  set_time_limit(120s)
+  tab = open_with(Yearbook { class: Class(4, 1) })
+  slider = each("Class size", "Skin, from")
+  var stops = List<Yearbook>()
+  for (from, to) in [(8.0, 60.0), (60.0, 120.0)] {
+    stops.push(saved_book(tab))
+    tab.point_at(slider, from, 8.0)
+    tab.pointer_down()
+    tab.point_at(slider, (from + to) / 2.0, 8.0)
+    tab.point_at(slider, to, 8.0)
+    tab.pointer_up()
+  }
+
+  expect undo_all(tab) == stops.reversed()
+}
