@@ -2,6 +2,7 @@ import widgets/tabs
 import widgets/tooltips
 import ./ui/album { Album }
 import ./ui/class_panel { ClassPanel }
+import ./ui/desk
 import ./ui/faces { Faces }
 import ./ui/keys
 import ./ui/one_photograph { OnePhotograph }
@@ -27,7 +28,7 @@ action print_album() {
 }
 
 view Page() {
-  <div class="desk light" on.keydown={keys.press(event)}>
+  <div class="desk light" on.keydown={keys.press(event)} on.change={desk.end_step()} on.focusin={desk.end_step()}>
     <header>
       <h1>"The Class Photograph"</h1>
       <tabs.Tabs

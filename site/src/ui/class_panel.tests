@@ -14,7 +14,10 @@ test "sliding the size down and back up brings the same people back" {
   larger = names(tab)
   expect larger.size == 30 and before.all(name => larger.has(name))
   tab.click("Undo")
+  expect names(tab).size == 9
+  tab.click("Undo")
   expect names(tab) == before and tab.is_disabled("Undo")
+  tab.click("Redo")
   tab.click("Redo")
   expect names(tab) == larger
 }
@@ -33,6 +36,8 @@ test "a range changes the same people, and Undo puts its slider back" {
 
   tab.click("Undo")
   expect tab.value("Curl, to") == "100" and tab.value("Skin, from") == "80"
+  tab.click("Undo")
+  expect tab.value("Skin, from") == "50"
   tab.click("Undo")
   expect tab.value("Skin, from") == "0" and tab.is_disabled("Undo")
 }

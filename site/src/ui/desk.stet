@@ -5,16 +5,24 @@ import ../photograph { Photograph }
 import ../rules/class { Class, ClassSize, Intake }
 import ../rules/ranges { Feature, Span }
 import ../yearbook { Year, Yearbook }
+import ./typing { Edit, edit_between }
 import ./year
 
-// A run of changes by one slider or field is a single step for Undo.
-type Control = size | range(Feature) | school | first_year | name(id: Int) | notes(id: Int)
+// A run of changes by one slider or field is a single step for Undo, until `end_step`. Adding text
+// and erasing it are separate runs, so that Undo can bring back what was erased.
+type Control =
+  | size
+  | range(Feature)
+  | school(Edit)
+  | name(id: Int)
+  | notes(id: Int, edit_made: Edit)
 
 // How things stood when the size slider began to move.
 data Resizing { class: Class, luck: u32 }
 
 var history = undo.History<Yearbook>.new(max_steps: 200)
 var last_control: Control? = none
+var is_step_over = false
 var resizing: Resizing? = none
 
 live saved = storage.slot("yearbook", Yearbook(), on.outside_change: forget_history())
@@ -43,9 +51,20 @@ fn change(make_change: fn(edit Yearbook), control: Control? = none) {
   var changed = copy @book
   make_change(edit changed)
   if changed == @book { return }
-  if control is none or control != @last_control { @history.record(@book) }
+  if control is none or control != @last_control or @is_step_over { @history.record(@book) }
   @last_control = control
+  @is_step_over = false
   @saved.set(changed)
+}
+
+// She has let go of a slider or left a field, so Undo should be able to come back to here.
+pub fn end_step() { @is_step_over = true }
+
+// Text that's typed over is gone at once, so that's always a step of its own.
+fn classify_edit(before: Str, after: Str) -> Edit {
+  made = edit_between(before, after)
+  if made == :replaced { end_step() }
+  made
 }
 
 pub fn undo_change() {
@@ -90,9 +109,11 @@ pub fn set_range(feature: Feature, span: Span) {
   change(it => it.class.set_range(feature, span), control: :range(feature))
 }
 
-pub fn set_school(name: Str) { change(it => it.school = name, control: :school) }
+pub fn set_school(name: Str) {
+  change(it => it.school = name, control: :school(classify_edit(@book.school, name)))
+}
 
-pub fn set_first_year(first: Year) { change(it => it.first_year = first, control: :first_year) }
+pub fn set_first_year(first: Year) { change(it => it.first_year = first) }
 
 pub fn reroll(id: Int) {
   luck = new_luck()
@@ -109,9 +130,10 @@ pub fn begin_name(id: Int) {
 // A name that's refused changes nothing, and the card is already saying why.
 pub fn rename(id: Int, name: Str) {
   change(it => it.class.rename(id, name) catch _ {}, control: :name(id))
-  @last_control = none
 }
 
 pub fn set_notes(id: Int, notes: Str) {
-  change(it => it.class.set_notes(id, notes), control: :notes(id))
+  pupil = @book.class.pupils.first_where(it => it.id == id) else return
+  made = classify_edit(pupil.notes, notes)
+  change(it => it.class.set_notes(id, notes), control: :notes(id, made))
 }
