@@ -202,3 +202,16 @@ test "a saved caption names the rows from the back, each from the left, by who i
       .contains("y='{1112 - 36 * row}' font-size='24'>{title}, from left: {names}<")
   }
 }
+
+test "two names in Hebrew are saved in the order in which their owners sit" {
+  var book = Yearbook { class: Class(4, 2) }
+  for id, name in ["אבי", "בן", "גד", "דן"] { book.class.rename(id, name) }
+  photograph = photograph_of(book)
+  [left, right] = photograph.caption[1].places.map(
+    place => Text(book.class.pupils[place.figure.who].name)
+  ) else panic("two sit")
+
+  // With only a comma and a space between them, they'd be one run of text that goes right to left.
+  file = mounted_print(book, photograph)
+  expect file.contains(left) and file.contains(right) and not file.contains("{left}, {right}")
+}
