@@ -2,6 +2,7 @@ import ./draw/curve { Point, Segment, at }
 import ./draw/paint { rgb }
 import ./draw/portrait { Portrait }
 import ./life/years { Age }
+import ./remarks { seating_notes }
 import ./rules/class { Class }
 import ./yearbook { unruly_book }
 
@@ -214,4 +215,31 @@ test "two names in Hebrew are saved in the order in which their owners sit" {
   // With only a comma and a space between them, they'd be one run of text that goes right to left.
   file = mounted_print(book, photograph)
   expect file.contains(left) and file.contains(right) and not file.contains("{left}, {right}")
+}
+
+// By Unicode's rules, two names stay in turn if something that goes left to right is between them,
+// and nothing has overridden the direction. Here each name ends in the only `last` that it has.
+fn expect_in_turn(line: Str, first: Str, last: Str) {
+  expect not line.char_list().any(c => c is '\u{202a}'..='\u{202e}' | '\u{2066}'..='\u{2069}')
+  for rest in line.split_text(last)[1..] {
+    if rest.cut_text(first) is (gap, some(_)) {
+      expect gap.char_list().any(c => c is 'a'..='z' | '\u{200e}')
+    }
+  }
+}
+
+test "wherever names share a line of text, they're laid out in turn, in any script" {
+  set_time_limit(120s)
+  (first, last) = each(("א", "ן"), ("ع", "ي"))
+  pasted = each("", "\u{202e}", "\u{2067}")
+  var book = unruly_book(40, 6)
+  for at, pupil in copy book.class.pupils {
+    book.class.rename(pupil.id, "{pasted}{first}{at}{last}")
+  }
+
+  photograph = Photograph(book.class.pupils.map(pupil => pupil.nature), 7)
+  notes = seating_notes(photograph, book.class.pupils)
+  lines = caption_lines(book, photograph)
+  expect notes.size > 1 and lines.sum(line => line.count(last)) == 40
+  for line in lines + [notes.join(" ")] { expect_in_turn(line, first, last) }
 }
