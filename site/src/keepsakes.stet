@@ -74,8 +74,8 @@ fn caption_lines(book: Yearbook, photograph: Photograph) -> List<Text> {
   for row in photograph.caption {
     var line = "{row_name(row.row, photograph.caption.size)}, from left:"
     for at, place in row.places {
-      name =
-        book.class.pupils[place.figure.who].name + (if at + 1 < row.places.size { "," } else { "" })
+      name = book.class.pupils[place.figure.who].name_in_line()
+        + (if at + 1 < row.places.size { "," } else { "" })
       if line.char_count() + name.char_count() < longest_line {
         line.add(" {name}")
       } else {

@@ -40,7 +40,7 @@ fn glance(photograph: Photograph, pupils: [Pupil], line: Line, at: Int) -> Text?
 // Says why the rows aren't simply in order of height, if they aren't.
 pub fn seating_notes(photograph: Photograph, pupils: [Pupil]) -> List<Text> {
   swaps = photograph.swaps.map(swap => {
-    (first, second) = (pupils[swap.first].name, pupils[swap.second].name)
+    (first, second) = (pupils[swap.first].name_in_line(), pupils[swap.second].name_in_line())
     if swap.hidden == swap.first {
       return "{first} was hidden, and changed seats with {second}."
     }
@@ -49,11 +49,11 @@ pub fn seating_notes(photograph: Photograph, pupils: [Pupil]) -> List<Text> {
       return "{second} was hidden, and changed seats with {first}."
     }
 
-    "{first} and {second} changed seats so that {pupils[swap.hidden].name} could be seen."
+    "{first} and {second} changed seats so that {pupils[swap.hidden].name_in_line()} could be seen."
   })
 
   raised = photograph.places.filter(place => place.books > 0)
   swaps + raised.map(
-    place => "{pupils[place.figure.who].name} is on {place.books.with_noun("book", "books")}, so as to be seen."
+    place => "{pupils[place.figure.who].name_in_line()} is on {place.books.with_noun("book", "books")}, so as to be seen."
   )
 }

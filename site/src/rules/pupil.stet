@@ -21,3 +21,16 @@ pub data Pupil {
 }
 
 pub Pupil is Json
+
+const left_to_right_mark = "\u{200e}"
+
+// Returns their name for a line that has other names in it. Two in Hebrew or Arabic would otherwise
+// be laid out as one run, and change places. So would any that followed a pasted override.
+pub fn Pupil.name_in_line(self) -> Text {
+  var name = ""
+  for c in @name.chars {
+    if c is not '\u{202a}'..='\u{202e}' | '\u{2066}'..='\u{2069}' { name.push_char(c) }
+  }
+
+  if name.bytes.all(byte => byte < 128) { name } else { name + left_to_right_mark }
+}
