@@ -243,3 +243,39 @@ test "wherever names share a line of text, they're laid out in turn, in any scri
   expect notes.size > 1 and lines.sum(line => line.count(last)) == 40
   for line in lines + [notes.join(" ")] { expect_in_turn(line, first, last) }
 }
+
+// How far each letter advances in Times, in thousandths of the font's size.
+const times_capitals = [
+  722, 667, 667, 722, 611, 556, 722, 722, 333, 389, 722, 611, 889, 722, 722, 556, 722, 667, 556,
+  611, 722, 722, 944, 722, 722, 611,
+]
+
+const times_small = [
+  444, 500, 444, 500, 444, 333, 500, 500, 278, 278, 500, 278, 778, 500, 500, 500, 500, 333, 389,
+  278, 500, 500, 722, 500, 500, 444,
+]
+
+fn advance_in_times(c: Char) -> Int {
+  match c {
+    'A'..='Z' => times_capitals[Int(c) - 65]
+    'a'..='z' => times_small[Int(c) - 97]
+    '0'..='9' => 500
+    ' ' | ',' | ':' => 250
+    '\u{200e}' => 0
+    'ш' => 770
+    'Ш' | 'エ' => 1009
+    else => panic("{c} hasn't been measured")
+  }
+}
+
+fn expect_on_the_card(book: Yearbook, photograph: Photograph) {
+  for line in caption_lines(book, photograph) {
+    expect line.char_list().sum(advance_in_times) * 24 / 1000 <= 1600
+  }
+}
+
+test "names in capitals stay on the card" {
+  var book = Yearbook { class: Class(40, 2) }
+  for id in 0..40 { book.class.rename(id, "EMMA WOODHOUSE {id}") }
+  expect_on_the_card(book, photograph_of(book))
+}
