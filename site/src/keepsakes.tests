@@ -279,3 +279,15 @@ test "names in capitals stay on the card" {
   for id in 0..40 { book.class.rename(id, "EMMA WOODHOUSE {id}") }
   expect_on_the_card(book, photograph_of(book))
 }
+
+test "a saved caption stays on the card, however wide its letters and long its names" {
+  set_time_limit(120s)
+  var book = Yearbook { class: Class(40, 2) }
+  photograph = photograph_of(book)
+  for letter in "ABCDEFGHIJKLMNOPQRSTUVWXYZabcdefghijklmnopqrstuvwxyzшШエ".chars {
+    for length in [7, 12, 19, 30] {
+      for id in 0..40 { book.class.rename(id, "{"{letter}".repeat(length)}{id}") }
+      expect_on_the_card(book, photograph)
+    }
+  }
+}
