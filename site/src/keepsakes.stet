@@ -1,6 +1,7 @@
 // The files that she can take away.
 import colors { Color }
 import markup
+import unicode
 import ./draw/furniture { books, slate_y }
 import ./draw/ink { Stroke, strokes }
 import ./life/story { story_of }
@@ -12,7 +13,7 @@ import ./life/years
 
 // These are in the units of the file, where the picture is 1600 by 900.
 const line_height = 36
-const longest_line = 130
+const widest_line = 1600
 
 // Returns the photograph on its card, as an SVG file.
 pub fn mounted_print(book: Yearbook, photograph: Photograph) -> Text {
@@ -76,7 +77,7 @@ fn caption_lines(book: Yearbook, photograph: Photograph) -> List<Text> {
     for at, place in row.places {
       name = book.class.pupils[place.figure.who].name_in_line()
         + (if at + 1 < row.places.size { "," } else { "" })
-      if line.char_count() + name.char_count() < longest_line {
+      if width_of("{line} {name}") <= widest_line {
         line.add(" {name}")
       } else {
         lines.push(replace(edit line, name))
@@ -87,6 +88,20 @@ fn caption_lines(book: Yearbook, photograph: Photograph) -> List<Text> {
   }
 
   lines
+}
+
+// The file's reader chooses the font, so these widths are on the generous side for a size of 24.
+fn width_of(text: Str) -> Int {
+  text.char_list().sum(c => match c {
+    ' ' | ',' | 'i' | 'j' | 'l' => 7
+    'f' | 'r' | 's' | 't' => 10
+    'a' | 'c' | 'e' => 12
+    'm' | 'w' => 22
+    'a'..='z' | '0'..='9' => 14
+    'M' | 'W' => 25
+    'A'..='Z' => 20
+    else => if unicode.char_width(c) == 0 { 0 } else { 25 }
+  })
 }
 
 // Returns everyone's story and her notes on them, as plain text.

@@ -28,7 +28,8 @@ test "long names wrap without losing their order, and can't break the file" {
   for id in 0..40 { book.class.rename(id, "Maximiliana Featherstonehaugh {id}") }
   photograph = photograph_of(book)
   lines = caption_lines(book, photograph)
-  expect lines.size > 8 and lines.all(line => line.size <= longest_line)
+  expect lines.size > 8
+  expect_on_the_card(book, photograph)
   numbers = lines.join(" ").replace(",", "").words().list().filter_map(word => word.to_int())
   expect numbers == photograph.places.map(place => place.figure.who)
   expect mounted_print(book, photograph).contains(">Smith &amp; &lt;Jones&gt;, 1977<")
