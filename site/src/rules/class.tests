@@ -94,3 +94,10 @@ test "a reroll never hands an old name to a new face" {
     expect not class.pupils.any(pupil => before.pupils.any(it => it.name == pupil.name))
   }
 }
+
+test "a name can't be a mark that doesn't show, or somebody else's with its accent typed apart" {
+  var class = Class(4, 1)
+  class.rename(1, "Zoë Bell")
+  expect class.rename(0, "Zoe\u{308} Bell") fails Refusal.taken
+  expect class.rename(0, "\u{200e}") fails Refusal.blank
+}
