@@ -9,6 +9,8 @@ import ./ranges { Feature, Ranges, Span }
 pub const smallest_class = 4
 pub const largest_class = 40
 
+const blank_braille = "\u{2800}"
+
 pub type ClassSize = Int where smallest_class <= it <= largest_class
 
 pub table Intake | label: Str {
@@ -190,9 +192,12 @@ pub table Refusal | reason: Str {
 // Whoever she renames or writes about is locked, so that a reroll can't throw her work away.
 pub fn Class.rename(edit self, id: Int, typed: Str) {
   spec wanted = tidied(typed)
-  spec is_free = every other in old @pupils { other.id == id or other.name != wanted }
+  spec is_free = every other in old @pupils {
+    other.id == id or as_read(other.name) != as_read(wanted)
+  }
+
   claim if (old @pupils).any(pupil => pupil.id == id) {
-    succeeds == (not wanted.is_blank() and wanted.char_count() <= longest_name and is_free)
+    succeeds == (not as_read(wanted).is_blank() and wanted.char_count() <= longest_name and is_free)
   }
 
   claim if fails { identical(self, old self) }
@@ -223,6 +228,16 @@ pub fn Class.refusal_of(self, id: Int, typed: Str) -> Refusal? {
 }
 
 fn tidied(typed: Str) -> Text { unicode.words(typed).join(" ") }
+
+// Two names that look alike in the caption are the same here, however they were typed.
+fn as_read(name: Str) -> Text {
+  var seen = ""
+  for c in name.replace(blank_braille, " ").chars {
+    if not unicode.is_default_ignorable(c) { seen.push_char(c) }
+  }
+
+  unicode.nfc(tidied(seen))
+}
 
 pub fn Class.set_notes(edit self, id: Int, notes: Str) {
   claim @pupils.size == old @pupils.size and @ranges == old @ranges and @intake == old @intake

@@ -101,3 +101,34 @@ test "a name can't be a mark that doesn't show, or somebody else's with its acce
   expect class.rename(0, "Zoe\u{308} Bell") fails Refusal.taken
   expect class.rename(0, "\u{200e}") fails Refusal.blank
 }
+
+test "nothing that can't be seen makes a name, or a second owner of one" {
+  var class = Class(4, 1)
+  class.rename(1, "Jane Eyre")
+  unseen = each(
+    "\u{ad}",
+    "\u{34f}",
+    "\u{61c}",
+    "\u{200b}",
+    "\u{200d}",
+    "\u{200f}",
+    "\u{202a}",
+    "\u{2060}",
+    "\u{2800}",
+    "\u{3164}",
+    "\u{fe0f}",
+    "\u{e0020}",
+  )
+
+  expect class.rename(0, "{unseen} {unseen}") fails Refusal.blank
+  for name in ["{unseen}Jane Eyre", "Jane{unseen} Eyre", "Jane {unseen} Eyre {unseen}"] {
+    expect class.rename(0, name) fails Refusal.taken
+  }
+}
+
+test "a name keeps the joiners that its script needs, and an accent still tells two apart" {
+  var class = Class(4, 1)
+  wanted: List<Text> = ["علی\u{200c}رضا", "Zoë", "Zoe"]
+  for id, name in wanted { class.rename(id, name) }
+  expect class.pupils[..3].map(pupil => Text(pupil.name)) == wanted
+}
