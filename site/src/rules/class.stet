@@ -197,7 +197,8 @@ pub fn Class.rename(edit self, id: Int, typed: Str) {
   }
 
   claim if (old @pupils).any(pupil => pupil.id == id) {
-    succeeds == (not as_read(wanted).is_blank() and wanted.char_count() <= longest_name and is_free)
+    succeeds
+      == (not as_read(wanted).is_blank() and 1 <= wanted.char_count() <= longest_name and is_free)
   }
 
   claim if fails { identical(self, old self) }
@@ -213,10 +214,11 @@ pub fn Class.rename(edit self, id: Int, typed: Str) {
 
   at = @pupils.find_where(pupil => pupil.id == id) else return
   text = tidied(typed)
-  if text.is_blank() { fail Refusal.blank }
+  reading = as_read(text)
+  if reading.is_blank() { fail Refusal.blank }
   name = Name.of(text) else fail Refusal.too_long
+  if @pupils.any(other => other.id != id and as_read(other.name) == reading) { fail Refusal.taken }
   if name == @pupils[at].name { return }
-  if @pupils.any(pupil => pupil.name == name) { fail Refusal.taken }
   @pupils[at] = Pupil { ..@pupils[at], name, is_locked: true }
 }
 
