@@ -167,3 +167,12 @@ test "a pupil whom she's writing about is safe from a reroll, even if the name i
   tab.click(css(".toolbar .primary"))
   expect saved_book(tab).class.pupils[0].nature == pupils[0].nature
 }
+
+test "a card that Undo has closed doesn't open again for the next newcomer" {
+  tab = open_with(Yearbook { class: Class(4, 1) })
+  tab.type("Class size", "5")
+  tab.click(saved_book(tab).class.pupils[4].name)
+  tab.click("Undo")
+  tab.type("Class size", "5")
+  expect tab.count(css(".pupil")) == 0 and tab.value("Class size") == "5"
+}
