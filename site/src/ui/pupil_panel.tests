@@ -176,3 +176,15 @@ test "a card that Undo has closed doesn't open again for the next newcomer" {
   tab.type("Class size", "5")
   expect tab.count(css(".pupil")) == 0 and tab.value("Class size") == "5"
 }
+
+test "however somebody leaves the class, nobody is picked out in their place" {
+  (tab, other) = (open_with(Yearbook { class: Class(4, 1) }), open_tab("/"))
+  resizer = each(tab, other)
+  resizer.type("Class size", "5")
+  newcomer = saved_book(tab).class.pupils[4].name
+  if each(true, false) { tab.click(newcomer) } else { tab.hover(newcomer) }
+  expect tab.count(css(".lit")) == 1
+  resizer.press("ctrl+z")
+  other.type("Class size", "6")
+  expect names(tab).size == 6 and tab.count(css(".lit")) == 0
+}
