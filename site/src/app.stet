@@ -28,7 +28,12 @@ action print_album() {
 }
 
 view Page() {
-  <div class="desk light" on.keydown={keys.press(event)} on.change={desk.end_step()} on.focusin={desk.end_step()}>
+  <div
+    class="desk light"
+    on.keydown={keys.press(event)}
+    on.change={desk.end_step()}
+    on.focusin={desk.end_step()}
+  >
     <header>
       <h1>"The Class Photograph"</h1>
       <tabs.Tabs

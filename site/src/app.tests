@@ -47,3 +47,12 @@ test "pressing things at random breaks nothing" {
   tab.type("Class size", "6")
   tab.run_random_steps(60)
 }
+
+test "the key that plays the years also pauses them" {
+  tab = open_tab("/")
+  tab.press_in("Play the years", "enter")
+  wait(1s)
+  tab.press("enter")
+  wait(2s)
+  expect tab.value("Age") == "9"
+}
