@@ -1,4 +1,7 @@
 import test_tabs { css, open_tab, wait }
+import ./rules/class { Class }
+import ./ui/helpers { open_with }
+import ./yearbook { Yearbook }
 
 with test_tabs
 
@@ -55,4 +58,26 @@ test "the key that plays the years also pauses them" {
   tab.press("enter")
   wait(2s)
   expect tab.value("Age") == "9"
+}
+
+test "a button that can be pressed again keeps the focus" {
+  set_time_limit(120s)
+  tab = open_with(Yearbook { class: Class(4, 1) })
+  tab.click("Faces")
+  tab.click(css(".faces li:first-child .portrait"))
+  button = css(
+    each(
+      ".timeline > button",
+      ".toolbar .primary",
+      ".choices button:first-child",
+      ".choices button:last-child",
+      ".faces li:first-child .icon:first-child",
+      ".faces li:first-child .icon:last-child",
+    )
+  )
+
+  tab.press_in(button, "enter")
+  expect tab.is_focused(button)
+  tab.press("enter")
+  expect tab.is_focused(button)
 }
