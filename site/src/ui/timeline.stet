@@ -4,15 +4,13 @@ import ./year
 
 pub view Timeline() {
   <div class="timeline">
-    if year.play.running {
-      <button class="icon primary" aria-label="Pause" on.click={year.play.stop()}>
-        <Icon name={icons.pause}/>
-      </button>
-    } else {
-      <button class="icon primary" aria-label="Play the years" on.click={year.play()}>
-        <Icon name={icons.play}/>
-      </button>
-    }
+    <button
+      class="icon primary"
+      aria-label={if year.play.running { "Pause" } else { "Play the years" }}
+      on.click={if year.play.running { year.play.stop() } else { year.play() }}
+    >
+      <Icon name={if year.play.running { icons.pause } else { icons.play }}/>
+    </button>
     <output for="age"><small>"Age"</small>" {year.age}"</output>
     <div class="years">
       <input
