@@ -10,6 +10,21 @@ seven to eighty. It's a page of HTML and SVG for anyone who needs a cast to writ
 
 It's written in Stet, whose pages are experimental. It has only been tried in Chromium.
 
+## Questions for the owner
+
+- **Are books acceptable?** The spec says that seats are reassigned whenever a face would be hidden.
+  When no exchange of two seats helps, the page raises people on books, sometimes without moving
+  anyone. In a sample, that was 1 photograph in 175 for a class of 24, 13 for a class of 40, and 75
+  for 40 of the unruliest. It could try longer chains of exchanges first, or space the rows out.
+- **Is the browser a safe enough home for a class?** There's no file that the page can open again, so
+  clearing the browser loses it. A browser that's killed can lose the last minute's changes, and a
+  save that can't be read gives way to the first class without a word.
+- **Should a name be saved key by key, as notes are?** It's saved on Enter or on leaving the field, so
+  Escape or a reload drops one that's half typed.
+- **Should a name be allowed a comma?** "Bell, Zoë" is accepted, and reads as two people in a caption.
+- **Should Mixed bring the other sex back?** After Girls it replaces nobody, so the class is all girls
+  until it's rerolled.
+
 ## Using it
 
 - **Slide the age,** or press play. Each person grows, fills out, grays and wrinkles on a schedule
@@ -22,6 +37,8 @@ It's written in Stet, whose pages are experimental. It has only been tried in Ch
   together, and can follow one person through them.
 - **Save** gives the photograph as an SVG file or the cast as text, or prints the album. The class is
   kept in the browser. Undo (Ctrl+Z) goes back 200 steps, until a reload or a change in another tab.
+  A step is one drag of a slider, or one run of typing or of erasing. If a large class has very long
+  names, a printed caption runs on to a second sheet.
 
 ## The rules
 
@@ -53,17 +70,18 @@ whoever is still hidden is put on a pile of books. A note under the photograph s
 - Changing the size, the intake or a range never changes or removes a locked pupil. For the rest,
   moving a range changes that one range and nothing else.
 - Locking changes only that pupil's lock. Renaming or writing a note changes only their name or
-  notes, and their lock. A name is refused exactly when, with its spaces tidied, it's blank, too long
-  or somebody else's.
+  notes, and their lock. A name is refused exactly when it's too long, or reads as blank or as
+  somebody else's. Spacing, marks that don't show and the way that an accent was typed don't count.
 
 **Where the proofs stop.** They're about measurements and lists, and none says what's on the screen
-or in a file. They're about calls that return: coming to an end includes a panic, as on a number too
-large for an Int, and sets no limit on time. Those about the class are each about one change, and
-not about which changes the page asks for.
+or in a file. A face is measured as one box, and an outline as solid all the way down, so somebody
+can be moved for a balloon that's only above their face. The proofs are about calls that return:
+coming to an end includes a panic, as on a number too large for an Int, and sets no limit on time.
+Those about the class are each about one change, and not about which changes the page asks for.
 
 **Checked at run time:** a saved class is checked as it's read. If it has too few or too many
-pupils, or lists somebody twice, the page opens on the first class, and puts the old text aside in
-the browser's storage as `yearbook.unread`.
+pupils, or lists somebody twice, the page opens on the first class. At the next change, it puts the
+old text aside in the browser's storage as `yearbook.unread`.
 
 **Only tested:**
 
@@ -71,15 +89,18 @@ the browser's storage as `yearbook.unread`.
   outline, and that the bench, the slate and a person's own hair cover no face.
 - That the screen, the album and a saved SVG paint each person at their proved place, in the proved
   order and over the right name. The tests read these back, for classes in which people are on books.
+- That a saved caption fits its card, by the widths of Times, and that names in Hebrew or Arabic stay
+  in their order.
 - That exchanges are made within a row if they can be, that the note under the photograph tells of
   them truly, and that no row is empty.
 - That a saved pupil keeps the face, the aging and the story that they had in the first release. A
   save holds only seeds, so yearbook.tests pins 900 drawings, 100 lives and 1,000 stories.
 - That a reroll gives a new face, that features stay within their ranges, and that aging only goes
   one way.
-- The tidying of a name's spaces, and whom each intake admits.
+- Which names read the same, whom each intake admits, and who leaves when the class shrinks.
 - The page's controls, saving, Undo and files. That includes mixed runs of steps, which must leave
-  locked pupils alone, and a lock that another tab has only just saved.
+  locked pupils alone, a lock that another tab has only just saved, and that Undo goes back through
+  everything that she stopped at.
 
 The rules are about a photograph at rest. People glide to new seats for a fifth of a second, and may
 pass in front of each other. A reroll can move other people's seats, though not their features. A
