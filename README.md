@@ -10,21 +10,6 @@ seven to eighty. It's a page of HTML and SVG for anyone who needs a cast to writ
 
 It's written in Stet, whose pages are experimental. It has only been tried in Chromium.
 
-## Questions for the owner
-
-- **Are books acceptable?** The spec says that seats are reassigned whenever a face would be hidden.
-  When no exchange of two seats helps, the page raises people on books, sometimes without moving
-  anyone. In a sample, that was 1 photograph in 175 for a class of 24, 13 for a class of 40, and 75
-  for 40 of the unruliest. It could try longer chains of exchanges first, or space the rows out.
-- **Is the browser a safe enough home for a class?** There's no file that the page can open again, so
-  clearing the browser loses it. A browser that's killed can lose the last minute's changes, and a
-  save that can't be read gives way to the first class without a word.
-- **Should a name be saved key by key, as notes are?** It's saved on Enter or on leaving the field, so
-  Escape or a reload drops one that's half typed.
-- **Should a name be allowed a comma?** "Bell, Zoë" is accepted, and reads as two people in a caption.
-- **Should Mixed bring the other sex back?** After Girls it replaces nobody, so the class is all girls
-  until it's rerolled.
-
 ## Using it
 
 - **Slide the age,** or press play. Each person grows, fills out, grays and wrinkles on a schedule
@@ -32,7 +17,8 @@ It's written in Stet, whose pages are experimental. It has only been tried in Ch
 - **Set the size** (4 to 40) **and the range of features.** Moving a range changes the unlocked faces
   as you watch. Within their ranges, hair and eyes tend to suit the skin, so they shift with it.
 - **Pick a face or a name** to see that person's whole life and three lines of their story. Lock them
-  (L), reroll them (R), rename them or keep notes. Typing a name or a note locks them.
+  (L), reroll them (R), rename them or keep notes. Typing a name or a note locks them. A name
+  is saved on Enter or on leaving the field, so Escape or a reload drops one that's half typed.
 - **Faces** is a contact sheet, for locking and rerolling quickly. **Album** has the nine photographs
   together, and can follow one person through them.
 - **Save** gives the photograph as an SVG file or the cast as text, or prints the album. The class is
@@ -105,6 +91,7 @@ old text aside in the browser's storage as `yearbook.unread`.
 The rules are about a photograph at rest. People glide to new seats for a fifth of a second, and may
 pass in front of each other. A reroll can move other people's seats, though not their features. A
 browser has no lock on its storage, so if two tabs save at the very same moment, one change may be lost.
+A browser that's killed can lose the last minute's changes.
 
 ## The code
 
