@@ -8,6 +8,14 @@ import ../yearbook { Yearbook }
 // The names under the photograph, in the order in which they're printed.
 pub fn names(tab: BrowserTab) -> List<Text> { tab.texts(css("figcaption .name")) }
 
+// Picks this from the Save menu, and returns what's in the file.
+pub fn save(tab: BrowserTab, item: Str) -> Text {
+  tab.click("Save")
+  tab.click(item)
+  file = tab.downloads().last() else panic("a file was saved")
+  file.text()
+}
+
 pub fn saved_book(tab: BrowserTab) -> Yearbook {
   text = tab.stored(:local, "yearbook") else return Yearbook()
   json.try_decode<Yearbook>(text) else panic("what the page saves can be read")

@@ -1,5 +1,5 @@
-import test_tabs { css, open_tab, wait }
-import ./helpers { name_of, names, person }
+import test_tabs { BrowserTab, css, open_tab, wait }
+import ./helpers { name_of, names, person, save }
 
 with test_tabs
 
@@ -55,4 +55,35 @@ test "people are painted in the order of the caption, which is the order that's 
   tab = open_tab("/")
   order = names(tab).map(name => ".person[data-tip=\"{name}\"]")
   for at in 1..order.size { expect tab.count(css("{order[at - 1]} ~ {order[at]}")) == 1 }
+}
+
+// Each row of each caption on the screen, as she reads it.
+fn rows(tab: BrowserTab) -> List<Text> { tab.texts(css("figcaption p")) }
+
+test "while a name has a comma, semicolons part the names" {
+  set_time_limit(120s)
+  tab = open_tab("/")
+  with_commas = rows(tab).map(row => row.replace("Pearl Stroud", "Zoë Bell"))
+  tab.click("Pearl Stroud")
+  tab.type("Name", "Bell, Zoë")
+  tab.press("enter")
+  back_row = "Back row, from left: Asha Fairlie; Enid Ibarra; Monty Chaudhry; Bell, Zoë; "
+    + "Winnie Drabble; Freya Eberhart; Zora Pargeter"
+  with_semicolons = rows(tab)
+  expect with_semicolons[0] == back_row
+  expect with_semicolons.map(row => row.count(";")) == [6, 7, 8]
+  file = save(tab, "The photograph at 7, as SVG")
+  expect with_semicolons.all(row => file.contains(">{row}<"))
+  tab.click("Album")
+  expect rows(tab)[..3] == with_semicolons and rows(tab).sum(row => row.count(";")) == 9 * 21
+
+  tab.click("Photograph")
+  tab.type("Name", "Bell; Zoë")
+  tab.press("enter")
+  expect tab.texts(css(".panel .danger"))
+    == ["A name can't have a semicolon, since the caption uses those to part names."]
+  expect rows(tab) == with_semicolons
+  tab.type("Name", "Zoë Bell")
+  tab.press("enter")
+  expect rows(tab) == with_commas
 }
