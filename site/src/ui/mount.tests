@@ -1,5 +1,7 @@
 import test_tabs { BrowserTab, css, open_tab, wait }
-import ./helpers { name_of, names, person, save }
+import ../rules/class { Class }
+import ../yearbook { Yearbook }
+import ./helpers { name_of, names, open_with, person, save }
 
 with test_tabs
 
@@ -86,4 +88,26 @@ test "while a name has a comma, semicolons part the names" {
   tab.type("Name", "Zoë Bell")
   tab.press("enter")
   expect rows(tab) == with_commas
+}
+
+// Counts along each row as a reader would, who goes by semicolons if the caption has any.
+fn counted(caption: [Text]) -> List<Text> {
+  mark = if caption.any(row => row.has(';')) { ";" } else { "," }
+  caption.flat_map(row => {
+    listed = row.replace("\u{200e}", "").cut_text("from left: ").1 else panic("a row says so")
+    listed.split_text(mark).list().map(name => Text(name.trim()))
+  })
+}
+
+test "whatever marks she types in a name, counting along a caption gives each seat its owner" {
+  set_time_limit(120s)
+  tab = open_with(Yearbook { class: Class(5, 1) })
+  tab.click(names(tab)[each(0, 4)])
+  for name in ["A, B", "A,B,C", ",A", "A,", "A; B", ",;", "A，B", "A; B, C", "A"] {
+    tab.type("Name", name)
+    tab.press("enter")
+    expect counted(rows(tab)) == names(tab)
+    saved = save(tab, "The photograph at 7, as SVG").split_text("font-size='24'>").list()[1..]
+    expect counted(saved.map(line => Text(line.cut('<').0))) == names(tab)
+  }
 }
