@@ -19,6 +19,9 @@ It's written in Stet, whose pages are experimental. It has only been tried in Ch
 - **Pick a face or a name** to see that person's whole life and three lines of their story. Lock them
   (L), reroll them (R), rename them or keep notes. Typing a name or a note locks them. A name
   is saved on Enter or on leaving the field, so Escape or a reload drops one that's half typed.
+- **A name can have commas.** While any name in the class has one, every row of the caption parts its
+  names with semicolons. So a new name can't have a semicolon, though one that's already saved stays,
+  and can then read as two. Only the plain `,` and `;` count, and not lookalikes such as `，` or `؛`.
 - **Faces** is a contact sheet, for locking and rerolling quickly. **Album** has the nine photographs
   together, and can follow one person through them.
 - **Save** gives the photograph as an SVG file or the cast as text, or prints the album. The class is
@@ -56,8 +59,10 @@ whoever is still hidden is put on a pile of books. A note under the photograph s
 - Changing the size, the intake or a range never changes or removes a locked pupil. For the rest,
   moving a range changes that one range and nothing else.
 - Locking changes only that pupil's lock. Renaming or writing a note changes only their name or
-  notes, and their lock. A name is refused exactly when it's too long, or reads as blank or as
-  somebody else's. Spacing, marks that don't show and the way that an accent was typed don't count.
+  notes, and their lock. A name is refused exactly when it's too long, is new and has a semicolon,
+  or reads as blank or as somebody else's. Spacing, marks that don't show and the way that an accent
+  was typed don't count.
+- The mark that parts names is a semicolon exactly when some name has a comma.
 
 **Where the proofs stop.** They're about measurements and lists, and none says what's on the screen
 or in a file. A face is measured as one box, and an outline as solid all the way down, so somebody
@@ -76,7 +81,7 @@ old text aside in the browser's storage as `yearbook.unread`.
 - That the screen, the album and a saved SVG paint each person at their proved place, in the proved
   order and over the right name. The tests read these back, for classes in which people are on books.
 - That a saved caption fits its card, by the widths of Times, and that names in Hebrew or Arabic stay
-  in their order.
+  in their order. That every caption uses the class's mark between its names.
 - That exchanges are made within a row if they can be, that the note under the photograph tells of
   them truly, and that no row is empty.
 - That a saved pupil keeps the face, the aging and the story that they had in the first release. A

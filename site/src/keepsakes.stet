@@ -76,7 +76,7 @@ fn caption_lines(book: Yearbook, photograph: Photograph) -> List<Text> {
     var line = "{row_name(row.row, photograph.caption.size)}, from left:"
     for at, place in row.places {
       name = book.class.pupils[place.figure.who].name_in_line()
-        + (if at + 1 < row.places.size { "," } else { "" })
+        + (if at + 1 < row.places.size { "{book.class.separator()}" } else { "" })
       if width_of("{line} {name}") <= widest_line {
         line.add(" {name}")
       } else {
@@ -93,7 +93,7 @@ fn caption_lines(book: Yearbook, photograph: Photograph) -> List<Text> {
 // The file's reader chooses the font, so these widths are on the generous side for a size of 24.
 fn width_of(text: Str) -> Int {
   text.char_list().sum(c => match c {
-    ' ' | ',' | 'i' | 'j' | 'l' => 7
+    ' ' | ',' | ';' | 'i' | 'j' | 'l' => 7
     'f' | 'r' | 's' | 't' => 10
     'a' | 'c' | 'e' => 12
     'm' | 'w' => 22

@@ -262,6 +262,7 @@ fn advance_in_times(c: Char) -> Int {
     'a'..='z' => times_small[Int(c) - 97]
     '0'..='9' => 500
     ' ' | ',' | ':' => 250
+    ';' => 278
     '\u{200e}' => 0
     'ш' => 770
     'Ш' | 'エ' => 1009
@@ -279,6 +280,15 @@ test "names in capitals stay on the card" {
   var book = Yearbook { class: Class(40, 2) }
   for id in 0..40 { book.class.rename(id, "EMMA WOODHOUSE {id}") }
   expect_on_the_card(book, photograph_of(book))
+}
+
+test "names with commas stay on the card, and a row that runs on keeps its semicolons" {
+  var book = Yearbook { class: Class(40, 2) }
+  for id in 0..40 { book.class.rename(id, "WOODHOUSE, EMMA {id}") }
+  photograph = photograph_of(book)
+  expect_on_the_card(book, photograph)
+  lines = caption_lines(book, photograph)
+  expect lines.size > 4 and lines.sum(line => line.count(";")) == 36
 }
 
 test "a saved caption stays on the card, however wide its letters and long its names" {

@@ -59,6 +59,17 @@ pub fn Class.new(size: ClassSize, luck: u32) -> Class {
 
 pub fn Class.locked_count(self) -> Int { @pupils.count(pupil => pupil.is_locked) }
 
+// What goes between two names, in every row of every caption.
+pub fn Class.separator(self) -> Char {
+  claim result == ',' or result == ';'
+  claim (result == ';') == (any pupil in @pupils { pupil.name.has(',') })
+
+  // It's never inside a name, unless that was saved with a semicolon before those were refused.
+  claim every pupil in @pupils { pupil.name.has(';') or not pupil.name.has(u8(result)) }
+
+  if @pupils.any(pupil => pupil.name.has(',')) { ';' } else { ',' }
+}
+
 // They fit the ranges and the intake, and have nothing of anybody who came before them.
 spec fn Class.is_newcomer(self, pupil: Pupil) -> Bool {
   pupil.nature.ranges == @ranges
@@ -186,6 +197,7 @@ pub fn Class.set_intake(edit self, intake: Intake, luck: u32) {
 pub table Refusal | reason: Str {
   blank           | "A name can't be blank."
   too_long        | "That name is too long for the caption."
+  semicolon       | "A name can't have a semicolon, since the caption uses those to part names."
   taken           | "Somebody in the class already has that name."
 }
 
@@ -196,9 +208,14 @@ pub fn Class.rename(edit self, id: Int, typed: Str) {
     other.id == id or as_read(other.name) != as_read(wanted)
   }
 
+  spec is_own = any pupil in old @pupils { pupil.id == id and tidied(pupil.name) == wanted }
+
   claim if (old @pupils).any(pupil => pupil.id == id) {
     succeeds
-      == (not as_read(wanted).is_blank() and 1 <= wanted.char_count() <= longest_name and is_free)
+      == (not as_read(wanted).is_blank()
+        and 1 <= wanted.char_count() <= longest_name
+        and is_free
+        and (is_own or not wanted.has(';')))
   }
 
   claim if fails { identical(self, old self) }
@@ -217,6 +234,7 @@ pub fn Class.rename(edit self, id: Int, typed: Str) {
   reading = as_read(text)
   if reading.is_blank() { fail Refusal.blank }
   name = Name.of(text) else fail Refusal.too_long
+  if text.has(';') and text != tidied(@pupils[at].name) { fail Refusal.semicolon }
   if @pupils.any(other => other.id != id and as_read(other.name) == reading) { fail Refusal.taken }
   if name == @pupils[at].name { return }
   @pupils[at] = Pupil { ..@pupils[at], name, is_locked: true }

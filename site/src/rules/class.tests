@@ -132,3 +132,9 @@ test "a name keeps the joiners that its script needs, and an accent still tells 
   for id, name in wanted { class.rename(id, name) }
   expect class.pupils[..3].map(pupil => Text(pupil.name)) == wanted
 }
+
+test "only the plain comma and the plain semicolon count" {
+  var class = Class(4, 1)
+  class.rename(0, "Bell{each("，", "،", "、", "；", "؛", "\u{37e}")} Zoë")
+  expect class.separator() == ','
+}

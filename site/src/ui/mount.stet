@@ -19,7 +19,7 @@ pub view Mount(photograph: Photograph, children: view()) {
           for at, place in line.places key place.figure.who {
             <span>
               <Name pupil={book.class.pupils[place.figure.who]}/> if at + 1 < line.places.size {
-                ","
+                "{book.class.separator()}"
               }
             </span>
             " "

@@ -62,6 +62,23 @@ test "people are painted in the order of the caption, which is the order that's 
 // Each row of each caption on the screen, as she reads it.
 fn rows(tab: BrowserTab) -> List<Text> { tab.texts(css("figcaption p")) }
 
+// The same for a saved photograph, whose rows may run on, and have marks of direction that don't
+// show.
+fn saved_rows(tab: BrowserTab) -> List<Text> {
+  file = save(tab, "The photograph at 7, as SVG").replace("\u{200e}", "")
+  var joined = List<Text>()
+  for rest in file.split_text("font-size='24'>").list()[1..] {
+    line = rest.cut('<').0
+    if line.contains("from left:") {
+      joined.push(line)
+    } else {
+      joined[joined.size - 1].add(" {line}")
+    }
+  }
+
+  joined
+}
+
 test "while a name has a comma, semicolons part the names" {
   set_time_limit(120s)
   tab = open_tab("/")
@@ -74,8 +91,7 @@ test "while a name has a comma, semicolons part the names" {
   with_semicolons = rows(tab)
   expect with_semicolons[0] == back_row
   expect with_semicolons.map(row => row.count(";")) == [6, 7, 8]
-  file = save(tab, "The photograph at 7, as SVG")
-  expect with_semicolons.all(row => file.contains(">{row}<"))
+  expect saved_rows(tab) == with_semicolons
   tab.click("Album")
   expect rows(tab)[..3] == with_semicolons and rows(tab).sum(row => row.count(";")) == 9 * 21
 
@@ -94,7 +110,7 @@ test "while a name has a comma, semicolons part the names" {
 fn counted(caption: [Text]) -> List<Text> {
   mark = if caption.any(row => row.has(';')) { ";" } else { "," }
   caption.flat_map(row => {
-    listed = row.replace("\u{200e}", "").cut_text("from left: ").1 else panic("a row says so")
+    listed = row.cut_text("from left: ").1 else panic("a row says so")
     listed.split_text(mark).list().map(name => Text(name.trim()))
   })
 }
@@ -107,7 +123,6 @@ test "whatever marks she types in a name, counting along a caption gives each se
     tab.type("Name", name)
     tab.press("enter")
     expect counted(rows(tab)) == names(tab)
-    saved = save(tab, "The photograph at 7, as SVG").split_text("font-size='24'>").list()[1..]
-    expect counted(saved.map(line => Text(line.cut('<').0))) == names(tab)
+    expect counted(saved_rows(tab)) == names(tab)
   }
 }

@@ -1,3 +1,4 @@
+import json
 import test_tabs { BrowserTab, css, open_tab }
 import ../life/aging
 import ../rules/class { Class }
@@ -187,4 +188,16 @@ test "however somebody leaves the class, nobody is picked out in their place" {
   resizer.press("ctrl+z")
   other.type("Class size", "6")
   expect names(tab).size == 6 and tab.count(css(".lit")) == 0
+}
+
+test "a name that was saved with a semicolon stays, with no complaint, but can't be built on" {
+  tab = open_tab("/")
+  tab.store(:local, "yearbook", json.encode(Yearbook()).replace("Pearl Stroud", "Bell; Zoë"))
+  tab.click("Bell; Zoë")
+  expect tab.count(css(".panel .danger")) == 0
+  tab.type("Name", "Bell; Zoë Ann")
+  tab.press("enter")
+  expect tab.count(css(".panel .danger")) == 1
+  tab.reload()
+  expect names(tab)[3] == "Bell; Zoë"
 }
