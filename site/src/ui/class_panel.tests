@@ -1,4 +1,4 @@
-import test_tabs { css, open_tab }
+import test_tabs { BrowserTab, css, open_tab }
 import ../rules/class { saved_class_of }
 import ./helpers { names, saved_book }
 
@@ -62,6 +62,26 @@ test "the school and the year head the caption, and a year that isn't one is ref
   tab.press("enter")
   expect tab.texts(css("figcaption h2")) == ["St Brigid's, 1932"]
   expect tab.is_visible("Give the year in full, such as 1954.")
+}
+
+const complaint = "Give the year in full, such as 1954."
+
+fn enter_year(tab: BrowserTab, year: Str) {
+  tab.type("First year", year)
+  tab.press("enter")
+}
+
+test "the complaint about a year goes when she enters the old one again, or presses Undo" {
+  tab = open_tab("/")
+  enter_year(tab, "54")
+  expect tab.is_visible(complaint)
+  enter_year(tab, "1954")
+  expect not tab.is_visible(complaint)
+  enter_year(tab, "1960")
+  enter_year(tab, "54")
+  expect tab.is_visible(complaint)
+  tab.click("Undo")
+  expect tab.value("First year") == "1954" and not tab.is_visible(complaint)
 }
 
 test "a rerolled class is still there after a reload" {
