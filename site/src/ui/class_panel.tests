@@ -1,6 +1,7 @@
 import test_tabs { BrowserTab, css, open_tab }
-import ../rules/class { saved_class_of }
-import ./helpers { names, saved_book }
+import ../rules/class { Class, saved_class_of }
+import ../yearbook { Yearbook }
+import ./helpers { names, open_with, saved_book }
 
 with test_tabs
 
@@ -82,6 +83,29 @@ test "the complaint about a year goes when she enters the old one again, or pres
   expect tab.is_visible(complaint)
   tab.click("Undo")
   expect tab.value("First year") == "1954" and not tab.is_visible(complaint)
+}
+
+type Sequel = types | undoes | redoes | undoes_and_redoes | changes_it_elsewhere | rerolls
+
+test "the complaint stays just until she types in the field, or the year changes in any way" {
+  set_time_limit(120s)
+  tab = open_with(Yearbook { class: Class(4, 1) })
+  for year in ["1960", "1970"] { enter_year(tab, year) }
+  tab.click("Undo")
+  enter_year(tab, "54")
+  sequel = each(Sequel.all)
+  match sequel {
+    :types => tab.type("First year", "19")
+    :undoes => tab.click("Undo")
+    :redoes => tab.click("Redo")
+    :undoes_and_redoes => for button in ["Undo", "Redo"] { tab.click(button) }
+    :changes_it_elsewhere => enter_year(open_tab("/"), "1980")
+    :rerolls => tab.click("Reroll everyone")
+  }
+
+  expect tab.is_visible(complaint) == (sequel == :rerolls)
+  enter_year(tab, "54")
+  expect tab.is_visible(complaint)
 }
 
 test "a rerolled class is still there after a reload" {
