@@ -42,17 +42,33 @@ pub view ClassPanel() {
 }
 
 view FirstYear() {
+  var draft = "{desk.book.first_year}"
   var is_refused = false
+  live first_year = desk.book.first_year
 
-  fn set_year(typed: Str) {
-    year = Year.of(typed.trim().to_int() else 0)
+  // Undo and other tabs change the year from outside the field.
+  task follow_year {
+    restart on @first_year
+
+    @draft = "{@first_year}"
+    @is_refused = false
+  }
+
+  fn set_year() {
+    year = Year.of(@draft.trim().to_int() else 0)
     @is_refused = year is none
     if year is some(first) { desk.set_first_year(first) }
+    @draft = "{@first_year}"
   }
 
   <label>
     "First year"
-    <input inputmode="numeric" value="{desk.book.first_year}" on.change={set_year(value)}/>
+    <input
+      inputmode="numeric"
+      value={edit @draft}
+      on.input={@is_refused = false}
+      on.change={set_year()}
+    />
   </label>
   if @is_refused {
     <p class="danger" role="alert">"Give the year in full, such as 1954."</p>

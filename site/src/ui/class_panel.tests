@@ -108,6 +108,16 @@ test "the complaint stays just until she types in the field, or the year changes
   expect tab.is_visible(complaint)
 }
 
+test "the key that clears the complaint isn't lost" {
+  tab = open_with(Yearbook { class: Class(4, 1) })
+  enter_year(tab, "54")
+  tab.type("First year", "1")
+  for key in ["9", "2", "1"] { tab.press(key) }
+  expect tab.value("First year") == "1921"
+  tab.press("enter")
+  expect saved_book(tab).first_year == 1921
+}
+
 test "a rerolled class is still there after a reload" {
   tab = open_tab("/")
   before = names(tab)
