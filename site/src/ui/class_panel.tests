@@ -1,5 +1,6 @@
 import test_tabs { BrowserTab, css, open_tab }
 import ../rules/class { Class, saved_class_of }
+import ../rules/pupil { Pupil, Sex }
 import ../yearbook { Yearbook }
 import ./helpers { names, open_with, saved_book }
 
@@ -50,6 +51,47 @@ test "a girls' school keeps its girls and replaces its boys" {
   pupils = saved_book(tab).class.pupils
   expect pupils.size == 24 and pupils.all(pupil => pupil.nature.sex == :girl)
   expect girls.all(girl => pupils.has(girl))
+}
+
+fn those(tab: BrowserTab, sex: Sex) -> List<Pupil> {
+  saved_book(tab).class.pupils.filter(pupil => pupil.nature.sex == sex)
+}
+
+fn lock(tab: BrowserTab, name: Str) {
+  tab.click(name)
+  tab.click("Lock")
+  tab.click("Back to the class")
+}
+
+test "Mixed after Girls makes half the class boys, counting one who's locked, in one step" {
+  tab = open_tab("/")
+  lock(tab, "Ambrose Abara")
+  tab.click("Girls")
+  (girls, ambrose) = (those(tab, :girl), those(tab, :boy)[0])
+  expect girls.size == 23 and ambrose.name == "Ambrose Abara"
+  tab.click("Mixed")
+  expect those(tab, :boy).size == 12 and those(tab, :boy).has(ambrose)
+  expect those(tab, :girl).size == 12 and those(tab, :girl).all(girl => girls.has(girl))
+  mixed = saved_book(tab)
+  tab.click("Mixed")
+  expect saved_book(tab) == mixed
+  tab.click("Undo")
+  expect those(tab, :girl) == girls
+    and tab.texts(css(".segmented [aria-pressed=true]")) == ["Girls"]
+}
+
+test "Mixed rounds the half down, and stops when only locked pupils are left to replace" {
+  set_time_limit(120s)
+  tab = open_tab("/")
+  (intake, sex) = each(("Girls", Sex.girl), ("Boys", Sex.boy))
+  (locks, staying) = each((4, 4), (0, 3))
+  tab.type("Class size", "5")
+  tab.click(intake)
+  for pupil in those(tab, sex)[..locks] { lock(tab, pupil.name) }
+  before = those(tab, sex)
+  tab.click("Mixed")
+  expect names(tab).size == 5 and those(tab, sex).size == staying
+  expect before[..locks].all(pupil => those(tab, sex).has(pupil))
 }
 
 test "the school and the year head the caption, and a year that isn't one is refused" {
