@@ -78,6 +78,18 @@ spec fn Class.is_newcomer(self, pupil: Pupil) -> Bool {
     and pupil.notes == ""
 }
 
+// Just enough of the others have made way for newcomers of this sex: until it has half the places,
+// or everyone else is locked.
+spec fn Class.is_mixed_from(self, before: [Pupil], sex: Sex) -> Bool {
+  had = before.count(pupil => pupil.nature.sex == sex)
+  could_go = before.count(pupil => pupil.nature.sex != sex and not pupil.is_locked)
+  @pupils.count(pupil => pupil.nature.sex == sex) == max(had, min(before.size / 2, had + could_go))
+    and every at, was in before {
+      now = @pupils[at]
+      now == was or (was.nature.sex != sex and now.nature.sex == sex and @is_newcomer(now))
+    }
+}
+
 // Invents somebody who fits the ranges and the intake. The same luck gives each id its own person.
 fn newcomer(
   id: Int,
@@ -178,16 +190,26 @@ pub fn Class.set_range(edit self, feature: Feature, span: Span) {
   }
 }
 
-// Those whom the new intake doesn't admit are rerolled, unless they're locked.
+// Those whom the new intake doesn't admit are rerolled, unless they're locked. When a school for
+// one sex goes mixed, the other gets half the places, as far as the locks allow.
 pub fn Class.set_intake(edit self, intake: Intake, luck: u32) {
   claim @intake == intake and @pupils.size == old @pupils.size and @ranges == old @ranges
   claim every at, before in old @pupils {
-    if before.is_locked or intake.admits(before.nature.sex) {
-      @pupils[at] == before
-    } else {
-      @is_newcomer(@pupils[at])
+    if before.is_locked { @pupils[at] == before }
+  }
+
+  claim if intake != :mixed or old @intake == :mixed {
+    every at, before in old @pupils {
+      if before.is_locked or intake.admits(before.nature.sex) {
+        @pupils[at] == before
+      } else {
+        @is_newcomer(@pupils[at])
+      }
     }
   }
+
+  claim if intake == :mixed and old @intake == :girls { @is_mixed_from(old @pupils, :boy) }
+  claim if intake == :mixed and old @intake == :boys { @is_mixed_from(old @pupils, :girl) }
 
   @intake = intake
   leavers = @pupils.filter(pupil => not intake.admits(pupil.nature.sex))

@@ -138,3 +138,19 @@ test "only the plain comma and the plain semicolon count" {
   class.rename(0, "Bell{each("，", "،", "、", "；", "؛", "\u{37e}")} Zoë")
   expect class.separator() == ','
 }
+
+test "when a school goes mixed, any place on the register is as likely to change hands" {
+  var before = Class(24, 821)
+  before.set_intake(each(Intake.girls, Intake.boys), 1)
+  var changes = List.filled(24, 0)
+  for luck in 0..200 {
+    var class = copy before
+    class.set_intake(:mixed, u32(luck))
+    for at, pupil in class.pupils {
+      if pupil != before.pupils[at] { changes[at] += 1 }
+    }
+  }
+
+  // Each should change 100 times, give or take 7.
+  expect changes.all(count => 70 <= count <= 130)
+}
