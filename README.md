@@ -16,6 +16,8 @@ It's written in Stet, whose pages are experimental. It has only been tried in Ch
   of their own. Clothes, haircuts, glances and pranks change at each of nine occasions.
 - **Set the size** (4 to 40) **and the range of features.** Moving a range changes the unlocked faces
   as you watch. Within their ranges, hair and eyes tend to suit the skin, so they shift with it.
+- **Choose Girls, Mixed or Boys.** Going from Girls to Mixed replaces unlocked girls, picked by chance,
+  until half the class, rounded down, are boys. From Boys it's the other way round.
 - **Pick a face or a name** to see that person's whole life and three lines of their story. Lock them
   (L), reroll them (R), rename them or keep notes. Typing a name or a note locks them. A name
   is saved on Enter or on leaving the field, so Escape or a reload drops one that's half typed.
@@ -58,6 +60,8 @@ whoever is still hidden is put on a pile of books. A note under the photograph s
 - A reroll leaves the whole record of every other pupil as it was, and of anyone who's locked.
 - Changing the size, the intake or a range never changes or removes a locked pupil. For the rest,
   moving a range changes that one range and nothing else.
+- Going from Girls to Mixed replaces only unlocked girls, with boys, and just enough for half the
+  class to be boys, or as near as the locks allow. So too from Boys. Mixed after Mixed changes nobody.
 - Locking changes only that pupil's lock. Renaming or writing a note changes only their name or
   notes, and their lock. A name is refused exactly when it's too long, is new and has a semicolon,
   or reads as blank or as somebody else's. Spacing, marks that don't show and the way that an accent
@@ -88,7 +92,8 @@ old text aside in the browser's storage as `yearbook.unread`.
   save holds only seeds, so yearbook.tests pins 900 drawings, 100 lives and 1,000 stories.
 - That a reroll gives a new face, that features stay within their ranges, and that aging only goes
   one way.
-- Which names read the same, whom each intake admits, and who leaves when the class shrinks.
+- Which names read the same, whom each intake admits, and who leaves when the class shrinks or goes
+  mixed.
 - The page's controls, saving, Undo and files. That includes mixed runs of steps, which must leave
   locked pupils alone, a lock that another tab has only just saved, and that Undo goes back through
   everything that she stopped at.

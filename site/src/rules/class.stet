@@ -78,16 +78,28 @@ spec fn Class.is_newcomer(self, pupil: Pupil) -> Bool {
     and pupil.notes == ""
 }
 
-// Just enough of the others have made way for newcomers of this sex: until it has half the places,
-// or everyone else is locked.
+spec fn count_of(pupils: [Pupil], sex: Sex) -> Int {
+  pupils.count(pupil => pupil.nature.sex == sex)
+}
+
+// How many there would be of this sex, if everyone else who's unlocked made way.
+spec fn most_of(pupils: [Pupil], sex: Sex) -> Int {
+  pupils.count(pupil => pupil.nature.sex == sex or not pupil.is_locked)
+}
+
+// The only change is that unlocked pupils of the other sex have made way for newcomers of this one.
+spec fn Class.has_made_way(self, before: [Pupil], sex: Sex) -> Bool {
+  every at, was in before {
+    now = @pupils[at]
+    could_go = was.nature.sex != sex and not was.is_locked
+    now == was or (could_go and now.nature.sex == sex and @is_newcomer(now))
+  }
+}
+
+// Just enough have made way for this sex to have half the places, or as near as the locks allow.
 spec fn Class.is_mixed_from(self, before: [Pupil], sex: Sex) -> Bool {
-  had = before.count(pupil => pupil.nature.sex == sex)
-  could_go = before.count(pupil => pupil.nature.sex != sex and not pupil.is_locked)
-  @pupils.count(pupil => pupil.nature.sex == sex) == max(had, min(before.size / 2, had + could_go))
-    and every at, was in before {
-      now = @pupils[at]
-      now == was or (was.nature.sex != sex and now.nature.sex == sex and @is_newcomer(now))
-    }
+  wanted = min(before.size / 2, most_of(before, sex))
+  @has_made_way(before, sex) and count_of(@pupils, sex) == max(count_of(before, sex), wanted)
 }
 
 // Invents somebody who fits the ranges and the intake. The same luck gives each id its own person.
@@ -211,9 +223,40 @@ pub fn Class.set_intake(edit self, intake: Intake, luck: u32) {
   claim if intake == :mixed and old @intake == :girls { @is_mixed_from(old @pupils, :boy) }
   claim if intake == :mixed and old @intake == :boys { @is_mixed_from(old @pupils, :girl) }
 
-  @intake = intake
-  leavers = @pupils.filter(pupil => not intake.admits(pupil.nature.sex))
-  @reroll(leavers.map(pupil => pupil.id), luck)
+  match (replace(edit @intake, intake), intake) {
+    (:girls, :mixed) => @bring_in(:boy, luck)
+    (:boys, :mixed) => @bring_in(:girl, luck)
+    else => {
+      leavers = @pupils.filter(pupil => not intake.admits(pupil.nature.sex))
+      @reroll(leavers.map(pupil => pupil.id), luck)
+    }
+  }
+}
+
+// Each row follows the register, so who goes is left to chance, or the newcomers would sit
+// together.
+fn Class.bring_in(edit self, sex: Sex, luck: u32) {
+  require @intake == :mixed
+  claim @pupils.size == old @pupils.size and @ranges == old @ranges and @intake == old @intake
+  claim @is_mixed_from(old @pupils, sex)
+
+  left = @pupils.map(pupil => pupil.name)
+  only: Intake = if sex == :girl { :girls } else { :boys }
+
+  // No pupil has this id, so these throws are nobody's face.
+  var rng = random.stream(luck, @next_id)
+  while @pupils.count(pupil => pupil.nature.sex == sex) < @pupils.size / 2 {
+    invariant @pupils.size == old @pupils.size and @has_made_way(old @pupils, sex)
+    invariant most_of(@pupils, sex) == most_of(old @pupils, sex)
+    invariant count_of(old @pupils, sex)
+      <= count_of(@pupils, sex)
+      <= max(count_of(old @pupils, sex), @pupils.size / 2)
+
+    could_go = @pupils.filter(pupil => pupil.nature.sex != sex and not pupil.is_locked)
+    leaver = rng.choice(could_go) else break
+    at = @pupils.find(leaver) else panic("they were picked from the class")
+    @pupils[at] = newcomer(leaver.id, luck, @pupils, @ranges, only, left: left)
+  }
 }
 
 pub table Refusal | reason: Str {

@@ -19,6 +19,7 @@ type Step =
   | grow
   | girls
   | boys
+  | mixed
   | narrow_skin
   | reload
   | undo
@@ -46,6 +47,7 @@ fn take_step(tab: BrowserTab, step: Step, pupils: [Pupil], turn: Int) -> Int? {
     :grow => tab.type("Class size", "7")
     :girls => tab.click("Girls")
     :boys => tab.click("Boys")
+    :mixed => tab.click("Mixed")
     :narrow_skin => tab.type("Skin, from", "{5 * (turn % 20 + 1)}")
     :reload => tab.reload()
     :undo => tab.click("Undo")
@@ -77,7 +79,9 @@ fn expect_no_harm(steps: [Step]) {
 
 test "no steps change a locked pupil, or anybody but the one they're aimed at" {
   set_time_limit(120s)
-  var steps: List<Step> = [:reroll_all, :shrink, :grow, :girls, :boys, :narrow_skin, :reload]
+  var steps: List<Step> = [
+    :reroll_all, :shrink, :grow, :girls, :boys, :mixed, :narrow_skin, :reload,
+  ]
   for who in Who.all {
     steps.extend([:lock(who), :reroll(who), :rename(who), :write_note(who)])
   }
@@ -99,6 +103,7 @@ test "the size slider doesn't go back to how things were before another change" 
     :reroll(:second),
     :narrow_skin,
     :boys,
+    :mixed,
     :reroll_all,
     :reload,
   ])
