@@ -1,6 +1,7 @@
-import test_tabs { css, open_tab, wait }
+import json
+import test_tabs { BrowserTab, css, open_blank_tab, open_tab, wait }
 import ./rules/class { Class }
-import ./ui/helpers { open_with }
+import ./ui/helpers { names, open_with }
 import ./yearbook { Yearbook }
 
 with test_tabs
@@ -80,4 +81,33 @@ test "a button that can be pressed again keeps the focus" {
   expect tab.is_focused(button)
   tab.press("enter")
   expect tab.is_focused(button)
+}
+
+const notice = "Your saved class couldn't be read, so the page went back to the first class."
+
+fn open_on(saved: Str) -> BrowserTab {
+  tab = open_blank_tab()
+  tab.store(:local, "yearbook", saved)
+  tab.visit("/")
+  tab
+}
+
+// Takes the notice's offer, and returns what's in each file.
+fn rescue(tab: BrowserTab) -> List<Text> {
+  earlier = tab.downloads().size
+  tab.click("Download what was saved")
+  tab.downloads()[earlier..].map(file => file.text())
+}
+
+test "a save that's cut short is offered back, even after a reroll, until she dismisses it" {
+  good = json.encode(Yearbook { class: Class(6, 1) })
+  cut = good[..good.size - 40]
+  tab = open_on(cut)
+  expect tab.is_visible(notice) and names(tab).size == 24 and names(tab)[3] == "Pearl Stroud"
+  tab.click("Reroll everyone")
+  expect rescue(tab) == [cut] and tab.is_visible(notice)
+  tab.click("Dismiss")
+  expect not tab.is_visible(notice)
+  tab.reload()
+  expect not tab.is_visible(notice)
 }
