@@ -111,3 +111,87 @@ test "a save that's cut short is offered back, even after a reroll, until she di
   tab.reload()
   expect not tab.is_visible(notice)
 }
+
+test "a first visit has no notice, and nor has a save that can be read" {
+  tab = open_tab("/")
+  expect not tab.is_visible(notice)
+  tab.type("Class size", "4")
+  tab.reload()
+  expect not tab.is_visible(notice) and names(tab).size == 4
+}
+
+test "whatever is wrong with a save, it comes back exactly as it was" {
+  set_time_limit(120s)
+  good = json.encode(Yearbook { class: Class(4, 1), school: "Zoë's" })
+  damaged = each(
+    "",
+    "null",
+    " \u{feff}<é>\r\n\u{0}\n",
+    good + "}",
+    good.replace(`"id":1,`, `"id":0,`),
+    good.replace("1954", "54"),
+  )
+
+  expect rescue(open_on(damaged)) == [damaged]
+}
+
+type Meanwhile =
+  | nothing
+  | change
+  | undo
+  | reload
+  | change_and_reload
+  | change_elsewhere
+  | fill_storage
+
+test "whatever she does meanwhile, the offer stands until she dismisses it, and no longer" {
+  set_time_limit(120s)
+  tab = open_on("damaged")
+  meanwhile = each(Meanwhile.all)
+  if meanwhile == :fill_storage { tab.set_storage_full(true) }
+  if meanwhile is not :nothing | :reload {
+    (if meanwhile == :change_elsewhere { open_tab("/") } else { tab }).type("Class size", "4")
+  }
+
+  if meanwhile == :undo { tab.click("Undo") }
+  if meanwhile is :reload | :change_and_reload { tab.reload() }
+  expect rescue(tab) == ["damaged"]
+  shown = names(tab)
+  tab.click("Dismiss")
+  expect names(tab) == shown and not tab.is_visible(notice)
+
+  // A browser that's full can't remember that she dismissed it.
+  if meanwhile != :fill_storage { tab.reload() }
+  expect names(tab) == shown and not tab.is_visible(notice)
+  tab.type("Class size", "5")
+  expect not tab.is_visible(notice)
+}
+
+test "a save that's spoiled while the page is open is offered too, however late word of it comes" {
+  tab = if each(true, false) { open_tab("/") } else { open_with(Yearbook { class: Class(4, 1) }) }
+  is_heard = each(true, false)
+  tab.store(:local, "yearbook", "damaged", is_heard: is_heard)
+  if not is_heard { tab.type("Class size", "5") }
+  expect rescue(tab) == ["damaged"]
+}
+
+test "a second bad save doesn't take the place of the first, and isn't hushed by its dismissal" {
+  set_time_limit(120s)
+  tab = open_on("first")
+  tab.type("Class size", "4")
+  is_dismissed = each(true, false)
+  if is_dismissed { tab.click("Dismiss") }
+  tab.store(:local, "yearbook", "second")
+  tab.reload()
+  expect rescue(tab).join(" ") == if is_dismissed { "second" } else { "first second" }
+}
+
+test "a save that was put aside before there was a notice is offered once" {
+  tab = open_with(Yearbook { class: Class(4, 1) })
+  tab.store(:local, "yearbook.unread", "damaged")
+  tab.reload()
+  expect rescue(tab) == ["damaged"]
+  tab.click("Dismiss")
+  tab.reload()
+  expect not tab.is_visible(notice) and tab.stored(:local, "yearbook.unread") == "damaged"
+}
