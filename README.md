@@ -30,6 +30,9 @@ It's written in Stet, whose pages are experimental. It has only been tried in Ch
   kept in the browser. Undo (Ctrl+Z) goes back 200 steps, until a reload or a change in another tab.
   A step is one drag of a slider, or one run of typing or of erasing. If a large class has very long
   names, a printed caption runs on to a second sheet.
+- **If the browser's save can't be read,** the page says so, and offers that text as a download. The
+  offer outlasts changes and reloads, until it's dismissed. If there's more than one such save, it
+  gives them all. The next change also puts the text aside in the browser's storage, as `yearbook.unread`.
 
 ## The rules
 
@@ -74,9 +77,8 @@ can be moved for a balloon that's only above their face. The proofs are about ca
 coming to an end includes a panic, as on a number too large for an Int, and sets no limit on time.
 Those about the class are each about one change, and not about which changes the page asks for.
 
-**Checked at run time:** a saved class is checked as it's read. If it has too few or too many
-pupils, or lists somebody twice, the page opens on the first class. At the next change, it puts the
-old text aside in the browser's storage as `yearbook.unread`.
+**Checked at run time:** a saved class is checked as it's read. If it's damaged, has too few or too
+many pupils, or lists somebody twice, the page opens on the first class.
 
 **Only tested:**
 
@@ -96,7 +98,7 @@ old text aside in the browser's storage as `yearbook.unread`.
   mixed.
 - The page's controls, saving, Undo and files. That includes mixed runs of steps, which must leave
   locked pupils alone, a lock that another tab has only just saved, and that Undo goes back through
-  everything that she stopped at.
+  everything that she stopped at. The notice of a save that can't be read, and its download.
 
 The rules are about a photograph at rest. People glide to new seats for a fifth of a second, and may
 pass in front of each other. A reroll can move other people's seats, though not their features. A

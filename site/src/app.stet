@@ -10,6 +10,7 @@ import ./ui/pupil_panel { PupilPanel }
 import ./ui/spotlight
 import ./ui/timeline { Timeline }
 import ./ui/toolbar { Toolbar }
+import ./ui/unread { UnreadNotice }
 
 table Screen | label: Str {
   photograph | "Photograph"
@@ -48,6 +49,7 @@ view Page() {
       <Toolbar on.print_album={print_album()}/>
     </header>
     <main>
+      <UnreadNotice/>
       <tabs.Panel id="screens">
         if @screen != :album { <Timeline/> }
         match @screen {

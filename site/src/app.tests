@@ -114,7 +114,7 @@ test "a save that's cut short is offered back, even after a reroll, until she di
 
 test "a first visit has no notice, and nor has a save that can be read" {
   tab = open_tab("/")
-  expect not tab.is_visible(notice)
+  expect not tab.is_visible(notice) and tab.stored_keys(:local).is_empty()
   tab.type("Class size", "4")
   tab.reload()
   expect not tab.is_visible(notice) and names(tab).size == 4
@@ -157,7 +157,7 @@ test "whatever she does meanwhile, the offer stands until she dismisses it, and 
   if meanwhile is :reload | :change_and_reload { tab.reload() }
   expect rescue(tab) == ["damaged"]
   shown = names(tab)
-  tab.click("Dismiss")
+  tab.click(css(".unread button", text: "Dismiss"))
   expect names(tab) == shown and not tab.is_visible(notice)
 
   // A browser that's full can't remember that she dismissed it.
@@ -194,4 +194,23 @@ test "a save that was put aside before there was a notice is offered once" {
   tab.click("Dismiss")
   tab.reload()
   expect not tab.is_visible(notice) and tab.stored(:local, "yearbook.unread") == "damaged"
+}
+
+test "a save that's spoiled in the same way again gets a new notice" {
+  tab = open_on("")
+  for step in each([0, 1], [1, 0]) {
+    if step == 0 { tab.click("Dismiss") } else { tab.type("Class size", "4") }
+  }
+
+  tab.store(:local, "yearbook", "", is_heard: false)
+  tab.reload()
+  expect rescue(tab) == [""]
+}
+
+test "dismissing the notice in one tab ends it in another, and is no change to the class" {
+  (tab, other) = (open_on("damaged"), open_tab("/"))
+  expect other.is_visible(notice)
+  tab.click("Dismiss")
+  expect not other.is_visible(notice) and tab.is_disabled("Undo")
+  expect tab.stored(:local, "yearbook") == "damaged"
 }

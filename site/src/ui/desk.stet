@@ -6,6 +6,7 @@ import ../rules/class { Class, ClassSize, Intake }
 import ../rules/ranges { Feature, Span }
 import ../yearbook { Year, Yearbook }
 import ./typing { Edit, edit_between }
+import ./unread
 import ./year
 
 // A run of changes by one slider or field is a single step for Undo, until `end_step`. Adding text
@@ -20,12 +21,14 @@ type Control =
 // How things stood when the size slider began to move.
 data Resizing { class: Class, luck: u32 }
 
+const save_key = "yearbook"
+
 var history = undo.History<Yearbook>.new(max_steps: 200)
 var last_control: Control? = none
 var is_step_over = false
 var resizing: Resizing? = none
 
-live saved = storage.slot("yearbook", Yearbook(), on.outside_change: forget_history())
+live saved = storage.slot(save_key, Yearbook(), on.outside_change: forget_history())
 
 pub live book = @saved.value
 pub live can_undo = @history.can_undo()
@@ -42,7 +45,20 @@ fn forget_history() {
 }
 
 // Word of another tab's save can come late. A change that began from the older book would erase it.
-fn catch_up() { @saved.read_again() }
+fn catch_up() {
+  @saved.read_again()
+  check_save()
+}
+
+fn check_save() {
+  unread.report(if @saved.is_unreadable { Storage.get(:local, save_key) } else { none })
+}
+
+task watch_save {
+  restart on @saved.is_unreadable
+
+  check_save()
+}
 
 fn new_luck() -> u32 { u32(Random.below(1 << 32)) }
 
