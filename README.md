@@ -26,10 +26,10 @@ It's written in Stet, whose pages are experimental. It has only been tried in Ch
   and can then read as two. Only the plain `,` and `;` count, and not lookalikes such as `，` or `؛`.
 - **Faces** is a contact sheet, for locking and rerolling quickly. **Album** has the nine photographs
   together, and can follow one person through them.
-- **Save** gives the photograph as an SVG file or the cast as text, or prints the album. The class is
-  kept in the browser. Undo (Ctrl+Z) goes back 200 steps, until a reload or a change in another tab.
-  A step is one drag of a slider, or one run of typing or of erasing. If a large class has very long
-  names, a printed caption runs on to a second sheet.
+- **Save** gives the whole class as a file to keep, the photograph as an SVG file or the cast as text,
+  or prints the album. If a large class has very long names, a printed caption runs on to a second sheet.
+- **The class is kept in the browser** too. Undo (Ctrl+Z) goes back 200 steps, until a reload or a
+  change in another tab. A step is one drag of a slider, or one run of typing or of erasing.
 - **If the browser's save can't be read,** the page says so, and offers that text as a download. The
   offer outlasts changes and reloads, until it's dismissed. If there's more than one such save, it
   gives them all. The next change also puts the text aside in the browser's storage, as `yearbook.unread`.

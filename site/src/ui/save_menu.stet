@@ -1,5 +1,6 @@
 import icons { Icon }
 import widgets/menus
+import ../class_file
 import ../keepsakes { cast_list, mounted_print }
 import ./desk
 import ./year
@@ -7,12 +8,17 @@ import ./year
 pub view SaveMenu(on.print_album) {
   <menus.Menu class="ghost">
     view label() { <Icon name={icons.download}/>"Save" }
+    <menus.MenuItem on.click={save_class()}>"The class, as a file to open again"</menus.MenuItem>
     <menus.MenuItem on.click={save_photograph()}>
       "The photograph at {year.age}, as SVG"
     </menus.MenuItem>
     <menus.MenuItem on.click={save_cast_list()}>"The cast list, with your notes"</menus.MenuItem>
     <menus.MenuItem on.click={on.print_album()}>"Print the album"</menus.MenuItem>
   </menus.Menu>
+}
+
+fn save_class() {
+  Files.download(Files.from_bytes("class.json", "application/json", class_file.write(desk.book)))
 }
 
 fn save_photograph() {

@@ -1,5 +1,5 @@
 import test_tabs { css, open_tab }
-import ./helpers { name_of, names }
+import ./helpers { name_of, names, save, saved_book }
 
 with test_tabs
 
@@ -24,6 +24,18 @@ test "the cast list has her notes under the right name" {
   expect entries.size == 25 and entries.count(entry => entry.contains("Notes:")) == 1
   expect entries[2].starts_with("{name_of(1)}\nAt seven: ")
     and entries[2].ends_with("Notes: Did it.")
+}
+
+test "the class's file holds all that the browser does" {
+  tab = open_tab("/")
+  tab.type("Class size", "5")
+  tab.click("Girls")
+  tab.type("Curl, to", "20")
+  tab.type("School", "St Hilda's")
+  tab.click(names(tab)[0])
+  tab.type("Your notes", "Did it.")
+  expect class_file.read(save(tab, "The class, as a file to open again")) == saved_book(tab)
+  expect tab.downloads().map(file => file.name) == ["class.json"]
 }
 
 test "printing opens the album first" {
