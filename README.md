@@ -28,6 +28,10 @@ It's written in Stet, whose pages are experimental. It has only been tried in Ch
   together, and can follow one person through them.
 - **Save** gives the whole class as a file to keep, the photograph as an SVG file or the cast as text,
   or prints the album. If a large class has very long names, a printed caption runs on to a second sheet.
+- **Open** takes a class's file, in any browser, and replaces the whole class in one step for Undo. It
+  asks first if anybody is locked, and again if another tab locks somebody meanwhile. A file that's cut
+  short, isn't a class or breaks a rule of one is refused. The file is JSON, in the same form as the
+  browser's save, so a save that couldn't be read can be opened once it has been mended.
 - **The class is kept in the browser** too. Undo (Ctrl+Z) goes back 200 steps, until a reload or a
   change in another tab. A step is one drag of a slider, or one run of typing or of erasing.
 - **If the browser's save can't be read,** the page says so, and offers that text as a download. The
@@ -71,14 +75,25 @@ whoever is still hidden is put on a pile of books. A note under the photograph s
   was typed don't count.
 - The mark that parts names is a semicolon exactly when some name has a comma.
 
-**Where the proofs stop.** They're about measurements and lists, and none says what's on the screen
-or in a file. A face is measured as one box, and an outline as solid all the way down, so somebody
+**Proved of a class's file** (class_file.stet and app.stet):
+
+- The text that's written reads back as the same class. Opened in place of any other, it has the same
+  pupils in the same order, with their faces, names, locks and notes, and the same ranges, intake,
+  school and first year. Those faces and the age are all that a photograph is made from.
+- Opening only ever puts in a class that the reader has accepted, and only after she has said yes or
+  the page has found nobody locked. That she's asked about the right locks, and that a refusal or
+  Cancel changes nothing else, is only tested.
+
+**Where the proofs stop.** They're about measurements, lists and the text of a class's file, and none
+says what's on the screen, in a saved photograph or in a download. A face is measured as one box, and an outline as solid all the way down, so somebody
 can be moved for a balloon that's only above their face. The proofs are about calls that return:
 coming to an end includes a panic, as on a number too large for an Int, and sets no limit on time.
 Those about the class are each about one change, and not about which changes the page asks for.
 
-**Checked at run time:** a saved class is checked as it's read. If it's damaged, has too few or too
-many pupils, or lists somebody twice, the page opens on the first class.
+**Checked at run time:** a class is checked as it's read, from the browser or from a file. It has to
+have from 4 to 40 pupils, nobody twice, names of 1 to 32 characters of which no two are exactly the
+same, ranges from 0 to 100, and a year of four digits. The stricter rules for a name that's typed don't
+apply, so that a class from before those rules can be saved and opened again.
 
 **Only tested:**
 
@@ -115,7 +130,8 @@ A browser that's killed can lose the last minute's changes.
 | photograph.stet | Puts the three together |
 | ui/ | The state and the views |
 
-Of Stet's parts, it uses the look, icons, tabs, menus, tooltips, shortcuts, the range slider, zoomable
-and undo. It leaves out dialog: on a phone the pupil's card looks like a sheet, but a modal one would
-stop you from picking the next face. It leaves out toasts, since each message sits by its field, and
-data_table and panes, since it has no table and nothing to resize.
+Of Stet's parts, it uses the look, icons, tabs, menus, tooltips, shortcuts, the range slider, zoomable,
+undo, dialog, toasts and the file button of uploads. The pupil's card isn't a dialog: on a phone it
+looks like a sheet, but a modal one would stop you from picking the next face. The notice of an unread
+save isn't a toast, since one of those goes when its button is pressed, and the offer has to stay. It
+leaves out data_table and panes, since it has no table and nothing to resize.

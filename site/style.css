@@ -110,6 +110,11 @@ main:not(:has(+ aside)) { grid-column: 1 / -1 }
   }
 }
 
+/* Where the toolbar takes two rows, Reroll has the whole of the second. */
+@media (max-width: 30rem) {
+  .toolbar .primary { flex: 1; margin: 0 }
+}
+
 /* On a phone the zoom buttons would cover faces, and a pinch does the same job. */
 @media (max-width: 40rem) {
   .one-photograph .zoomable button { display: none }

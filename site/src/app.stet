@@ -1,5 +1,8 @@
+import widgets/dialog
 import widgets/tabs
+import widgets/toasts
 import widgets/tooltips
+import ./class_file
 import ./ui/album { Album }
 import ./ui/class_panel { ClassPanel }
 import ./ui/desk
@@ -11,6 +14,10 @@ import ./ui/spotlight
 import ./ui/timeline { Timeline }
 import ./ui/toolbar { Toolbar }
 import ./ui/unread { UnreadNotice }
+
+// A file that's refused never replaces her class, and nor does any file unasked if it has a lock.
+claim before desk.replace_book(book) { class_file.read returned some(book) }
+claim before desk.replace_book(_) { dialog.confirm returned true or desk.locked_now returned [] }
 
 table Screen | label: Str {
   photograph | "Photograph"
@@ -61,6 +68,8 @@ view Page() {
     </main>
     if @screen != :album { <SidePanel/> }
     <tooltips.Tooltips/>
+    <toasts.ToastList/>
+    <dialog.ConfirmDialog/>
   </div>
 }
 

@@ -11,6 +11,10 @@ pub Yearbook is Json
 // This is the class that a new visitor meets.
 pub fn Yearbook.new() -> Yearbook { Yearbook { class: Class(24, 821) } }
 
+pub fn Yearbook.replaced_by(self, other: Yearbook) -> Yearbook {
+  Yearbook { ..other, class: @class.replaced_by(other.class) }
+}
+
 pub fn Yearbook.year_at(self, age: Age) -> Int { @first_year + age - youngest }
 
 pub fn Yearbook.title(self, age: Age) -> Text {

@@ -259,6 +259,27 @@ fn Class.bring_in(edit self, sex: Sex, luck: u32) {
   }
 }
 
+// They have the same pupils in the same order, whatever their ids, and the same ranges and intake.
+pub spec fn Class.is_same_as(self, other: Class) -> Bool {
+  @pupils.size == other.pupils.size
+    and @ranges == other.ranges
+    and @intake == other.intake
+    and every at, pupil in @pupils { pupil == Pupil { ..other.pupils[at], id: pupil.id } }
+}
+
+// Returns the other class, with ids that go on from this one's. So none of its pupils is taken for
+// whoever was picked out, and a huge id in a file can't overflow when the class next grows.
+pub fn Class.replaced_by(self, other: Class) -> Class {
+  claim result.is_same_as(other)
+  claim every pupil in result.pupils {
+    every before in @pupils { pupil.id != before.id }
+  }
+
+  size = other.pupils.size
+  pupils = List.filled_by(size, at => Pupil { ..other.pupils[at], id: @next_id + at })
+  Class { ..other, pupils, next_id: @next_id + size }
+}
+
 pub table Refusal | reason: Str {
   blank           | "A name can't be blank."
   too_long        | "That name is too long for the caption."

@@ -46,7 +46,7 @@ view FirstYear() {
   var is_refused = false
   live first_year = desk.book.first_year
 
-  // Undo and other tabs change the year from outside the field.
+  // Undo, a file and other tabs change the year from outside the field.
   task follow_year {
     restart on @first_year
 

@@ -2,7 +2,7 @@ import test_tabs { BrowserTab, css, open_tab }
 import ../rules/class { Class, saved_class_of }
 import ../rules/pupil { Pupil, Sex }
 import ../yearbook { Yearbook }
-import ./helpers { names, open_with, saved_book }
+import ./helpers { lock, names, open_with, saved_book }
 
 with test_tabs
 
@@ -55,12 +55,6 @@ test "a girls' school keeps its girls and replaces its boys" {
 
 fn those(tab: BrowserTab, sex: Sex) -> List<Pupil> {
   saved_book(tab).class.pupils.filter(pupil => pupil.nature.sex == sex)
-}
-
-fn lock(tab: BrowserTab, name: Str) {
-  tab.click(name)
-  tab.click("Lock")
-  tab.click("Back to the class")
 }
 
 test "Mixed after Girls makes half the class boys, counting one who's locked, in one step" {

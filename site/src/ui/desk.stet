@@ -3,6 +3,7 @@ import storage
 import extra/undo
 import ../photograph { Photograph }
 import ../rules/class { Class, ClassSize, Intake }
+import ../rules/pupil { Pupil }
 import ../rules/ranges { Feature, Span }
 import ../yearbook { Year, Yearbook }
 import ./typing { Edit, edit_between }
@@ -96,6 +97,14 @@ pub fn redo_change() {
   if @history.redo(edit later) { @saved.set(later) }
   @last_control = none
 }
+
+// This includes anyone whom another tab has only just locked.
+pub fn locked_now() -> List<Pupil> {
+  catch_up()
+  @book.class.pupils.filter(pupil => pupil.is_locked)
+}
+
+pub fn replace_book(opened: Yearbook) { change(it => it = it.replaced_by(opened)) }
 
 pub fn reroll_unlocked() {
   luck = new_luck()

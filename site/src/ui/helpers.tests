@@ -8,6 +8,12 @@ import ../yearbook { Yearbook }
 // The names under the photograph, in the order in which they're printed.
 pub fn names(tab: BrowserTab) -> List<Text> { tab.texts(css("figcaption .name")) }
 
+pub fn lock(tab: BrowserTab, name: Str) {
+  tab.click(name)
+  tab.click("Lock")
+  tab.click("Back to the class")
+}
+
 // Picks this from the Save menu, and returns what's in the file.
 pub fn save(tab: BrowserTab, item: Str) -> Text {
   tab.click("Save")

@@ -1,5 +1,6 @@
 import icons { Icon }
 import ./desk
+import ./open_button { OpenButton }
 import ./save_menu { SaveMenu }
 
 pub view Toolbar(on.print_album) {
@@ -24,6 +25,7 @@ pub view Toolbar(on.print_album) {
     >
       <Icon name={icons.redo_2}/>
     </button>
+    <OpenButton/>
     <SaveMenu on.print_album={on.print_album()}/>
     <button class="primary" disabled={@unlocked == 0} on.click={desk.reroll_unlocked()}>
       <Icon name={icons.dices}/>

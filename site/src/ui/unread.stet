@@ -1,8 +1,8 @@
-// Saves that couldn't be read. The list is kept in the browser, so that only she can end the notice.
+// Saves that couldn't be read. They're listed in the browser, so that only she can end the notice.
 import json { Json }
 import storage
 
-// A bad save stays where it is until the next change, so one that she has dismissed may be met again.
+// A bad save stays in place until the next change, so one that's dismissed may be met again.
 data Unread { offered: List<Text> = [], dismissed: Text? = none }
 Unread is Json
 
