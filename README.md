@@ -31,7 +31,9 @@ It's written in Stet, whose pages are experimental. It has only been tried in Ch
 - **Open** takes a class's file, in any browser, and replaces the whole class in one step for Undo. It
   asks first if anybody is locked, and again if another tab locks somebody meanwhile. A file that's cut
   short, isn't a class or breaks a rule of one is refused. The file is JSON, in the same form as the
-  browser's save, so a save that couldn't be read can be opened once it has been mended.
+  browser's save, so a save that couldn't be read can be opened once it has been mended. So that no
+  file can freeze the page, one is also refused if it's over 16 MB, which is more than Chromium can
+  keep, or if its school's name is over 1,000 characters. The field takes 40.
 - **The class is kept in the browser** too. Undo (Ctrl+Z) goes back 200 steps, until a reload or a
   change in another tab. A step is one drag of a slider, or one run of typing or of erasing.
 - **If the browser's save can't be read,** the page says so, and offers that text as a download. The
@@ -77,7 +79,7 @@ whoever is still hidden is put on a pile of books. A note under the photograph s
 
 **Proved of a class's file** (class_file.stet and app.stet):
 
-- The text that's written reads back as the same class. Opened in place of any other, it has the same
+- The text that's written reads back as the same class, if the school's name is within its limit. Opened in place of any other, it has the same
   pupils in the same order, with their faces, names, locks and notes, and the same ranges, intake,
   school and first year. Those faces and the age are all that a photograph is made from.
 - Opening only ever puts in a class that the reader has accepted, and only after she has said yes or
@@ -111,6 +113,7 @@ apply, so that a class from before those rules can be saved and opened again.
   one way.
 - Which names read the same, whom each intake admits, and who leaves when the class shrinks or goes
   mixed.
+- That a file with odd ids, names or faces doesn't stop the page, then or later.
 - The page's controls, saving, Undo and files. That includes mixed runs of steps, which must leave
   locked pupils alone, a lock that another tab has only just saved, and that Undo goes back through
   everything that she stopped at. The notice of a save that can't be read, and its download.

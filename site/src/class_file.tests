@@ -1,4 +1,8 @@
-import ./rules/class { Class, saved_class_of }
+import ./life/years { Age }
+import ./photograph { Photograph }
+import ./rules/class { Class, Intake, saved_class_of }
+import ./rules/pupil { Name, Nature, Pupil }
+import ./rules/ranges { Ranges }
 import ./yearbook { unruly_book }
 
 test "a class reads back with whatever she has written" (school: Text, name: Text, notes: Text) {
@@ -6,7 +10,7 @@ test "a class reads back with whatever she has written" (school: Text, name: Tex
   book.class.set_intake(:boys, 2)
   book.class.rename(0, name) catch _ {}
   book.class.set_notes(1, notes)
-  expect read(write(book)) == book
+  expect read(write(book)) == if school.char_count() <= 1000 { some(book) } else { none }
 }
 
 test "a file that's cut short anywhere is refused" {
@@ -33,7 +37,46 @@ test "a file that breaks a rule of the class is refused" {
     (Text(`"high":100`), Text(`"high":101`)),
     (Text(`"low":0,"high":100`), Text(`"low":60,"high":40`)),
     (Text("1961"), Text("61")),
+    (Text(`"notes"`), Text(`"noses"`)),
   )
 
   expect read(file.replace(good, bad)) is none
+}
+
+test "a school's name may run well past its field, but not without end" {
+  books = [1000, 1001].map(size => Yearbook { class: Class(4, 1), school: "é".repeat(size) })
+  expect books.map(book => read(write(book)) is not none) == [true, false]
+}
+
+// Returns a class that the page would never make, with ids at the very ends of their range.
+pub fn odd_file(natures: [Nature], names: [Text], ranges: Ranges = Ranges {}) -> Text {
+  pupils = List.filled_by(names.size, at => Pupil {
+    id: if at % 2 == 0 { Int.min_value() + at } else { Int.max_value() - at },
+    name: Name(names[at]),
+    nature: natures[at % natures.size],
+  })
+
+  class = "\"pupils\":{json.encode(pupils)},\"ranges\":{json.encode(ranges)}"
+  "\{\"class\":\{{class},\"next_id\":{Int.max_value()}},\"first_year\":9999}"
+}
+
+fn opened(file: Str) -> Class {
+  Yearbook().replaced_by(read(file) else panic("it breaks no rule")).class
+}
+
+test "whoever is in a file, their photograph can be taken" (one: Nature, two: Nature, age: Age) {
+  set_time_limit(120s)
+  class = opened(odd_file([one, two], List.filled_by(9, at => "P{at}")))
+  expect Photograph(class.pupils.map(pupil => pupil.nature), age).places.size == 9
+}
+
+test "whatever ids and names a file has, there are more for newcomers" (luck: u32) {
+  // These use up first names and surnames, and then whole names once they've left.
+  taken = Class(40, luck).pupils.map(pupil => pupil.name.cut(' '))
+  names = List.filled_by(39, at => "{taken[at % 2 * at].0} {taken[at].1 else ""}")
+  var class = opened(odd_file([Nature { seed: 1, sex: :girl }], names))
+  class.resize(40, luck)
+  class.reroll(class.pupils.map(pupil => pupil.id), luck)
+  for intake in [Intake.girls, :mixed, :boys, :mixed] { class.set_intake(intake, luck) }
+  expect class.pupils.count(pupil => pupil.nature.sex == :girl) == 20
 }

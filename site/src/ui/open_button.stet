@@ -22,14 +22,18 @@ pub view OpenButton() {
 action open(file: File) {
   queue if running
 
+  if Files.size(file) > class_file.largest_file {
+    return refuse(file, reason: "It's too large to be a class.")
+  }
+
   text = await Files.read_text(file) else return refuse(file)
   opened = class_file.read(text) else return refuse(file)
   if await may_replace() { desk.replace_book(opened) }
 }
 
-fn refuse(file: File) {
+fn refuse(file: File, reason: Str = "It's damaged, or isn't a class.") {
   toasts.show(
-    "{Files.name(file)} couldn't be opened. It's damaged, or isn't a class. Nothing has changed.",
+    "{Files.name(file)} couldn't be opened. {reason} Nothing has changed.",
     kind: :error,
     duration: 10s,
   )

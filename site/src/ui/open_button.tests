@@ -1,7 +1,9 @@
 import json
 import test_tabs { BrowserTab, css, becomes_true, open_tab }
+import ../class_file { odd_file }
 import ../rules/class { Class }
-import ../rules/ranges { Span }
+import ../rules/pupil { Nature }
+import ../rules/ranges { Ranges, Span }
 import ../yearbook { Yearbook, unruly_book }
 import ./helpers { lock, names, open_with, save, saved_book }
 
@@ -176,4 +178,44 @@ test "the size slider doesn't go back to the class from before the file" {
   opened = names(tab)
   tab.type("Class size", "7")
   expect opened.size == 5 and opened.all(name => names(tab).has(name))
+}
+
+test "every control still works after a file that the page would never have written" {
+  set_time_limit(120s)
+  tab = open_with(Yearbook { class: Class(4, 1) })
+  ranges = Ranges { skin: Span { low: 98, high: 98 }, curl: Span { low: 1, high: 2 } }
+  odd_names: List<Text> = [" ", "\u{0}", "<a;\n,", "Zoë", "Zoe\u{308}"]
+  choose_file(tab, odd_file([Nature { seed: 0, sex: :boy, ranges }], odd_names, ranges: ranges))
+  expect title(tab) == "Larkfield School, 9999" and tab.count(css(".person")) == 5
+  expect keepsakes_of(tab).all(file => file.contains("Zoë"))
+  tab.click(css("figcaption p:last-child span:last-of-type .name"))
+  tab.type("Name", "Pip")
+  tab.click("Back to the class")
+  tab.type("Class size", "7")
+  tab.type("Skin, from", "50")
+  tab.type("Curl, to", "50")
+  for button in ["Girls", "Mixed", "Reroll 6 unlocked"] { tab.click(button) }
+  tab.reload()
+  expect names(tab).size == 7 and names(tab).has("Pip")
+}
+
+test "a file of nested brackets doesn't hang Chromium" {
+  set_time_limit(120s)
+  tab = open_with(Yearbook { class: Class(4, 1) })
+  choose_file(tab, "[".repeat(7_000_000) + "]".repeat(7_000_000))
+  expect becomes_true(5s, () => tab.is_visible(refusal))
+
+  // Asking for the layout is what moves this test to Chromium.
+  expect tab.bounding_box(css(".toast")).height > 0.0
+}
+
+test "the school's field can't take a name that its file would be refused for" {
+  expect open_with(Yearbook { class: Class(4, 1) }).attribute("School", "maxlength") == "40"
+}
+
+test "a file that's larger than any class is refused unread" {
+  set_time_limit(120s)
+  tab = open_with(Yearbook { class: Class(4, 1) })
+  choose_file(tab, small_file().pad_end(class_file.largest_file + 1))
+  expect tab.has_text(css(".toast"), "It's too large to be a class.") and names(tab).size == 4
 }
