@@ -79,18 +79,20 @@ whoever is still hidden is put on a pile of books. A note under the photograph s
 
 **Proved of a class's file** (class_file.stet and app.stet):
 
-- The text that's written reads back as the same class, if the school's name is within its limit. Opened in place of any other, it has the same
-  pupils in the same order, with their faces, names, locks and notes, and the same ranges, intake,
-  school and first year. Those faces and the age are all that a photograph is made from.
-- Opening only ever puts in a class that the reader has accepted, and only after she has said yes or
-  the page has found nobody locked. That she's asked about the right locks, and that a refusal or
-  Cancel changes nothing else, is only tested.
+- The text that's written reads back as the same class, if the school's name is within its limit. Put
+  in place of any other class, it has the same pupils in the same order, with their faces, names, locks
+  and notes, and the same ranges, intake, school and first year. Those faces and the age are all that
+  a photograph is made from. The limit of 16 MB is checked before this, and isn't part of the proof.
+- The page replaces her class only with one that the reader has accepted, and only after she has said
+  yes or it has found nobody locked. That a good file is then opened, that she's asked about the right
+  locks, and that a refusal or Cancel changes nothing else, are only tested.
 
 **Where the proofs stop.** They're about measurements, lists and the text of a class's file, and none
-says what's on the screen, in a saved photograph or in a download. A face is measured as one box, and an outline as solid all the way down, so somebody
-can be moved for a balloon that's only above their face. The proofs are about calls that return:
-coming to an end includes a panic, as on a number too large for an Int, and sets no limit on time.
-Those about the class are each about one change, and not about which changes the page asks for.
+says what's on the screen, in a saved photograph or in a download. A face is measured as one box, and
+an outline as solid all the way down, so somebody can be moved for a balloon that's only above their
+face. The proofs are about calls that return: coming to an end includes a panic, as on a number too
+large for an Int, and sets no limit on time. Those about the class are each about one change, and not
+about which changes the page asks for.
 
 **Checked at run time:** a class is checked as it's read, from the browser or from a file. It has to
 have from 4 to 40 pupils, nobody twice, names of 1 to 32 characters of which no two are exactly the
@@ -131,6 +133,7 @@ A browser that's killed can lose the last minute's changes.
 | life/ | Genes, aging, haircuts, clothes, poses and stories, as plain data |
 | draw/ | Turns those into curves, and measures them |
 | photograph.stet | Puts the three together |
+| class_file.stet | Writes and reads the file that a class is kept in |
 | ui/ | The state and the views |
 
 Of Stet's parts, it uses the look, icons, tabs, menus, tooltips, shortcuts, the range slider, zoomable,
