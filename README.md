@@ -24,8 +24,17 @@ It's written in Stet, whose pages are experimental. It has only been tried in Ch
 - **A name can have commas.** While any name in the class has one, every row of the caption parts its
   names with semicolons. So a new name can't have a semicolon, though one that's already saved stays,
   and can then read as two. Only the plain `,` and `;` count, and not lookalikes such as `，` or `؛`.
+- **Tie two pupils together** on either's card, as best friends, rivals or married, from one age to
+  another, both included. Any two may marry, from 18. Nobody has two spouses or two best friends at one
+  age, and the same two can't have ties of one kind that overlap. Adding or changing a tie locks both,
+  and removing one unlocks nobody. Both cards and the cast list show it, earliest first. Picking a pupil
+  faintly marks whoever is tied to them at that age.
+- **A pupil who's replaced or leaves takes their ties along,** and the page says how many. Undo brings
+  both back, and so does sliding the size back before any other change.
 - **Faces** is a contact sheet, for locking and rerolling quickly. **Album** has the nine photographs
-  together, and can follow one person through them.
+  together, and can follow one person through them. Under each are the ties that have begun or ended
+  since the one before. A tie ends in the year of its last age, and is listed under the next photograph
+  after that, so one that lasts to 80 never ends.
 - **Save** gives the whole class as a file to keep, the photograph as an SVG file or the cast as text,
   or prints the album. If a large class has very long names, a printed caption runs on to a second sheet.
 - **Open** takes a class's file, in any browser, and replaces the whole class in one step for Undo. It
@@ -46,6 +55,13 @@ Each person is drawn from their own seed and ranges, and the drawing is then mea
 The tallest go at the back, and each row follows the register. If that hides anyone's eyes or mouth,
 people change seats, within a row if they can. When no exchange of two seats would show another face,
 whoever is still hidden is put on a pile of books. A note under the photograph says what was done.
+
+At each age, spouses are a pair, and so are best friends if neither is married then. A pair sits side by
+side, in the row that suits the mean of their heights, at the place of whichever is first on the register.
+Rows keep their sizes, and the others are seated by height among themselves. If the rows can't hold every
+pair, they hold as many as they can: spouses first, and then whoever's tie began first. When somebody is
+hidden, changes of seat that part no pair come first, then those that do, and then books. The note names
+each pair that's parted, and why, and says when pairs have upset the order of height.
 
 **Proved of every photograph,** for any class and age (site/src/photograph.stet and rules/):
 
