@@ -1,3 +1,4 @@
+import crc
 import ./life/years { Reunion }
 import ./rules/class { Class, ClassSize }
 import ./rules/ranges { Span }
@@ -57,4 +58,19 @@ test "the camera has room for every hat and balloon" (luck: u32, age: Age) {
   class.set_range(:mischief, Span { low: 100, high: 100 })
   photograph = Photograph(people_of(class), age)
   expect photograph.places.all(place => place.y() + place.figure.outline.top < photograph.frame.top)
+}
+
+// These answers come from the release before ties.
+test "where there's no pair, everyone sits where they always have" {
+  set_time_limit(120s)
+  var seats = ""
+  for age in 7..=80 {
+    var class = Class(ClassSize(40 - (age - 7) % 37), u32(age))
+    if age % 2 == 1 { class.set_range(:mischief, Span { low: 80, high: 100 }) }
+    for place in Photograph(people_of(class), age).places {
+      seats.add("{place.figure.who} {place.seat.row} {place.seat.x} {place.y()}\n")
+    }
+  }
+
+  expect crc.crc32(0, seats).hex(8) == "b023fdf3"
 }
