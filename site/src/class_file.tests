@@ -3,6 +3,7 @@ import ./photograph { Photograph }
 import ./rules/class { Class, Intake, saved_class_of }
 import ./rules/pupil { Name, Nature, Pupil }
 import ./rules/ranges { Ranges }
+import ./rules/ties { Tie, first_class_with, margot, marriage, pearl, tie, wilf }
 import ./yearbook { unruly_book }
 
 test "a class reads back with whatever she has written" (school: Text, name: Text, notes: Text) {
@@ -79,4 +80,34 @@ test "whatever ids and names a file has, there are more for newcomers" (luck: u3
   class.reroll(class.pupils.map(pupil => pupil.id), luck)
   for intake in [Intake.girls, :mixed, :boys, :mixed] { class.set_intake(intake, luck) }
   expect class.pupils.count(pupil => pupil.nature.sex == :girl) == 20
+}
+
+test "a file's ties join the same people, though their ids change" {
+  var tied = first_class_with([marriage])
+  tied.resize(4, 1)
+  class = opened(write(Yearbook { class: tied }))
+  [kept] = class.ties else panic("it has one")
+  expect [kept.first, kept.second].map(id => Text(class.pupils[class.position_of(id)].name))
+    == ["Wilf Thackray", "Margot Wren"]
+  expect Tie { ..kept, first: wilf, second: margot } == marriage
+}
+
+test "a file from before ties has none" {
+  expect opened("\{\"class\":{saved_class_of(4)}}").ties.is_empty()
+}
+
+test "a file whose ties break a rule is refused" {
+  file = write(Yearbook { class: first_class_with([marriage, tie(:married, pearl, wilf, 50, 80)]) })
+  expect read(file) is not none
+  (good, bad) = each(
+    (`"second":18`, `"second":24`),
+    (`"second":18`, `"second":9`),
+    (`"from":50`, `"from":30`),
+    (`"from":25`, `"from":17`),
+    (`"to":49`, `"to":24`),
+    (`"to":80`, `"to":81`),
+    (`"married"`, `"engaged"`),
+  )
+
+  expect read(file.replace(good, bad)) is none
 }

@@ -49,6 +49,7 @@ fn at_a_glance(nature: Nature, age: Age) -> Text {
 test "a pupil who was saved has the same coloring, growth and story" {
   book = json.try_decode<Yearbook>(first_save) else panic("an old save can be read")
   tom = book.class.pupils[1]
+  expect book.class.ties.is_empty()
   expect book.title(7) == "St Brigid's, 1921" and tom.is_locked and tom.notes == "The narrator?"
   expect [7, 14, 30, 55, 80].map(age => at_a_glance(tom.nature, Age(age))) == [
     "112.8 cm, skin #efc5a5, hair #2a1f1e",

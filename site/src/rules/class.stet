@@ -5,6 +5,7 @@ import unicode
 import ./names
 import ./pupil { Name, Nature, Pupil, Sex, longest_name }
 import ./ranges { Feature, Ranges, Span }
+import ./ties { Tie, TieRefusal, age_of_marriage, have_no_clash }
 
 pub const smallest_class = 4
 pub const largest_class = 40
@@ -34,6 +35,7 @@ pub type Class {
   pub readonly pupils: List<Pupil>,
   pub readonly ranges: Ranges = Ranges {},
   pub readonly intake: Intake = :mixed,
+  pub readonly ties: List<Tie> = [],
   next_id: Int,
 }
   claim smallest_class <= @pupils.size <= largest_class
@@ -45,6 +47,12 @@ pub type Class {
     }
   }
   claim every pupil in @pupils { pupil.id < @next_id }
+  // Every tie joins two different pupils who are in the class, and no two ties clash.
+  // allow(slow-guard): The inner loop is over 40 pupils at most.
+  claim every tie in @ties {
+    tie.is_sound() and has_id(@pupils, tie.first) and has_id(@pupils, tie.second)
+  }
+  claim have_no_clash(@ties)
 
 pub Class is Json
 
@@ -55,6 +63,15 @@ pub fn Class.new(size: ClassSize, luck: u32) -> Class {
   for id in 0..size { pupils.push(newcomer(id, luck, pupils, Ranges {}, :mixed)) }
 
   Class { pupils, next_id: size }
+}
+
+fn has_id(pupils: [Pupil], id: Int) -> Bool { pupils.any(pupil => pupil.id == id) }
+
+// Returns their position on the register.
+pub fn Class.position_of(self, id: Int) -> Int {
+  claim 0 <= result < @pupils.size and @pupils[result].id == id
+
+  @pupils.find_where(pupil => pupil.id == id) else panic("they're in the class")
 }
 
 pub fn Class.locked_count(self) -> Int { @pupils.count(pupil => pupil.is_locked) }
@@ -128,6 +145,16 @@ fn newcomer(
   Pupil { id, name: names.invent(nature, pupils.map(pupil => pupil.name), left), nature }
 }
 
+// Just those ties are left whose pupils are both still here, exactly as they were. A newcomer may
+// have a leaver's id, but never their name.
+spec fn Class.has_kept_ties(self, before: Class) -> Bool {
+  every tie: Tie {
+    @ties.has(tie)
+      == (before.ties.has(tie)
+        and every at, was in before.pupils { not tie.has(was.id) or @pupils[at] == was })
+  }
+}
+
 // Puts somebody new in place of each chosen pupil who isn't locked.
 pub fn Class.reroll(edit self, chosen: [Int], luck: u32) {
   claim @pupils.size == old @pupils.size and @ranges == old @ranges and @intake == old @intake
@@ -139,11 +166,14 @@ pub fn Class.reroll(edit self, chosen: [Int], luck: u32) {
     }
   }
 
+  claim @has_kept_ties(old self)
+
   left = @pupils.map(pupil => pupil.name)
   for at in 0..@pupils.size {
     id = @pupils[at].id
     if chosen.has(id) and not @pupils[at].is_locked {
       @pupils[at] = newcomer(id, luck, @pupils, @ranges, @intake, left: left)
+      @ties.retain(tie => not tie.has(id))
     }
   }
 }
@@ -162,10 +192,15 @@ pub fn Class.resize(edit self, size: ClassSize, luck: u32) {
   }
 
   claim every at in (old @pupils.size)..@pupils.size { @is_newcomer(@pupils[at]) }
+  claim every tie: Tie {
+    @ties.has(tie)
+      == ((old @ties).has(tie) and has_id(@pupils, tie.first) and has_id(@pupils, tie.second))
+  }
 
   while @pupils.size > size {
     last_unlocked = @pupils.find_last_where(pupil => not pupil.is_locked) else break
-    _ = @pupils.remove(last_unlocked)
+    leaver = @pupils.remove(last_unlocked)
+    @ties.retain(tie => not tie.has(leaver.id))
   }
 
   while @pupils.size < size {
@@ -176,7 +211,7 @@ pub fn Class.resize(edit self, size: ClassSize, luck: u32) {
 
 pub fn Class.set_locked(edit self, id: Int, is_locked: Bool) {
   claim @pupils == (old @pupils).map(it => if it.id == id { Pupil { ..it, is_locked } } else { it })
-  claim @ranges == old @ranges and @intake == old @intake
+  claim @ranges == old @ranges and @intake == old @intake and @ties == old @ties
 
   at = @pupils.find_where(pupil => pupil.id == id) else return
   @pupils[at].is_locked = is_locked
@@ -185,7 +220,7 @@ pub fn Class.set_locked(edit self, id: Int, is_locked: Bool) {
 // Everyone who isn't locked stays the same person, with that one feature moved into the new span.
 pub fn Class.set_range(edit self, feature: Feature, span: Span) {
   claim @ranges.is_moved_from(old @ranges, feature, span)
-  claim @pupils.size == old @pupils.size and @intake == old @intake
+  claim @pupils.size == old @pupils.size and @intake == old @intake and @ties == old @ties
   claim every at, before in old @pupils {
     ranges = @pupils[at].nature.ranges
     if before.is_locked {
@@ -222,6 +257,7 @@ pub fn Class.set_intake(edit self, intake: Intake, luck: u32) {
 
   claim if intake == :mixed and old @intake == :girls { @is_mixed_from(old @pupils, :boy) }
   claim if intake == :mixed and old @intake == :boys { @is_mixed_from(old @pupils, :girl) }
+  claim @has_kept_ties(old self)
 
   match (replace(edit @intake, intake), intake) {
     (:girls, :mixed) => @bring_in(:boy, luck)
@@ -239,6 +275,7 @@ fn Class.bring_in(edit self, sex: Sex, luck: u32) {
   require @intake == :mixed
   claim @pupils.size == old @pupils.size and @ranges == old @ranges and @intake == old @intake
   claim @is_mixed_from(old @pupils, sex)
+  claim @has_kept_ties(old self)
 
   left = @pupils.map(pupil => pupil.name)
   only: Intake = if sex == :girl { :girls } else { :boys }
@@ -256,15 +293,25 @@ fn Class.bring_in(edit self, sex: Sex, luck: u32) {
     leaver = rng.choice(could_go) else break
     at = @pupils.find(leaver) else panic("they were picked from the class")
     @pupils[at] = newcomer(leaver.id, luck, @pupils, @ranges, only, left: left)
+    @ties.retain(tie => not tie.has(leaver.id))
   }
 }
 
 // They have the same pupils in the same order, whatever their ids, and the same ranges and intake.
+// They have the same ties too, between the same people.
 pub spec fn Class.is_same_as(self, other: Class) -> Bool {
   @pupils.size == other.pupils.size
     and @ranges == other.ranges
     and @intake == other.intake
-    and every at, pupil in @pupils { pupil == Pupil { ..other.pupils[at], id: pupil.id } }
+    and (every at, pupil in @pupils { pupil == Pupil { ..other.pupils[at], id: pupil.id } })
+    and @ties.size == other.ties.size
+    and every index, tie in @ties {
+      theirs = other.ties[index]
+      tie == Tie { ..theirs, first: tie.first, second: tie.second } and every at, pupil in @pupils {
+        (tie.first == pupil.id) == (theirs.first == other.pupils[at].id)
+          and (tie.second == pupil.id) == (theirs.second == other.pupils[at].id)
+      }
+    }
 }
 
 // Returns the other class, with ids that go on from this one's. So none of its pupils is taken for
@@ -277,7 +324,13 @@ pub fn Class.replaced_by(self, other: Class) -> Class {
 
   size = other.pupils.size
   pupils = List.filled_by(size, at => Pupil { ..other.pupils[at], id: @next_id + at })
-  Class { ..other, pupils, next_id: @next_id + size }
+  renumbered = other.ties.map(tie => Tie {
+    ..tie,
+    first: pupils[other.position_of(tie.first)].id,
+    second: pupils[other.position_of(tie.second)].id,
+  })
+
+  Class { ..other, pupils, ties: renumbered, next_id: @next_id + size }
 }
 
 pub table Refusal | reason: Str {
@@ -305,6 +358,7 @@ pub fn Class.rename(edit self, id: Int, typed: Str) {
   }
 
   claim if fails { identical(self, old self) }
+  claim @ties == old @ties
   claim @pupils.size == old @pupils.size and @ranges == old @ranges and @intake == old @intake
   claim every at, before in old @pupils {
     if succeeds and before.id == id and before.name != wanted {
@@ -346,6 +400,7 @@ fn as_read(name: Str) -> Text {
 }
 
 pub fn Class.set_notes(edit self, id: Int, notes: Str) {
+  claim @ties == old @ties
   claim @pupils.size == old @pupils.size and @ranges == old @ranges and @intake == old @intake
   claim every at, before in old @pupils {
     if before.id == id {
@@ -358,4 +413,79 @@ pub fn Class.set_notes(edit self, id: Int, notes: Str) {
   at = @pupils.find_where(pupil => pupil.id == id) else return
   @pupils[at].notes = notes
   if not notes.is_blank() { @pupils[at].is_locked = true }
+}
+
+// Returns their ties, earliest first.
+pub fn Class.ties_of(self, id: Int) -> List<Tie> {
+  claim is_permutation(result, @ties.filter(tie => tie.has(id)))
+  claim every at in 1..result.size { result[at - 1].from <= result[at].from }
+
+  @ties.filter(tie => tie.has(id)).sorted_by(tie => (tie.from, tie.to))
+}
+
+spec fn is_allowed(tie: Tie, pupils: [Pupil], others: [Tie]) -> Bool {
+  tie.is_sound()
+    and has_id(pupils, tie.first)
+    and has_id(pupils, tie.second)
+    and every other in others { not other.clashes_with(tie) }
+}
+
+// The tie's two pupils have been locked, and nothing but that and the ties has changed.
+spec fn Class.has_locked(self, tie: Tie, before: Class) -> Bool {
+  @pupils
+      == before.pupils.map(it => if tie.has(it.id) { Pupil { ..it, is_locked: true } } else { it })
+    and @ranges == before.ranges
+    and @intake == before.intake
+}
+
+pub fn Class.add_tie(edit self, tie: Tie) {
+  claim succeeds == is_allowed(tie, old @pupils, old @ties)
+  claim if fails { identical(self, old self) }
+  claim if succeeds { @ties == old @ties + [tie] and @has_locked(tie, old self) }
+
+  if tie.first == tie.second or not has_id(@pupils, tie.first) or not has_id(@pupils, tie.second) {
+    fail TieRefusal.not_two_classmates
+  }
+
+  if tie.to < tie.from { fail TieRefusal.backward }
+  if tie.kind == :married and tie.from < age_of_marriage { fail TieRefusal.too_young }
+  if @ties.first_where(it => it.clashes_with(tie)) is some(other) { fail TieRefusal.clash(other) }
+  @ties.push(tie)
+  @set_locked(tie.first, true)
+  @set_locked(tie.second, true)
+}
+
+pub fn Class.remove_tie(edit self, tie: Tie) {
+  claim @ties == (old @ties).filter(other => other != tie)
+  claim @pupils == old @pupils and @ranges == old @ranges and @intake == old @intake
+
+  @ties.retain(other => other != tie)
+}
+
+pub fn Class.change_tie(edit self, was: Tie, tie: Tie) {
+  spec others = (old @ties).filter(other => other != was)
+  claim succeeds == ((old @ties).has(was) and is_allowed(tie, old @pupils, others))
+  claim if fails { identical(self, old self) }
+  claim if succeeds { @ties == others + [tie] and @has_locked(tie, old self) }
+
+  if not @ties.has(was) { fail TieRefusal.gone }
+  var changed = copy self
+  changed.remove_tie(was)
+  changed.add_tie(tie)
+  self = changed
+}
+
+// Nobody has two spouses or two best friends at one age, or marries as a child.
+pub proof fn has_one_at_a_time(class: Class, id: Int, age: Int, a: Int, b: Int) {
+  require 0 <= a < class.ties.size and 0 <= b < class.ties.size
+
+  spec one = class.ties[a]
+  spec other = class.ties[b]
+  claim if one.has(id) and other.has(id) and one.holds_at(age) and other.holds_at(age) {
+    a == b
+      or one.kind != other.kind
+      or (one.kind == :rivals and one.other_than(id) != other.other_than(id))
+  }
+
+  claim if one.kind == :married and one.holds_at(age) { age >= 18 }
 }
