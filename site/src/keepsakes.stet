@@ -8,6 +8,7 @@ import ./life/story { story_of }
 import ./photograph { Photograph }
 import ./rules/caption { row_name }
 import ./scenery { Scenery }
+import ./tie_words { tie_line }
 import ./yearbook { Yearbook }
 import ./life/years
 
@@ -104,12 +105,15 @@ fn width_of(text: Str) -> Int {
   })
 }
 
-// Returns everyone's story and her notes on them, as plain text.
+// Returns everyone's story, their ties and her notes on them, as plain text.
 pub fn cast_list(book: Yearbook) -> Text {
   entries = book.class.pupils.map(pupil => {
     story = story_of(pupil.nature)
+    ties = book.class.ties_of(pupil.id).map(tie => "{tie_line(book.class, tie, pupil.id)}\n")
     notes = if pupil.notes.is_blank() { "" } else { "Notes: {pupil.notes.trim()}\n" }
-    "{pupil.name}\nAt seven: {story.at_seven}\nLater: {story.later}\nSecret: {story.secret}\n{notes}"
+    "{pupil.name}\nAt seven: {story.at_seven}\nLater: {story.later}\nSecret: {story.secret}\n"
+      + ties.join("")
+      + notes
   })
 
   "{book.title(years.youngest)}\n\n{entries.join("\n")}"

@@ -74,6 +74,8 @@ pub fn Class.position_of(self, id: Int) -> Int {
   @pupils.find_where(pupil => pupil.id == id) else panic("they're in the class")
 }
 
+pub fn Class.pupil(self, id: Int) -> read Pupil { @pupils[@position_of(id)] }
+
 pub fn Class.locked_count(self) -> Int { @pupils.count(pupil => pupil.is_locked) }
 
 // What goes between two names, in every row of every caption.

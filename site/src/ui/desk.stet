@@ -5,6 +5,7 @@ import ../photograph { Photograph }
 import ../rules/class { Class, ClassSize, Intake }
 import ../rules/pupil { Pupil }
 import ../rules/ranges { Feature, Span }
+import ../rules/ties { Tie }
 import ../yearbook { Year, Yearbook }
 import ./typing { Edit, edit_between }
 import ./unread
@@ -63,7 +64,7 @@ task watch_save {
 
 fn new_luck() -> u32 { u32(Random.below(1 << 32)) }
 
-fn change(make_change: fn(edit Yearbook), control: Control? = none) {
+fn change<E>(make_change: fn(edit Yearbook) fails E, control: Control? = none) {
   catch_up()
   var changed = copy @book
   make_change(edit changed)
@@ -162,3 +163,14 @@ pub fn set_notes(id: Int, notes: Str) {
   made = classify_edit(pupil.notes, notes)
   change(it => it.class.set_notes(id, notes), control: :notes(id, made))
 }
+
+// Adds the tie, in place of the one that `was` there if any. Fails if the class refuses it.
+pub fn save_tie(was: Tie?, tie: Tie) {
+  change(it => if was is some(earlier) {
+    it.class.change_tie(earlier, tie)
+  } else {
+    it.class.add_tie(tie)
+  })
+}
+
+pub fn remove_tie(tie: Tie) { change(it => it.class.remove_tie(tie)) }

@@ -3,6 +3,7 @@ import test_tabs { BrowserTab, css, open_blank_tab }
 import ../draw/ink { strokes }
 import ../draw/portrait { Portrait }
 import ../life/years { Age }
+import ../rules/ties { Tie, first_class_with }
 import ../yearbook { Yearbook }
 
 // The names under the photograph, in the order in which they're printed.
@@ -46,3 +47,14 @@ pub fn last_mark(who: Int, age: Age) -> Text? {
   portrait = Portrait(Yearbook().class.pupils[who].nature, age)
   strokes(portrait.upper_half).last()?.path
 }
+
+// Opens the first class, with these ties.
+pub fn open_tied(ties: [Tie]) -> BrowserTab {
+  open_with(Yearbook { class: first_class_with(ties) })
+}
+
+// Picks them in the caption, since a card may have the same name on it.
+pub fn pick(tab: BrowserTab, name: Str) { tab.click(css("figcaption .name", text: name)) }
+
+// The ties on the card that's open.
+pub fn ties_shown(tab: BrowserTab) -> List<Text> { tab.texts(css(".tie p")) }

@@ -2,14 +2,16 @@
 import widgets/shortcuts { Command }
 import ./desk
 import ./spotlight
+import ./tie_list
 
-type Shortcut = undo | redo | lock | reroll | close
+type Shortcut = undo | redo | lock | reroll | tie | close
 
 const commands: List<Command<Shortcut>> = [
   Command { id: :undo, label: "Undo", keys: "mod+z" },
   Command { id: :redo, label: "Redo", keys: "mod+shift+z" },
   Command { id: :lock, label: "Lock or unlock the chosen pupil", keys: "l" },
   Command { id: :reroll, label: "Reroll the chosen pupil", keys: "r" },
+  Command { id: :tie, label: "Add a tie to the chosen pupil", keys: "t" },
   Command { id: :close, label: "Go back to the class", keys: "escape" },
 ]
 
@@ -22,6 +24,7 @@ pub fn press(key: KeyEvent) {
     (:redo, _) => desk.redo_change()
     (:lock, some(pupil)) => desk.set_locked(pupil.id, not pupil.is_locked)
     (:reroll, some(pupil)) => desk.reroll(pupil.id)
+    (:tie, some(_)) => tie_list.begin_tie()
     (:close, _) => spotlight.clear()
     else => {}
   }

@@ -6,13 +6,14 @@ import ../rules/pupil { Pupil }
 import ./bust { Bust }
 import ./desk
 import ./spotlight
+import ./tie_list { TieList }
 import ./year
 
 pub view PupilPanel(pupil: Pupil) {
   live story = story_of(pupil.nature)
   live who = desk.book.class.pupils.find_where(it => it.id == pupil.id)
 
-  <section class="panel pupil" aria-label="About {pupil.name}">
+  <section id="card" class="panel pupil" tabindex="-1" aria-label="About {pupil.name}">
     <button class="link back" on.click={spotlight.clear()}>
       <Icon name={icons.arrow_left}/>"Back to the class"
     </button>
@@ -39,6 +40,7 @@ pub view PupilPanel(pupil: Pupil) {
         <Icon name={icons.dices}/>"Reroll"
       </button>
     </div>
+    <TieList pupil={pupil}/>
     <Life pupil={pupil}/>
     <dl>
       if @who is some(who) {
