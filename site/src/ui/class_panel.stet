@@ -19,6 +19,7 @@ pub view ClassPanel() {
         max={largest_class}
         value={class.pupils.size}
         on.input={desk.resize(ClassSize(value))}
+        on.change={desk.report_lost_ties()}
       />
     </label>
     <div class="segmented" role="group" aria-label="Intake">

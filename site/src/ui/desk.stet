@@ -1,6 +1,7 @@
 // The yearbook that's open, and every change to it. Each is saved at once, and can be undone.
 import storage
 import extra/undo
+import widgets/toasts
 import ../photograph { Photograph }
 import ../rules/class { Class, ClassSize, Intake }
 import ../rules/pupil { Pupil }
@@ -29,6 +30,9 @@ var history = undo.History<Yearbook>.new(max_steps: 200)
 var last_control: Control? = none
 var is_step_over = false
 var resizing: Resizing? = none
+
+// How many ties have left with their pupils, unreported. Sliding the size back returns some.
+var ties_lost = 0
 
 live saved = storage.slot(save_key, Yearbook(), on.outside_change: forget_history())
 
@@ -78,6 +82,23 @@ fn change<E>(make_change: fn(edit Yearbook) fails E, control: Control? = none) {
 // She has let go of a slider or left a field, so Undo should be able to come back to here.
 pub fn end_step() { @is_step_over = true }
 
+pub fn report_lost_ties() {
+  if @ties_lost > 0 {
+    toasts.show("{@ties_lost.with_noun("tie was", "ties were")} removed.", duration: 10s)
+  }
+
+  @ties_lost = 0
+}
+
+// Makes a change in which pupils may be replaced or leave. A slider reports once she lets go.
+fn change_pupils(make_change: fn(edit Yearbook), control: Control? = none) {
+  catch_up()
+  ties_before = @book.class.ties.size
+  change(make_change, control: control)
+  @ties_lost += ties_before - @book.class.ties.size
+  if control is none { report_lost_ties() }
+}
+
 // Text that's typed over is gone at once, so that's always a step of its own.
 fn classify_edit(before: Str, after: Str) -> Edit {
   made = edit_between(before, after)
@@ -109,7 +130,7 @@ pub fn replace_book(opened: Yearbook) { change(it => it = it.replaced_by(opened)
 
 pub fn reroll_unlocked() {
   luck = new_luck()
-  change(it => it.class.reroll(it.class.pupils.map(pupil => pupil.id), luck))
+  change_pupils(it => it.class.reroll(it.class.pupils.map(pupil => pupil.id), luck))
 }
 
 // Each size is worked out from where the slider began, so sliding back brings the same people back.
@@ -120,7 +141,7 @@ pub fn resize(size: ClassSize) {
   }
 
   start = @resizing else panic("the slider's first move set this")
-  change(it => {
+  change_pupils(it => {
     it.class = start.class
     it.class.resize(size, start.luck)
   }, control: :size)
@@ -128,7 +149,7 @@ pub fn resize(size: ClassSize) {
 
 pub fn set_intake(intake: Intake) {
   luck = new_luck()
-  change(it => it.class.set_intake(intake, luck))
+  change_pupils(it => it.class.set_intake(intake, luck))
 }
 
 pub fn set_range(feature: Feature, span: Span) {
@@ -143,7 +164,7 @@ pub fn set_first_year(first: Year) { change(it => it.first_year = first) }
 
 pub fn reroll(id: Int) {
   luck = new_luck()
-  change(it => it.class.reroll([id], luck))
+  change_pupils(it => it.class.reroll([id], luck))
 }
 
 pub fn set_locked(id: Int, is_locked: Bool) { change(it => it.class.set_locked(id, is_locked)) }
