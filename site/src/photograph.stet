@@ -7,6 +7,7 @@ import ./life/years { Age }
 import ./rules/caption { Line, lines_of }
 import ./rules/fairness { Swap, is_fair, is_named }
 import ./rules/frame { frame_round, is_in_frame }
+import ./rules/pairs { Pair }
 import ./rules/pupil { Nature }
 import ./rules/seating { arrange }
 import ./rules/seats { Spacing, Staging }
@@ -21,10 +22,11 @@ pub type Photograph {
   pub readonly likenesses: List<Likeness>,
   // These are in the order in which they're painted.
   pub readonly places: List<Place>,
+  pub readonly pairs: List<Pair>,
   pub readonly swaps: List<Swap>,
   pub readonly caption: List<Line>,
   pub readonly frame: Box,
-  // Where everyone was put by height, before the photographer looked.
+  // Where everyone was put before the photographer looked.
   first_try: ProofOnly<List<Place>>,
 }
   // Everyone appears exactly once.
@@ -36,11 +38,11 @@ pub type Photograph {
   // Nobody's eyes or mouth are behind somebody else, or cut off by the edge.
   claim every_face_shows(@places)
   claim every place in @places { is_in_frame(place, @frame) }
-  // People are seated by height, and only moved or raised so that a face can be seen.
-  claim is_fair(@first_try, @swaps, @places)
+  // People are seated by height or in pairs, and only moved or raised so that a face can be seen.
+  claim is_fair(@first_try, @swaps, @places, @pairs)
 
-pub fn Photograph.new(people: [Nature], age: Age) -> Photograph {
-  claim result.likenesses.size == people.size and result.age == age
+pub fn Photograph.new(people: [Nature], age: Age, pairs: [Pair] = []) -> Photograph {
+  claim result.likenesses.size == people.size and result.age == age and result.pairs == pairs
   claim terminates
 
   // Each person is measured and drawn from their own nature alone, whoever else is in the class.
@@ -56,7 +58,7 @@ pub fn Photograph.new(people: [Nature], age: Age) -> Photograph {
 
   portraits = people.map(nature => Portrait(nature, age))
   figures = List.filled_by(portraits.size, who => portraits[who].figure(who))
-  seating = arrange(figures, staging_for(portraits, age))
+  seating = arrange(figures, staging_for(portraits, age), pairs: pairs)
   proof keeps_everyone(seating.places, figures)
   likenesses = List.filled_by(portraits.size, who => {
     is_seated = seating.places.any(place => place.figure.who == who and place.is_seated())
@@ -67,6 +69,7 @@ pub fn Photograph.new(people: [Nature], age: Age) -> Photograph {
     age,
     likenesses,
     places: seating.places,
+    pairs,
     swaps: seating.swaps,
     caption: lines_of(seating.places),
     frame: frame_round(seating.places),
@@ -74,22 +77,32 @@ pub fn Photograph.new(people: [Nature], age: Age) -> Photograph {
   }
 }
 
-// Whoever stands behind somebody taller has a note to say that one of the two changed seats.
+// With no pairs, whoever is behind somebody taller has a note that one of the two changed seats.
 pub proof fn keeps_height_order(photograph: Photograph, back: Place, front: Place) {
+  require photograph.pairs.is_empty()
   require photograph.places.has(back) and photograph.places.has(front)
   require back.seat.row > front.seat.row and back.figure.height_mm < front.figure.height_mm
   claim is_named(photograph.swaps, back) or is_named(photograph.swaps, front)
 }
 
-// Two classes that share a pupil show the same face, so rerolling the others can't change it. Only
-// the legs depend on the seat.
-pub proof fn keeps_features(before: [Nature], after: [Nature], age: Age, was: Place, now: Place) {
-  require Photograph(before, age).places.has(was) and Photograph(after, age).places.has(now)
+// Two classes that share a pupil show the same face, so neither a tie nor rerolling the others can
+// change it. Only the legs depend on the seat.
+pub proof fn keeps_features(
+  before: [Nature],
+  after: [Nature],
+  old_pairs: [Pair],
+  new_pairs: [Pair],
+  age: Age,
+  was: Place,
+  now: Place,
+) {
+  require Photograph(before, age, pairs: old_pairs).places.has(was)
+    and Photograph(after, age, pairs: new_pairs).places.has(now)
   require before[was.figure.who] == after[now.figure.who]
   claim if was.is_seated() == now.is_seated() {
     identical(
-      Photograph(before, age).likenesses[was.figure.who],
-      Photograph(after, age).likenesses[now.figure.who],
+      Photograph(before, age, pairs: old_pairs).likenesses[was.figure.who],
+      Photograph(after, age, pairs: new_pairs).likenesses[now.figure.who],
     )
   }
 }

@@ -1,18 +1,19 @@
 // What the photographer may do. None of this runs: it's what the seating is proved against.
+import ./pairs { Pair }
 import ./sight { Place, covered_count, every_face_shows, is_covered }
 
 // Somebody was in the way of `hidden`, so `first` and `second` changed seats. Each is a `who`.
 pub data Swap { hidden: Int, first: Int, second: Int }
 
 // People were put as in `first_try`, made these `swaps`, and were photographed in `places`.
-pub spec fn is_fair(first_try: [Place], swaps: [Swap], places: [Place]) -> Bool {
+pub spec fn is_fair(first_try: [Place], swaps: [Swap], places: [Place], pairs: [Pair]) -> Bool {
   seated = without_books(places)
 
-  // The same people begin in the same seats, by height and by the register, with no books.
+  // The same people begin in the same seats, with no books. If there are no pairs, they go by
+  // height and by the register.
   is_permutation(places.map(place => place.figure), first_try.map(place => place.figure))
     and places.map(place => place.seat) == first_try.map(place => place.seat)
-    and is_by_height(first_try)
-    and follows_register(first_try)
+    and (if pairs.is_empty() { is_by_height(first_try) and follows_register(first_try) })
     and (every place in first_try { place.books == 0 })
     // If that hides nobody, it's the photograph.
     and (if every_face_shows(first_try) { places == first_try and swaps.is_empty() })

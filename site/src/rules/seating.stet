@@ -3,24 +3,31 @@ import ./fairness {
   Swap, exchanged, follows_register, has_just_enough_books, is_by_height, is_fair, is_in_turn,
   is_named, no_swap_helps, swap_helps, without_books,
 }
+import ./pairs { Pair }
+import ./rows { line_up }
 import ./seats { Staging, are_in_order, seats_for }
 import ./sight {
   Figure, Place, covered_count, every_face_shows, hidden_count, is_covered, is_hidden, positions,
 }
 
-// `first_try` is where everyone was put by height, before the photographer looked.
+// `first_try` is where everyone was put before the photographer looked.
 pub data Seating { places: List<Place>, swaps: List<Swap>, first_try: ProofOnly<List<Place>> }
 
-pub fn arrange(figures: [Figure], staging: Staging) -> Seating {
+pub fn arrange(figures: [Figure], staging: Staging, pairs: [Pair] = []) -> Seating {
   proved require figures.all_distinct(figure => figure.who)
   claim is_permutation(result.places.map(place => place.figure), figures)
   claim are_in_order(result.places.map(place => place.seat))
   claim every_face_shows(result.places)
-  claim result.first_try == by_height(figures, staging)
-  claim is_fair(result.first_try, result.swaps, result.places)
+  claim if pairs.is_empty() { result.first_try == by_height(figures, staging) }
+  claim is_fair(result.first_try, result.swaps, result.places, pairs)
   claim terminates
 
-  var places = by_height(figures, staging)
+  var places = if pairs.is_empty() {
+    by_height(figures, staging)
+  } else {
+    in_pairs(figures, staging, pairs)
+  }
+
   spec first_try = places
   swaps = change_seats(edit places)
   hand_out_books(edit places)
@@ -63,6 +70,16 @@ fn by_height(figures: [Figure], staging: Staging) -> List<Place> {
   }
 
   places
+}
+
+fn in_pairs(figures: [Figure], staging: Staging, pairs: [Pair]) -> List<Place> {
+  claim is_permutation(result.map(place => place.figure), figures)
+  claim result.map(place => place.seat) == seats_for(figures.size, staging)
+  claim every place in result { place.books == 0 }
+
+  seats = seats_for(figures.size, staging)
+  lined_up = line_up(figures, seats, pairs)
+  List.filled_by(seats.size, at => Place { figure: lined_up[at], seat: seats[at] })
 }
 
 fn swapped(places: [Place], a: Int, b: Int) -> List<Place> {

@@ -1,6 +1,7 @@
 // Every reunion, side by side.
 import ../life/years { Reunion }
 import ../photograph { Photograph }
+import ../rules/pairs { pairs_at }
 import ./desk
 import ./mount { Mount }
 import ./picture { Picture }
@@ -21,7 +22,8 @@ pub view Album() {
 }
 
 view AlbumPage(reunion: Reunion) {
-  live photograph = Photograph(desk.people, reunion.age)
+  live paired = pairs_at(desk.book.class, reunion.age)
+  live photograph = Photograph(desk.people, reunion.age, pairs: @paired)
 
   <section>
     <h2>{reunion.title}</h2>

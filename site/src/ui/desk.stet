@@ -4,6 +4,7 @@ import extra/undo
 import widgets/toasts
 import ../photograph { Photograph }
 import ../rules/class { Class, ClassSize, Intake }
+import ../rules/pairs { pairs_at }
 import ../rules/pupil { Pupil }
 import ../rules/ranges { Feature, Span }
 import ../rules/ties { Tie }
@@ -40,9 +41,11 @@ pub live book = @saved.value
 pub live can_undo = @history.can_undo()
 pub live can_redo = @history.can_redo()
 
-// Names, notes and locks aren't in this, so changing them doesn't take the photograph again.
+// Names, notes and locks aren't in these, so changing them doesn't take the photograph again.
 pub live people = @book.class.pupils.map(pupil => pupil.nature)
-pub live photograph = Photograph(@people, year.age)
+live paired = pairs_at(@book.class, year.age)
+
+pub live photograph = Photograph(@people, year.age, pairs: @paired)
 
 // Undo would otherwise erase what another tab has done.
 fn forget_history() {
