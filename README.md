@@ -63,6 +63,11 @@ pair, they hold as many as they can: spouses first, and then whoever's tie began
 hidden, changes of seat that part no pair come first, then those that do, and then books. The note names
 each pair that's parted, and why, and says when pairs have upset the order of height.
 
+A change of seat is an exchange of two people, or of a pair with two others who are side by side. Each
+has to show another face at once. **With four pairs in a class of 24, a pair is parted 2.1% of the time:**
+77 of 3,600 pairs, in 65 of 900 photographs (7.2%). photograph.tests measures that, over the albums of 100
+classes with the full ranges and pairs picked by chance.
+
 **Proved of every photograph,** for any class and age (site/src/photograph.stet and rules/):
 
 - Everyone has exactly one place in it.

@@ -2,6 +2,7 @@ import crc
 import ./life/years { Reunion }
 import ./rules/class { Class, ClassSize }
 import ./rules/ranges { Span }
+import ./rules/rows { chance_pairs }
 
 fn people_of(class: Class) -> List<Nature> { class.pupils.map(pupil => pupil.nature) }
 
@@ -73,4 +74,19 @@ test "where there's no pair, everyone sits where they always have" {
   }
 
   expect crc.crc32(0, seats).hex(8) == "b023fdf3"
+}
+
+// README.md gives these figures.
+test "four pairs in a class of 24 are seldom parted" {
+  set_time_limit(300s)
+  var parted = List<Int>()
+  for luck in 0..100 {
+    (people, pairs) = (people_of(Class(24, u32(luck))), chance_pairs(24, 4, u32(luck)))
+    for reunion in Reunion.all {
+      places = Photograph(people, reunion.age, pairs: pairs).places
+      parted.push(pairs.count(pair => not pair.is_together(places)))
+    }
+  }
+
+  expect [parted.size, parted.count(it => it > 0), parted.sum()] == [900, 65, 77]
 }

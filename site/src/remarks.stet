@@ -41,6 +41,12 @@ fn glance(photograph: Photograph, pupils: [Pupil], line: Line, at: Int) -> Text?
 pub fn seating_notes(photograph: Photograph, pupils: [Pupil]) -> List<Text> {
   swaps = photograph.swaps.map(swap => {
     (first, second) = (pupils[swap.first].name_in_line(), pupils[swap.second].name_in_line())
+    hidden = pupils[swap.hidden].name_in_line()
+    if swap.neighbors is some((a, b)) {
+      return "{first} and {pupils[a].name_in_line()} changed seats with "
+        + "{second} and {pupils[b].name_in_line()}, so that {hidden} could be seen."
+    }
+
     if swap.hidden == swap.first {
       return "{first} was hidden, and changed seats with {second}."
     }
@@ -49,7 +55,7 @@ pub fn seating_notes(photograph: Photograph, pupils: [Pupil]) -> List<Text> {
       return "{second} was hidden, and changed seats with {first}."
     }
 
-    "{first} and {second} changed seats so that {pupils[swap.hidden].name_in_line()} could be seen."
+    "{first} and {second} changed seats so that {hidden} could be seen."
   })
 
   raised = photograph.places.filter(place => place.books > 0)

@@ -3,7 +3,8 @@ import ./pairs { Pair }
 import ./sight { Place, covered_count, every_face_shows, is_covered }
 
 // Somebody was in the way of `hidden`, so `first` and `second` changed seats. Each is a `who`.
-pub data Swap { hidden: Int, first: Int, second: Int }
+// If a pair moved as one, the `neighbors` of those two changed seats as well.
+pub data Swap { hidden: Int, first: Int, second: Int, neighbors: (Int, Int)? = none }
 
 // People were put as in `first_try`, made these `swaps`, and were photographed in `places`.
 pub spec fn is_fair(first_try: [Place], swaps: [Swap], places: [Place], pairs: [Pair]) -> Bool {
@@ -20,6 +21,7 @@ pub spec fn is_fair(first_try: [Place], swaps: [Swap], places: [Place], pairs: [
     // Nobody moves without a note, and there's at most one exchange for each face that's freed.
     and (every at, place in seated { place == first_try[at] or is_named(swaps, place) })
     and swaps.size <= covered_count(first_try) - covered_count(seated)
+    and (if pairs.is_empty() { swaps.all(swap => swap.neighbors is none) })
     // Books are the last resort.
     and no_swap_helps(seated)
     and (every at, place in places { has_just_enough_books(place, places[at + 1..]) })
@@ -44,8 +46,11 @@ pub spec fn is_in_turn(earlier: Place, later: Place) -> Bool {
 }
 
 pub spec fn is_named(swaps: [Swap], place: Place) -> Bool {
+  who = place.figure.who
   any swap in swaps {
-    swap.first == place.figure.who or swap.second == place.figure.who
+    swap.first == who
+      or swap.second == who
+      or (swap.neighbors is some((a, b)) and (a == who or b == who))
   }
 }
 
@@ -67,6 +72,12 @@ pub spec fn swap_helps(places: [Place], a: Int, b: Int) -> Bool {
 pub spec fn no_swap_helps(places: [Place]) -> Bool {
   every b in 0..places.size {
     every a in 0..b { not swap_helps(places, a, b) }
+  }
+}
+
+pub spec fn parts_a_pair(before: [Place], after: [Place], pairs: [Pair]) -> Bool {
+  any pair in pairs {
+    pair.is_side_by_side(before) and not pair.is_side_by_side(after)
   }
 }
 

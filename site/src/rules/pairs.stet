@@ -48,7 +48,17 @@ spec fn is_married(id: Int, class: Class, age: Age) -> Bool {
 }
 
 // They're side by side in one row. `places` are in the order of the caption.
+pub spec fn Pair.is_side_by_side(self, places: [Place]) -> Bool {
+  any at in 1..places.size {
+    @has(places[at - 1].figure.who)
+      and @has(places[at].figure.who)
+      and places[at - 1].seat.row == places[at].seat.row
+  }
+}
+
 pub fn Pair.is_together(self, places: [Place]) -> Bool {
+  claim result == @is_side_by_side(places)
+
   for at in 1..places.size {
     (left, right) = (places[at - 1], places[at])
     if @has(left.figure.who) and @has(right.figure.who) and left.seat.row == right.seat.row {

@@ -1,7 +1,7 @@
 // The photographer's job: rows by height, then changes of seat until every face can be seen.
 import ./fairness {
   Swap, exchanged, follows_register, has_just_enough_books, is_by_height, is_fair, is_in_turn,
-  is_named, no_swap_helps, swap_helps, without_books,
+  is_named, no_swap_helps, parts_a_pair, swap_helps, without_books,
 }
 import ./pairs { Pair }
 import ./rows { line_up }
@@ -29,7 +29,7 @@ pub fn arrange(figures: [Figure], staging: Staging, pairs: [Pair] = []) -> Seati
   }
 
   spec first_try = places
-  swaps = change_seats(edit places)
+  swaps = change_seats(edit places, pairs)
   hand_out_books(edit places)
   Seating { places, swaps, first_try: proof_only(first_try) }
 }
@@ -95,7 +95,7 @@ fn swapped(places: [Place], a: Int, b: Int) -> List<Place> {
 }
 
 // Each swap shows at least one more face, so this ends.
-fn change_seats(edit places: List<Place>) -> List<Swap> {
+fn change_seats(edit places: List<Place>, pairs: [Pair]) -> List<Swap> {
   proved require places.all_distinct(place => place.figure.who)
   claim is_permutation(places.map(place => place.figure), (old places).map(place => place.figure))
   claim places.map(place => place.seat) == (old places).map(place => place.seat)
@@ -103,17 +103,20 @@ fn change_seats(edit places: List<Place>) -> List<Swap> {
   claim every at, place in places { place == (old places)[at] or is_named(result, place) }
   claim result.size <= covered_count(old places) - covered_count(places)
   claim if result.is_empty() { places == old places }
+  claim if pairs.is_empty() { result.all(swap => swap.neighbors is none) }
   claim no_swap_helps(places)
 
   var swaps = List<Swap>()
-  while gentlest_swap(places) is some((a, b)) {
+  while gentlest_move(places, pairs) is some(move) {
     decreases covered_count(places)
 
-    changed = swapped(places, a, b)
+    (a, b) = (move.a, move.b)
+    changed = moved(places, move)
     swaps.push(Swap {
       hidden: who_came_into_view(places, changed),
       first: places[a].figure.who,
       second: places[b].figure.who,
+      neighbors: move.neighbors.map(((c, d)) => (places[c].figure.who, places[d].figure.who)),
     })
 
     places = changed
@@ -122,37 +125,108 @@ fn change_seats(edit places: List<Place>) -> List<Swap> {
   swaps
 }
 
-// Finds the helpful swap that does the least to the order of height.
-fn gentlest_swap(places: [Place]) -> (Int, Int)? {
-  claim if result is some((a, b)) { 0 <= a < b < places.size and swap_helps(places, a, b) }
+// The people in seats `a` and `b` change places. For a pair to move as one, so do those in the two
+// `neighbors`.
+data Move { a: Int, b: Int, neighbors: (Int, Int)? = none }
+
+spec fn Move.fits(self, size: Int) -> Bool {
+  0 <= @a < @b < size
+    and if @neighbors is some((c, d)) {
+      0 <= c < d < size and c != @a and c != @b and d != @a and d != @b
+    }
+}
+
+fn moved(places: [Place], move: Move) -> List<Place> {
+  proved require move.fits(places.size)
+  claim is_permutation(result.map(place => place.figure), places.map(place => place.figure))
+  claim result.map(place => place.seat) == places.map(place => place.seat)
+
+  once = swapped(places, move.a, move.b)
+  if move.neighbors is some((c, d)) { swapped(once, c, d) } else { once }
+}
+
+// Finds the helpful move that parts the fewest pairs, and then does least to the order of height.
+fn gentlest_move(places: [Place], pairs: [Pair]) -> Move? {
+  claim if result is some(move) {
+    move.fits(places.size) and covered_count(moved(places, move)) < covered_count(places)
+  }
+
+  claim if result is some(move) and pairs.is_empty() { move.neighbors is none }
   claim if result is none { no_swap_helps(places) }
+
+  // A pair is only parted if every exchange that helps would part one.
+  claim if result is some(move) and parts_a_pair(places, moved(places, move), pairs) {
+    every b in 0..places.size {
+      every a in 0..b {
+        not swap_helps(places, a, b) or parts_a_pair(places, exchanged(places, a, b), pairs)
+      }
+    }
+  }
 
   hidden = hidden_count(places)
   if hidden == 0 { return none }
-  var pairs = pairs_below(places.size)
-  pairs.sort_by(((a, b)) => upheaval(places[a], places[b]))
-  pairs.first_where(((a, b)) => hidden_count(swapped(places, a, b)) < hidden)
+  var moves = single_moves(places.size)
+  moves += double_moves(moves, places, pairs)
+  moves.sort_by(move => upheaval(places[move.a], places[move.b], move.neighbors is not none))
+  harmless = moves.first_where(move => {
+    changed = moved(places, move)
+    hidden_count(changed) < hidden and parted_count(places, changed, pairs) == 0
+  })
+
+  if harmless is some(move) { return move }
+  helpful = moves.filter(move => hidden_count(moved(places, move)) < hidden)
+  helpful.min_by(move => parted_count(places, moved(places, move), pairs))
 }
 
-fn pairs_below(size: Size) -> List<(Int, Int)> {
-  claim every (a, b) in result { 0 <= a < b < size }
+fn parted_count(before: [Place], after: [Place], pairs: [Pair]) -> Int {
+  claim (result != 0) == parts_a_pair(before, after, pairs)
+
+  pairs.count(pair => pair.is_together(before) and not pair.is_together(after))
+}
+
+fn single_moves(size: Size) -> List<Move> {
+  claim every move in result { move.fits(size) and move.neighbors is none }
   claim every b in 0..size {
-    every a in 0..b { result.has((a, b)) }
+    every a in 0..b { result.has(Move { a, b }) }
   }
 
-  var pairs = List<(Int, Int)>()
+  var moves = List<Move>()
   for b in 0..size {
-    for a in 0..b { pairs.push((a, b)) }
+    for a in 0..b { moves.push(Move { a, b }) }
   }
 
-  pairs
+  moves
+}
+
+// Returns the moves in which a pair changes seats with two who are side by side, either way round.
+fn double_moves(singles: [Move], places: [Place], pairs: [Pair]) -> List<Move> {
+  proved require every move in singles { move.fits(places.size) }
+  claim every move in result { move.fits(places.size) and not pairs.is_empty() }
+
+  possible = singles.filter(
+    it => it.a + 1 < it.b and has_neighbor(places, it.a) and has_neighbor(places, it.b)
+  )
+  wanted = possible.filter(
+    it => pairs.any(
+      pair => pair.is_together(places[it.a..it.a + 2]) or pair.is_together(places[it.b..it.b + 2])
+    )
+  )
+  wanted.flat_map(it => [
+    Move { a: it.a, b: it.b, neighbors: (it.a + 1, it.b + 1) },
+    Move { a: it.a, b: it.b + 1, neighbors: (it.a + 1, it.b) },
+  ])
+}
+
+fn has_neighbor(places: [Place], at: Int) -> Bool {
+  at + 1 < places.size and places[at + 1].seat.row == places[at].seat.row
 }
 
 // Moving along a row costs least. Between rows, the two should be nearly of a height.
-fn upheaval(a: Place, b: Place) -> (Int, Int) {
+fn upheaval(a: Place, b: Place, is_double: Bool) -> (Int, Bool, Int) {
   rows = (a.seat.row - b.seat.row).abs()
   (
     rows,
+    is_double,
     (if rows == 0 { a.seat.x - b.seat.x } else { a.figure.height_mm - b.figure.height_mm }).abs(),
   )
 }

@@ -1,3 +1,4 @@
+import ./rows { chance_pairs }
 import ./sight { Box, Column, Outline }
 
 const staging = Staging { half_pitch: 50, rise: 70, bench: 50, usual_legs: 100 }
@@ -98,4 +99,59 @@ test "a tall hat is moved along its row before it's sent to the back" {
   expect seating.swaps
     == [Swap { hidden: 3, first: 0, second: 2 }, Swap { hidden: 5, first: 3, second: 0 }]
   expect order(seating) == [0, 4, 5, 2, 1, 3]
+}
+
+fn with_seats_changed(places: [Place], one: Int, other: Int) -> List<Place> {
+  swapped(places, position_of(places, one), position_of(places, other))
+}
+
+fn are_neighbors(places: [Place], pair: Pair) -> Bool {
+  (a, b) = (places[position_of(places, pair.first)], places[position_of(places, pair.second)])
+  a.seat.row == b.seat.row and (a.seat.x - b.seat.x).abs() == 2 * staging.half_pitch
+}
+
+fn keeps_pairs(before: [Place], after: [Place], pairs: [Pair]) -> Bool {
+  pairs.all(pair => are_neighbors(after, pair) or not are_neighbors(before, pair))
+}
+
+test "the notes retell the moves of pairs too, and none is parted needlessly" (
+  crowd: Crowd,
+  luck: u32,
+) {
+  set_time_limit(120s)
+  figures =
+    List.filled_by(crowd.size, who => figure(who, 1200 + crowd[who].0, hat: crowd[who].1.height))
+  pairs = chance_pairs(crowd.size, 3, luck)
+  seating = arrange(figures, staging, pairs: pairs)
+  var places = in_pairs(figures, staging, pairs)
+  for swap in seating.swaps {
+    var changed = with_seats_changed(places, swap.first, swap.second)
+    if swap.neighbors is some((one, other)) { changed = with_seats_changed(changed, one, other) }
+    expect is_hidden(places, position_of(places, swap.hidden))
+    expect not is_hidden(changed, position_of(changed, swap.hidden))
+    if not keeps_pairs(places, changed, pairs) {
+      for move in single_moves(places.size) {
+        instead = swapped(places, move.a, move.b)
+        expect hidden_count(instead) >= hidden_count(places)
+          or not keeps_pairs(places, instead, pairs)
+      }
+    }
+
+    places = changed
+  }
+
+  expect places.map(place => place.figure.who) == order(seating)
+}
+
+test "a tall hat takes its partner to the back" {
+  figures = List.filled_by(5, who => figure(who, 1200 + who, hat: if who == 0 { 40 } else { 0 }))
+  seating = arrange(figures, staging, pairs: [Pair { first: 0, second: 1 }])
+  expect order(seating)[..2].sorted() == [0, 1] and seating.places.all(place => place.books == 0)
+}
+
+test "pairs are parted before anyone is put on books" {
+  figures = List.filled_by(4, who => figure(who, 1200 + who, hat: 40 * (who % 2)))
+  pairs = [Pair { first: 0, second: 1 }, Pair { first: 2, second: 3 }]
+  seating = arrange(figures, staging, pairs: pairs)
+  expect order(seating)[..2].sorted() == [1, 3] and seating.places.all(place => place.books == 0)
 }
