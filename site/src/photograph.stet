@@ -5,7 +5,7 @@ import ./life/blend { mix, ramp }
 import ./life/pose { Pose }
 import ./life/years { Age }
 import ./rules/caption { Line, lines_of }
-import ./rules/fairness { Swap, is_fair, is_named }
+import ./rules/fairness { Swap, is_by_height, is_fair, is_named }
 import ./rules/frame { frame_round, is_in_frame }
 import ./rules/pairs { Pair }
 import ./rules/pupil { Nature }
@@ -24,6 +24,8 @@ pub type Photograph {
   pub readonly places: List<Place>,
   pub readonly pairs: List<Pair>,
   pub readonly swaps: List<Swap>,
+  // Pairs have put somebody behind a taller person.
+  pub readonly is_height_upset: Bool,
   pub readonly caption: List<Line>,
   pub readonly frame: Box,
   // Where everyone was put before the photographer looked.
@@ -40,6 +42,7 @@ pub type Photograph {
   claim every place in @places { is_in_frame(place, @frame) }
   // People are seated by height or in pairs, and only moved or raised so that a face can be seen.
   claim is_fair(@first_try, @swaps, @places, @pairs)
+  claim @is_height_upset == (not is_by_height(@first_try) and not is_by_height(@places))
 
 pub fn Photograph.new(people: [Nature], age: Age, pairs: [Pair] = []) -> Photograph {
   claim result.likenesses.size == people.size and result.age == age and result.pairs == pairs
@@ -71,18 +74,21 @@ pub fn Photograph.new(people: [Nature], age: Age, pairs: [Pair] = []) -> Photogr
     places: seating.places,
     pairs,
     swaps: seating.swaps,
+    is_height_upset: seating.is_height_upset,
     caption: lines_of(seating.places),
     frame: frame_round(seating.places),
     first_try: seating.first_try,
   }
 }
 
-// With no pairs, whoever is behind somebody taller has a note that one of the two changed seats.
+// If somebody is behind a taller person, a note says that one of the two changed seats, or that
+// pairs have upset the order.
 pub proof fn keeps_height_order(photograph: Photograph, back: Place, front: Place) {
-  require photograph.pairs.is_empty()
   require photograph.places.has(back) and photograph.places.has(front)
   require back.seat.row > front.seat.row and back.figure.height_mm < front.figure.height_mm
-  claim is_named(photograph.swaps, back) or is_named(photograph.swaps, front)
+  claim is_named(photograph.swaps, back)
+    or is_named(photograph.swaps, front)
+    or (photograph.is_height_upset and not photograph.pairs.is_empty())
 }
 
 // Two classes that share a pupil show the same face, so neither a tie nor rerolling the others can

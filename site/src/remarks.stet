@@ -2,6 +2,7 @@
 import ./photograph { Photograph }
 import ./rules/caption { Line, row_name }
 import ./rules/pupil { Pupil }
+import ./rules/rows { with_room }
 
 // Says where somebody is and what they're up to. `pupils` are the people in the photograph.
 pub fn whereabouts(photograph: Photograph, pupils: [Pupil], who: Int) -> Text {
@@ -59,7 +60,24 @@ pub fn seating_notes(photograph: Photograph, pupils: [Pupil]) -> List<Text> {
   })
 
   raised = photograph.places.filter(place => place.books > 0)
-  swaps + raised.map(
-    place => "{pupils[place.figure.who].name_in_line()} is on {place.books.with_noun("book", "books")}, so as to be seen."
-  )
+  upset: List<Text> = if photograph.is_height_upset {
+    ["Seating pairs together has upset the order of height."]
+  } else {
+    []
+  }
+
+  upset
+    + swaps
+    + partings(photograph, pupils)
+    + raised.map(
+      place => "{pupils[place.figure.who].name_in_line()} is on {place.books.with_noun("book", "books")}, so as to be seen."
+    )
+}
+
+fn partings(photograph: Photograph, pupils: [Pupil]) -> List<Text> {
+  had_room = with_room(photograph.pairs, photograph.places.map(place => place.seat))
+  photograph.pairs.filter(pair => not pair.is_together(photograph.places)).map(pair => {
+    why = if had_room.has(pair) { "so that every face could be seen" } else { "for want of room" }
+    "{pupils[pair.first].name_in_line()} and {pupils[pair.second].name_in_line()} were parted {why}."
+  })
 }

@@ -1,6 +1,7 @@
 import ./life/pose { Glance }
 import ./rules/class { Class }
 import ./rules/ranges
+import ./rules/rows { chance_pairs }
 
 // Returns the first class of four whose two in the front row glance in these ways.
 fn class_where(first: Glance, second: Glance) -> (Photograph, List<Pupil>) {
@@ -53,5 +54,29 @@ test "there's a note for each swap and each pile of books, with the right names 
   first = raised[0]
   expect notes[photograph.swaps.size].starts_with(
     "{class.pupils[first.figure.who].name} is on {first.books} book"
+  )
+}
+
+test "the note names just the pairs who are apart, and all four people in a pair's move" {
+  set_time_limit(120s)
+  var class = Class(40, 1)
+  class.set_range(:mischief, ranges.Span { low: 100, high: 100 })
+  pairs = chance_pairs(40, 15, 1)
+  photograph = Photograph(class.pupils.map(pupil => pupil.nature), 7, pairs: pairs)
+  notes = seating_notes(photograph, class.pupils)
+  names = class.pupils.map(pupil => Text(pupil.name))
+  lines = photograph.caption.map(line => line.places.map(it => names[it.figure.who]).join("+"))
+  for pair in pairs {
+    (one, other) = (names[pair.first], names[pair.second])
+    expect notes.has("{one} and {other} were parted so that every face could be seen.")
+      != lines.any(line => line.contains("{one}+{other}") or line.contains("{other}+{one}"))
+  }
+
+  expect notes.any(note => note.contains("were parted"))
+  double = photograph.swaps.first_where(it => it.neighbors is not none) else panic("a pair moved")
+  (a, b) = double.neighbors else panic("it has them")
+  expect notes.has(
+    "{names[double.first]} and {names[a]} changed seats with {names[double.second]} and {names[b]}, "
+      + "so that {names[double.hidden]} could be seen."
   )
 }

@@ -11,7 +11,12 @@ import ./sight {
 }
 
 // `first_try` is where everyone was put before the photographer looked.
-pub data Seating { places: List<Place>, swaps: List<Swap>, first_try: ProofOnly<List<Place>> }
+pub data Seating {
+  places: List<Place>,
+  swaps: List<Swap>,
+  is_height_upset: Bool,
+  first_try: ProofOnly<List<Place>>,
+}
 
 pub fn arrange(figures: [Figure], staging: Staging, pairs: [Pair] = []) -> Seating {
   proved require figures.all_distinct(figure => figure.who)
@@ -20,6 +25,8 @@ pub fn arrange(figures: [Figure], staging: Staging, pairs: [Pair] = []) -> Seati
   claim every_face_shows(result.places)
   claim if pairs.is_empty() { result.first_try == by_height(figures, staging) }
   claim is_fair(result.first_try, result.swaps, result.places, pairs)
+  claim result.is_height_upset
+    == (not is_by_height(result.first_try) and not is_by_height(result.places))
   claim terminates
 
   var places = if pairs.is_empty() {
@@ -29,9 +36,21 @@ pub fn arrange(figures: [Figure], staging: Staging, pairs: [Pair] = []) -> Seati
   }
 
   spec first_try = places
+  began_by_height = goes_by_height(places)
   swaps = change_seats(edit places, pairs)
   hand_out_books(edit places)
-  Seating { places, swaps, first_try: proof_only(first_try) }
+  is_height_upset = not began_by_height and not goes_by_height(places)
+  Seating { places, swaps, is_height_upset, first_try: proof_only(first_try) }
+}
+
+fn goes_by_height(places: [Place]) -> Bool {
+  claim result == is_by_height(places)
+
+  not places.any(
+    back => places.any(
+      front => back.seat.row > front.seat.row and back.figure.height_mm < front.figure.height_mm
+    )
+  )
 }
 
 // The tallest go at the back. Each row then takes the order of the register, so that people stay

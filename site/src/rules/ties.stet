@@ -4,10 +4,10 @@ import ../life/years { Age, oldest, youngest }
 
 pub const age_of_marriage = 18
 
-pub table Kind | label: Str     | toward: Str {
-  best_friends | "Best friends" | "Best friends with"
-  rivals       | "Rivals"       | "Rivals with"
-  married      | "Married"      | "Married to"
+pub table Kind | label: Str     | toward: Str         | noun: Str {
+  best_friends | "Best friends" | "Best friends with" | "best friendship"
+  rivals       | "Rivals"       | "Rivals with"       | "rivalry"
+  married      | "Married"      | "Married to"        | "marriage"
 }
 
 pub Kind is Json
@@ -66,20 +66,36 @@ pub fn have_no_clash(ties: [Tie]) -> Bool {
     if has_clash_at(ties, age) { return false }
   }
 
+  // Two ties that clash do so in the year in which the second begins.
+  prove every later in 0..ties.size {
+    every earlier in 0..later {
+      not has_clash_at(ties, max(ties[earlier].from, ties[later].from))
+    }
+  }
+
   true
+}
+
+spec fn clash_at(one: Tie, other: Tie, age: Int) -> Bool {
+  one.holds_at(age) and other.holds_at(age) and one.excludes(other)
 }
 
 fn has_clash_at(ties: [Tie], age: Int) -> Bool {
   claim result == any later in 0..ties.size {
-    any earlier in 0..later {
-      ties[earlier].holds_at(age)
-        and ties[later].holds_at(age)
-        and ties[earlier].excludes(ties[later])
-    }
+    any earlier in 0..later { clash_at(ties[earlier], ties[later], age) }
   }
 
   var holding = List<Tie>()
-  for tie in ties {
+  for done, tie in ties {
+    invariant holding == ties[..done].filter(it => it.holds_at(age))
+    invariant every earlier in 0..done {
+      not ties[earlier].holds_at(age) or holding.has(ties[earlier])
+    }
+
+    invariant every later in 0..done {
+      every earlier in 0..later { not clash_at(ties[earlier], ties[later], age) }
+    }
+
     if not tie.holds_at(age) { continue }
     if holding.any(other => other.excludes(tie)) { return true }
     holding.push(tie)

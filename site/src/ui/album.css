@@ -20,6 +20,7 @@ h2 {
 
 @media screen {
   .following :global(.person:not(.lit)) { filter: grayscale(0.9) contrast(0.75) }
+  .following :global(.person.tied:not(.lit)) { filter: grayscale(0.3) drop-shadow(0 0 1.5px #fff) }
 }
 
 @media print {

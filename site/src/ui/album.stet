@@ -2,6 +2,7 @@
 import ../life/years { Reunion }
 import ../photograph { Photograph }
 import ../rules/pairs { pairs_at }
+import ../tie_words { news_at }
 import ./desk
 import ./mount { Mount }
 import ./picture { Picture }
@@ -24,9 +25,12 @@ pub view Album() {
 view AlbumPage(reunion: Reunion) {
   live paired = pairs_at(desk.book.class, reunion.age)
   live photograph = Photograph(desk.people, reunion.age, pairs: @paired)
+  live news = news_at(desk.book, reunion)
 
   <section>
     <h2>{reunion.title}</h2>
-    <Mount photograph={@photograph}><Picture book={desk.book} photograph={@photograph}/></Mount>
+    <Mount photograph={@photograph} news={@news}>
+      <Picture book={desk.book} photograph={@photograph}/>
+    </Mount>
   </section>
 }

@@ -1,5 +1,6 @@
 import test_tabs { css, open_tab }
-import ./helpers { name_of, names }
+import ../rules/ties { marriage, ned, pearl, tie, wilf }
+import ./helpers { name_of, names, open_tied, pick }
 
 with test_tabs
 
@@ -28,4 +29,38 @@ test "somebody who's picked is lit in every photograph" {
   expect tab.count(css(".lit")) == 9 and tab.count(css(".lit[data-tip=\"{name_of(2)}\"]")) == 9
   tab.click("Show everyone")
   expect tab.count(css(".lit")) == 0
+}
+
+test "each photograph marks the ties of its own age" {
+  set_time_limit(120s)
+  tab = open_tied([marriage, tie(:rivals, ned, wilf, 7, 7)])
+  tab.type("Class size", "4")
+  pick(tab, "Wilf Thackray")
+  tab.click("Album")
+  expect tab.texts(css(".name.tied")) == ["Ned Crake", "Margot Wren", "Margot Wren"]
+  expect tab.count(css(".person.tied")) == 3
+}
+
+test "each photograph lists the ties that have begun or ended since the one before" {
+  set_time_limit(120s)
+  tab = open_tied([
+    tie(:married, wilf, pearl, 50, 80),
+    marriage,
+    tie(:best_friends, ned, pearl, 7, 12),
+    tie(:rivals, ned, wilf, 61, 61),
+  ])
+
+  tab.type("Class size", "4")
+  tab.click("Album")
+  news = List.filled_by(9, at => tab.texts(css(".album section:nth-child({at + 1}) .news li")))
+  expect news.map(lines => lines.size) == [1, 0, 1, 1, 0, 2, 0, 2, 0]
+  expect news.flat_map(lines => lines) == [
+    "The best friendship of Ned Crake and Pearl Stroud began in 1954.",
+    "The best friendship of Ned Crake and Pearl Stroud ended in 1959.",
+    "The marriage of Wilf Thackray and Margot Wren began in 1972.",
+    "The marriage of Wilf Thackray and Margot Wren ended in 1996.",
+    "The marriage of Wilf Thackray and Pearl Stroud began in 1997.",
+    "The rivalry of Ned Crake and Wilf Thackray began in 2008.",
+    "The rivalry of Ned Crake and Wilf Thackray ended in 2008.",
+  ]
 }

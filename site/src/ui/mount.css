@@ -27,6 +27,17 @@ i { color: var(--faded-ink) }
 
 span { white-space: nowrap }
 
+.news {
+  margin: 0.5rem 0 0;
+  padding: 0.4rem 0 0;
+  border-top: 3px double #382c2433;
+  color: var(--faded-ink);
+  font-style: italic;
+  list-style: none;
+  overflow-wrap: anywhere;
+}
+.news li { margin: 0.1rem 0; line-height: 1.3; text-wrap: balance }
+
 .name { display: inline; width: auto; border-radius: 3px; font: inherit }
 .name :global(svg) {
   display: inline;
@@ -38,6 +49,11 @@ span { white-space: nowrap }
 }
 
 @media screen {
+  .name.tied {
+    background: #f5e6bd;
+    box-shadow: 0 0 0 2px #f5e6bd;
+    text-decoration: underline dotted;
+  }
   .name.pointed-at, .name[aria-pressed="true"] {
     background: #f0d692;
     box-shadow: 0 0 0 2px #f0d692;

@@ -1,4 +1,4 @@
-// A photograph on its card, with the names underneath.
+// A photograph on its card, with the names underneath, and then any news of ties.
 import icons { Icon }
 import ../photograph { Photograph }
 import ../rules/caption { row_name }
@@ -6,7 +6,9 @@ import ../rules/pupil { Pupil }
 import ./desk
 import ./spotlight
 
-pub view Mount(photograph: Photograph, children: view()) {
+pub view Mount(photograph: Photograph, news: [Text] = [], children: view()) {
+  live tied = spotlight.tied_at(photograph.age)
+
   book = desk.book
 
   <figure class="mount">
@@ -17,8 +19,9 @@ pub view Mount(photograph: Photograph, children: view()) {
         <p>
           <i>"{row_name(line.row, photograph.caption.size)}, from left: "</i>
           for at, place in line.places key place.figure.who {
+            pupil = book.class.pupils[place.figure.who]
             <span>
-              <Name pupil={book.class.pupils[place.figure.who]}/> if at + 1 < line.places.size {
+              <Name pupil={pupil} is_tied={@tied.has(pupil.id)}/> if at + 1 < line.places.size {
                 "{book.class.separator()}"
               }
             </span>
@@ -26,14 +29,20 @@ pub view Mount(photograph: Photograph, children: view()) {
           }
         </p>
       }
+      if not news.is_empty() {
+        <ul class="news">
+          for at, line in news key at { <li>{line}</li> }
+        </ul>
+      }
     </figcaption>
   </figure>
 }
 
-view Name(pupil: Pupil) {
+view Name(pupil: Pupil, is_tied: Bool) {
   <button
     class="plain name"
     class.pointed-at={spotlight.pointed_at == pupil.id}
+    class.tied={is_tied}
     aria-pressed={spotlight.is_chosen(pupil.id)}
     on.click={spotlight.choose(pupil.id)}
     on.pointerenter={spotlight.point_at(pupil.id)}

@@ -1,6 +1,6 @@
 import test_tabs { BrowserTab, css, open_tab }
-import ../rules/ties { barnaby, marriage, tie, wilf }
-import ./helpers { names, open_tied, save }
+import ../rules/ties { barnaby, enid, marriage, tie, wilf, zora }
+import ./helpers { names, open_tied, pick, save }
 
 with test_tabs
 
@@ -44,4 +44,43 @@ test "the screen, the album and a saved photograph seat a pair alike" {
   expect names(tab).sorted().sorted_by(name => file.cut_text(name).0.size) == names(tab)
   tab.click("Album")
   expect tab.texts(css("figcaption p"))[9..12] == rows
+}
+
+test "two rows of three hold the two marriages, and the note says who had no room" {
+  set_time_limit(120s)
+  tab = open_tied([
+    tie(:best_friends, 5, barnaby, 20, 80),
+    tie(:married, 0, 3, 20, 80),
+    tie(:married, 1, 2, 20, 80),
+  ])
+  tab.type("Class size", "6")
+  rows = rows_at(tab, 30)
+  expect rows.map(row => row.count(",")) == [3, 3]
+  expect are_beside(rows, "Ambrose Abara", "Asha Fairlie")
+  expect are_beside(rows, "Farah Achterberg", "Orla Nakamura")
+  note = tab.texts(css(".remarks"))[0]
+  expect note.contains("Rufus Banerjee and Barnaby Rook were parted for want of room.")
+  expect note.count("parted") == 1
+}
+
+test "the note says when a pair has upset the order of height" {
+  set_time_limit(120s)
+
+  // At seven, Enid and Zora are both in the back row anyway.
+  tab = open_tied([marriage, tie(:best_friends, enid, zora, 7, 7)])
+  for age in [7, 24, 30] {
+    tab.type("Age", "{age}")
+    expect tab.has_text(css(".remarks"), "has upset the order of height") == (age == 30)
+  }
+}
+
+test "picking somebody marks whoever is tied to them at that age" {
+  set_time_limit(120s)
+  tab = open_tied([marriage, tie(:rivals, enid, zora, 7, 80)])
+  pick(tab, "Wilf Thackray")
+  tab.type("Age", "49")
+  expect tab.texts(css(".name.tied")) == ["Margot Wren"]
+  expect tab.attribute(css(".person.tied"), "data-tip") == "Margot Wren"
+  tab.type("Age", "50")
+  expect tab.count(css(".tied")) == 0
 }

@@ -9,6 +9,7 @@
 .person { cursor: pointer }
 
 @media screen {
+  .tied { filter: drop-shadow(0 0 1.5px #fff) drop-shadow(0 0 2px #ffd86b99) }
   .lit {
     filter: drop-shadow(0 0 1.5px #fff) drop-shadow(0 0 1.5px #fff) drop-shadow(0 0 4px #ffd86b);
   }

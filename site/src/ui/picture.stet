@@ -10,6 +10,7 @@ import ./spotlight
 
 pub view Picture(book: Yearbook, photograph: Photograph) {
   live scenery = Scenery(photograph)
+  live tied = spotlight.tied_at(photograph.age)
   live first_seated = photograph.places.find_where(place => place.is_seated())
 
   frame = photograph.frame
@@ -24,7 +25,13 @@ pub view Picture(book: Yearbook, photograph: Photograph) {
     for at, place in photograph.places key place.figure.who {
       if at == @first_seated { <Drawing strokes={@scenery.bench}/> }
       who = place.figure.who
-      <Person pupil={book.class.pupils[who]} likeness={photograph.likenesses[who]} place={place}/>
+      pupil = book.class.pupils[who]
+      <Person
+        pupil={pupil}
+        likeness={photograph.likenesses[who]}
+        place={place}
+        is_tied={@tied.has(pupil.id)}
+      />
     }
     <Drawing strokes={@scenery.slate}/>
     <text class="chalk" y={slate_y - 2.0} font-size="17">"Age {photograph.age}"</text>
@@ -33,11 +40,12 @@ pub view Picture(book: Yearbook, photograph: Photograph) {
 }
 
 // The keyboard reaches each person by their name in the caption.
-view Person(pupil: Pupil, likeness: Likeness, place: Place) {
+view Person(pupil: Pupil, likeness: Likeness, place: Place, is_tied: Bool) {
   <g
     class="person"
     role="presentation"
     class.lit={spotlight.is_chosen(pupil.id) or spotlight.pointed_at == pupil.id}
+    class.tied={is_tied}
     data-tip={pupil.name}
     style.transform="translate({place.seat.x}px, {-place.y()}px)"
     on.click={spotlight.choose(pupil.id)}

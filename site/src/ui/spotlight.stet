@@ -1,4 +1,5 @@
 // Whom she has picked out. People are known here by their ids.
+import ../life/years { Age }
 import ./desk
 
 var chosen_id: Int? = none
@@ -9,6 +10,12 @@ pub var pointed_at: Int? = none
 pub live chosen = desk.book.class.pupils.first_where(pupil => pupil.id == @chosen_id)
 
 pub fn is_chosen(id: Int) -> Bool { @chosen_id == id }
+
+// Returns whoever is tied to the chosen pupil at that age.
+pub fn tied_at(age: Age) -> List<Int> {
+  id = @chosen_id else return []
+  desk.book.class.ties_of(id).filter(tie => tie.holds_at(age)).map(tie => tie.other_than(id))
+}
 
 pub fn choose(id: Int) { @chosen_id = id }
 
