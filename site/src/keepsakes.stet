@@ -15,15 +15,34 @@ import ./life/years
 // These are in the units of the file, where the picture is 1600 by 900.
 const line_height = 36
 const widest_line = 1600
+const run_on_indent = 72
+
+// A row's first line has its `label`. Any more have none, and are indented.
+data CaptionLine { label: Text? = none, names: Text = "" }
+
+fn CaptionLine.width(self) -> Int {
+  width_of(@names) + (if @label is some(label) { width_of(label) } else { run_on_indent })
+}
 
 // Returns the photograph on its card, as an SVG file.
 pub fn mounted_print(book: Yearbook, photograph: Photograph) -> Text {
   frame = photograph.frame
   lines = caption_lines(book, photograph)
   height = 1050 + line_height * lines.size
+  left = 840 - (lines.map(line => line.width()).max() else panic("a class has rows")) / 2
   var names = List<Html>()
   for i, line in lines {
-    names.push("<text x='840' y='{1040 + line_height * i}' font-size='24'>{line}</text>")
+    x = if line.label is none { left + run_on_indent } else { left }
+    start: Html = if line.label is some(label) {
+      "<tspan font-weight='bold'>{label}</tspan>"
+    } else {
+      ""
+    }
+
+    y = 1040 + line_height * i
+    names.push(
+      "<text text-anchor='start' x='{x}' y='{y}' font-size='24'>{start}{line.names}</text>"
+    )
   }
 
   file: Html = """
@@ -71,17 +90,17 @@ fn paint(color: Color) -> Text {
 }
 
 // SVG doesn't wrap text, so a long row is broken between two names.
-fn caption_lines(book: Yearbook, photograph: Photograph) -> List<Text> {
-  var lines = List<Text>()
+fn caption_lines(book: Yearbook, photograph: Photograph) -> List<CaptionLine> {
+  var lines = List<CaptionLine>()
   for row in photograph.caption {
-    var line = "{row_name(row.row, photograph.caption.size)}, from left:"
+    var line = CaptionLine { label: "{row_name(row.row, photograph.caption.size)}, from left:" }
     for at, place in row.places {
       name = book.class.pupils[place.figure.who].name_in_line()
         + (if at + 1 < row.places.size { "{book.class.separator()}" } else { "" })
-      if width_of("{line} {name}") <= widest_line {
-        line.add(" {name}")
+      if line.width() + width_of(" {name}") <= widest_line {
+        line.names.add(" {name}")
       } else {
-        lines.push(replace(edit line, name))
+        lines.push(replace(edit line, CaptionLine { names: name }))
       }
     }
 

@@ -27,7 +27,7 @@ test "long names wrap without losing their order, and can't break the file" {
   var book = Yearbook { class: Class(40, 2), school: "Smith & <Jones>" }
   for id in 0..40 { book.class.rename(id, "Maximiliana Featherstonehaugh {id}") }
   photograph = photograph_of(book)
-  lines = caption_lines(book, photograph)
+  lines = saved_lines(book, photograph).map(((_, line)) => line)
   expect lines.size > 8
   expect_on_the_card(book, photograph)
   numbers = lines.join(" ").replace(",", "").words().list().filter_map(word => word.to_int())
@@ -200,8 +200,9 @@ test "a saved caption names the rows from the back, each from the left, by who i
   for (row, title) in [(2, "Back row"), (1, "Middle row"), (0, "Front row")] {
     places = photograph.places.filter(place => place.seat.row == row).sorted_by(it => it.seat.x)
     names = places.map(place => Text(book.class.pupils[place.figure.who].name)).join(", ")
-    expect mounted_print(book, photograph)
-      .contains("y='{1112 - 36 * row}' font-size='24'>{title}, from left: {names}<")
+    expect mounted_print(book, photograph).contains(
+      "y='{1112 - 36 * row}' font-size='24'><tspan font-weight='bold'>{title}, from left:</tspan> {names}<"
+    )
   }
 }
 
@@ -240,7 +241,7 @@ test "wherever names share a line of text, they're laid out in turn, in any scri
 
   photograph = Photograph(book.class.pupils.map(pupil => pupil.nature), 7)
   notes = seating_notes(photograph, book.class.pupils)
-  lines = caption_lines(book, photograph)
+  lines = saved_lines(book, photograph).map(((_, line)) => line)
   expect notes.size > 1 and lines.sum(line => line.count(last)) == 40
   for line in lines + [notes.join(" ")] { expect_in_turn(line, first, last) }
 }
@@ -270,9 +271,14 @@ fn advance_in_times(c: Char) -> Int {
   }
 }
 
+fn width_in_times(text: Str) -> Int { text.char_list().sum(advance_in_times) * 24 / 1000 }
+
 fn expect_on_the_card(book: Yearbook, photograph: Photograph) {
-  for line in caption_lines(book, photograph) {
-    expect line.char_list().sum(advance_in_times) * 24 / 1000 <= 1600
+  lines = caption_lines(book, photograph)
+  for line in lines {
+    // Bold is less than a tenth wider.
+    start = if line.label is some(label) { width_in_times(label) * 11 / 10 } else { run_on_indent }
+    expect start + width_in_times(line.names) <= line.width() <= 1600
   }
 }
 
@@ -287,7 +293,7 @@ test "names with commas stay on the card, and a row that runs on keeps its semic
   for id in 0..40 { book.class.rename(id, "WOODHOUSE, EMMA {id}") }
   photograph = photograph_of(book)
   expect_on_the_card(book, photograph)
-  lines = caption_lines(book, photograph)
+  lines = saved_lines(book, photograph).map(((_, line)) => line)
   expect lines.size > 4 and lines.sum(line => line.count(";")) == 36
 }
 
@@ -300,5 +306,26 @@ test "a saved caption stays on the card, however wide its letters and long its n
       for id in 0..40 { book.class.rename(id, "{"{letter}".repeat(length)}{id}") }
       expect_on_the_card(book, photograph)
     }
+  }
+}
+
+// Returns where each line of the saved caption begins, and its words.
+fn saved_lines(book: Yearbook, photograph: Photograph) -> List<(F64, Text)> {
+  file = mounted_print(book, photograph)
+    .replace("<tspan font-weight='bold'>", "")
+    .replace("</tspan>", "")
+  file.split_text("<text text-anchor='start'")
+    .list()[1..]
+    .map(tag => (numbers_in(between(tag, " x='", "'"))[0], Text(between(tag, ">", "<"))))
+}
+
+test "in a saved caption, rows begin at one margin, and a line that runs on is indented" {
+  var book = Yearbook { class: Class(40, 2) }
+  for id in 0..40 { book.class.rename(id, "Maximiliana Featherstonehaugh {id}") }
+  lines = saved_lines(book, photograph_of(book))
+  margin = lines[0].0
+  expect lines.size > 8 and 40.0 <= margin < 200.0
+  for (x, line) in lines {
+    expect x - margin == if line.contains("from left:") { 0.0 } else { 72.0 }
   }
 }

@@ -21,9 +21,13 @@ h2 {
   text-transform: uppercase;
 }
 
-p { margin: 0; line-height: 1.45; text-wrap: balance }
+.rows { width: fit-content; max-width: 100%; margin-inline: auto; text-align: start }
 
-i { color: var(--faded-ink) }
+/* Only the name of a row reaches the margin, so a line that runs on isn't taken for another row. */
+p { margin: 0; padding-inline-start: 1.5em; line-height: 1.35; text-indent: -1.5em }
+p + p { margin-top: 0.25em }
+
+i { color: var(--faded-ink); font-weight: 700 }
 
 span { white-space: nowrap }
 

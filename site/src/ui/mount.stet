@@ -15,20 +15,22 @@ pub view Mount(photograph: Photograph, news: [Text] = [], children: view()) {
     children()
     <figcaption>
       <h2>{book.title(photograph.age)}</h2>
-      for line in photograph.caption {
-        <p>
-          <i>"{row_name(line.row, photograph.caption.size)}, from left: "</i>
-          for at, place in line.places key place.figure.who {
-            pupil = book.class.pupils[place.figure.who]
-            <span>
-              <Name pupil={pupil} is_tied={@tied.has(pupil.id)}/> if at + 1 < line.places.size {
-                "{book.class.separator()}"
-              }
-            </span>
-            " "
-          }
-        </p>
-      }
+      <div class="rows">
+        for line in photograph.caption {
+          <p>
+            <i>"{row_name(line.row, photograph.caption.size)}, from left: "</i>
+            for at, place in line.places key place.figure.who {
+              pupil = book.class.pupils[place.figure.who]
+              <span>
+                <Name pupil={pupil} is_tied={@tied.has(pupil.id)}/> if at + 1 < line.places.size {
+                  "{book.class.separator()}"
+                }
+              </span>
+              " "
+            }
+          </p>
+        }
+      </div>
       if not news.is_empty() {
         <ul class="news">
           for at, line in news key at { <li>{line}</li> }

@@ -68,7 +68,8 @@ fn saved_rows(tab: BrowserTab) -> List<Text> {
   file = save(tab, "The photograph at 7, as SVG").replace("\u{200e}", "")
   var joined = List<Text>()
   for rest in file.split_text("font-size='24'>").list()[1..] {
-    line = rest.cut('<').0
+    line =
+      rest.cut_text("</text>").0.replace("<tspan font-weight='bold'>", "").replace("</tspan>", "")
     if line.contains("from left:") {
       joined.push(line)
     } else {
@@ -125,4 +126,16 @@ test "whatever marks she types in a name, counting along a caption gives each se
     expect counted(rows(tab)) == names(tab)
     expect counted(saved_rows(tab)) == names(tab)
   }
+}
+
+test "on a phone, only the start of a row reaches the caption's margin" {
+  set_time_limit(120s)
+  tab = open_tab("/")
+  tab.resize(390, 800)
+  margin = tab.bounding_box(css("figcaption p:nth-of-type(1) i")).x
+  for row in 2..=3 {
+    expect tab.bounding_box(css("figcaption p:nth-of-type({row}) i")).x == margin
+  }
+
+  for name in names(tab) { expect tab.bounding_box(name).x > margin + 16.0 }
 }

@@ -11,7 +11,7 @@ test "the saved photograph is the one on the screen" {
   [file] = tab.downloads() else panic("one file was saved")
   text = file.text()
   expect file.name == "class-at-44.svg" and text.contains("Larkfield School, 1991")
-  expect text.contains("Back row, from left: {names(tab)[..7].join(", ")}<")
+  expect text.contains("Back row, from left:</tspan> {names(tab)[..7].join(", ")}<")
 }
 
 test "the cast list has her notes under the right name" {
