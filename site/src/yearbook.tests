@@ -1,10 +1,12 @@
 import crc
 import ./draw/hair { hair_color }
 import ./draw/head { Head }
-import ./draw/ink { strokes }
+import ./draw/ink { Mark, strokes }
 import ./draw/portrait { Portrait }
+import ./draw/trimmings { bristles_a_side }
 import ./life/aging { looks_at }
 import ./life/story { story_of }
+import ./life/style { style_at }
 import ./life/years { Reunion, oldest, reunion_of }
 import ./rules/pupil { Nature }
 import ./rules/ranges { Feature, Ranges, Span }
@@ -95,14 +97,43 @@ test "every seed has the same height and coloring in each year" {
   expect checksum(lives.flat_map(life => life)) == "9fb04707"
 }
 
+// Only stubble has been redrawn since. This puts back the one patch that it used to be.
+fn as_first_drawn(nature: Nature, age: Age) -> Portrait {
+  var portrait = Portrait(nature, age)
+  if style_at(nature, reunion_of(age)).whiskers == :stubble {
+    tint = portrait.upper_half.find_where(mark => mark.opacity == 0.03) else panic("it has a tint")
+    portrait.upper_half[tint].opacity = 0.28
+    portrait.upper_half.remove_range(tint + 1, tint + 1 + 2 * bristles_a_side)
+  }
+
+  portrait
+}
+
+test "a man with stubble measures just what he did, so it moves nobody's seat" {
+  set_time_limit(120s)
+  for index in 1..20_000 by 2 {
+    (nature, age) = (sample(index), Age(20 + index % 61))
+    if style_at(nature, reunion_of(age)).whiskers != :stubble { continue }
+    expect Portrait(nature, age).figure(0) == as_first_drawn(nature, age).figure(0)
+  }
+}
+
+test "Wilf's stubble is fine hairs, and hardly tints his skin" {
+  (wilf, age) = (Yearbook().class.pupils[9].nature, Age(each(60, 80)))
+  before = as_first_drawn(wilf, age).upper_half
+  stubble = Portrait(wilf, age).upper_half.filter(mark => not before.has(mark))
+  expect stubble.size > 100
+  expect stubble.all(mark => if mark.fill is none { mark.width < 0.8 } else { mark.opacity < 0.05 })
+}
+
 // Each occasion has its own hundred people, who are spread over the years that belong to it.
 fn checksum_of_drawings(reunion: Reunion) -> Text {
   ages = List
     .filled_by(oldest - youngest + 1, year => Age(youngest + year))
     .filter(age => reunion_of(age) == reunion)
   checksum(List.filled_by(100, index => {
-    portrait = Portrait(sample(Int(reunion) * 100 + index), ages[index % ages.size])
-    drawing = strokes(portrait.marks(index % 4 < 2))
+    nature = sample(Int(reunion) * 100 + index)
+    drawing = strokes(as_first_drawn(nature, ages[index % ages.size]).marks(index % 4 < 2))
     checksum(
       drawing.map(
         it => "{it.path} {it.fill.rgba} {it.stroke.rgba} {it.width} {it.opacity.to_fixed(2)}"

@@ -1,9 +1,14 @@
 // Plaits, buns, ribbons and whiskers.
+import random
+import ../life/blend { mix }
 import ../life/style { Whiskers }
-import ./curve { Point, at, corner, mirrored, oval, symmetric }
+import ./curve { Point, at, corner, mirrored, oval, symmetric, traced }
 import ./hair { Hair }
-import ./ink { Mark, dot, moved, on_both_sides, on_side, patch, shape, turned }
+import ./head { Head }
+import ./ink { Mark, dot, line, moved, on_both_sides, on_side, patch, shape, turned }
 import ./paint { Paint }
+
+pub const bristles_a_side = 100
 
 // Whatever is tied up, which is drawn over the shoulders and under the head.
 pub fn tied_hair(hair: Hair, ribbon: Paint) -> List<Mark> {
@@ -64,7 +69,7 @@ pub fn whiskers(hair: Hair, kind: Whiskers) -> List<Mark> {
   goatee = [corner(x + 2.5, y - 2.0), at(x + 1.5, head.chin - 3.0), at(0.0, head.chin + 4.0)]
   match kind {
     :shaved => []
-    :stubble => [patch(round_the_jaw(hair, 0.0), hair.color, opacity: 0.28)]
+    :stubble => stubble(hair)
     :mustache => [mustache(hair)]
     :goatee => [
       shape(symmetric(goatee) + [at(-x * 0.6, y + 5.0), at(x * 0.6, y + 5.0)], hair.color),
@@ -77,18 +82,49 @@ pub fn whiskers(hair: Hair, kind: Whiskers) -> List<Mark> {
   }
 }
 
-fn round_the_jaw(hair: Hair, length: F64) -> List<Point> {
+// Short hairs that thin out toward the cheek, over a tint that's too faint to have an edge. The
+// tint is measured for the seating, and the hairs keep inside it.
+fn stubble(hair: Hair) -> List<Mark> {
   head = hair.head
-  jaw = [corner(head.width, 0.0)] + head.jaw()
-    .map(point => at(point.x * (1.0 + length * 0.008), point.y + length * point.y / head.chin))
-  cheek = [
+  jaw = traced([at(head.width, 0.0)] + head.jaw(), 1.0)
+  cheek = traced(beard_line(head), 1.0)
+  var marks = [patch(round_the_jaw(hair, 0.0), hair.color, opacity: 0.03)].list()
+
+  // The scatter is always the same, so that it doesn't flicker as the years go by.
+  var rng = random.new(1)
+  for side in [-1.0, 1.0] {
+    for index in 0..bristles_a_side {
+      outer = jaw[index * jaw.size / bristles_a_side].toward(at(0.0, head.nose_y), 0.07)
+      inner = cheek[index * cheek.size / bristles_a_side]
+      depth = (F64(index * 3 % 7) + rng.float()) / 7.0
+      root = inner.toward(outer, depth)
+      ends = [
+        corner(side * root.x, root.y - 0.4),
+        corner(side * (root.x - 0.4 * rng.float()), root.y + 0.4),
+      ]
+      marks.push(line(ends, hair.color, 0.5, opacity: mix(0.2, 0.7, depth)))
+    }
+  }
+
+  marks
+}
+
+// The right half of a beard's upper edge, from the ear to under the nose.
+fn beard_line(head: Head) -> List<Point> {
+  [
     corner(head.width - 3.0, 0.0),
     at(head.width * 0.8, head.nose_y - 1.0),
     at(head.mouth_width + 2.0, head.nose_y + 2.5),
     at(0.0, head.nose_y + 1.5),
   ]
+}
+
+fn round_the_jaw(hair: Hair, length: F64) -> List<Point> {
+  head = hair.head
+  jaw = [corner(head.width, 0.0)] + head.jaw()
+    .map(point => at(point.x * (1.0 + length * 0.008), point.y + length * point.y / head.chin))
   edge = symmetric(jaw)
-  (if length > 0.0 { hair.ruffled(edge) } else { edge }) + symmetric(cheek).reversed()
+  (if length > 0.0 { hair.ruffled(edge) } else { edge }) + symmetric(beard_line(head)).reversed()
 }
 
 fn mustache(hair: Hair) -> Mark {
