@@ -24,7 +24,7 @@ It's written in Stet, whose pages are experimental. It has only been tried in Ch
 - **A name can have commas.** While any name in the class has one, every row of the caption parts its
   names with semicolons. So a new name can't have a semicolon, though one that's already saved stays,
   and can then read as two. Only the plain `,` and `;` count, and not lookalikes such as `，` or `؛`.
-- **Tie two pupils together** on either's card, as best friends, rivals or married, from one age to
+- **Tie two pupils together** on either's card (T), as best friends, rivals or married, from one age to
   another, both included. Any two may marry, from 18. Nobody has two spouses or two best friends at one
   age, and the same two can't have ties of one kind that overlap. Adding or changing a tie locks both,
   and removing one unlocks nobody. Both cards and the cast list show it, earliest first. Picking a pupil
@@ -68,16 +68,17 @@ has to show another face at once. **With four pairs in a class of 24, a pair is 
 77 of 3,600 pairs, in 65 of 900 photographs (7.2%). photograph.tests measures that, over the albums of 100
 classes with the full ranges and pairs picked by chance.
 
-**Proved of every photograph,** for any class and age (site/src/photograph.stet and rules/):
+**Proved of every photograph,** for any class, pairs and age (site/src/photograph.stet and rules/):
 
 - Everyone has exactly one place in it.
 - The caption has those same places, a row at a time from the back, and each row from left to right.
 - No point of anyone's measured eyes and mouth is inside the measured outline of somebody who's
   painted after them, or outside the frame. Somebody counts as hidden only if such a point is covered.
-- People are first seated by height, with each row in the order of the register. If that hides
-  nobody, then nobody is moved or raised.
+- With no pairs, people are first seated by height, with each row in the order of the register. If the
+  first seating hides nobody, then nobody is moved or raised.
 - Anyone who's moved from that seat is in the photograph's list of exchanges. So if somebody is
-  behind a taller person, one of the two is in that list.
+  behind a taller person, one of the two is in that list, or it records that pairs upset the order.
+- A change of seat parts a pair only if every exchange of two seats that would help parts one too.
 - Books are only used once no exchange of two seats would leave fewer faces hidden. With one book
   fewer, their owner would be hidden.
 - Each person's measurements and drawing come from their own seed, sex and ranges, the age, and
@@ -96,14 +97,21 @@ classes with the full ranges and pairs picked by chance.
   notes, and their lock. A name is refused exactly when it's too long, is new and has a semicolon,
   or reads as blank or as somebody else's. Spacing, marks that don't show and the way that an accent
   was typed don't count.
+- Every tie joins two different pupils who are in the class. Nobody has two spouses or two best friends
+  at one age, or marries before 18.
+- A tie is refused exactly when it breaks a rule, or the one to be changed has gone, and then nothing
+  changes. Otherwise its two pupils are locked. Removing one changes no pupil.
+- A reroll, a size or an intake drops the ties of those who go, and no others.
+- The ties that make pairs are that age's marriages, and then its best friendships of two unmarried people.
 - The mark that parts names is a semicolon exactly when some name has a comma.
 
 **Proved of a class's file** (class_file.stet and app.stet):
 
 - The text that's written reads back as the same class, if the school's name is within its limit. Put
   in place of any other class, it has the same pupils in the same order, with their faces, names, locks
-  and notes, and the same ranges, intake, school and first year. Those faces and the age are all that
-  a photograph is made from. The limit of 16 MB is checked before this, and isn't part of the proof.
+  and notes, the same ties between them, and the same ranges, intake, school and first year. Those faces
+  and ties, and the age, are all that a photograph is made from. The limit of 16 MB is checked before this,
+  and isn't part of the proof.
 - The page replaces her class only with one that the reader has accepted, and only after she has said
   yes or it has found nobody locked. That a good file is then opened, that she's asked about the right
   locks, and that a refusal or Cancel changes nothing else, are only tested.
@@ -117,7 +125,8 @@ about which changes the page asks for.
 
 **Checked at run time:** a class is checked as it's read, from the browser or from a file. It has to
 have from 4 to 40 pupils, nobody twice, names of 1 to 32 characters of which no two are exactly the
-same, ranges from 0 to 100, and a year of four digits. The stricter rules for a name that's typed don't
+same, ranges from 0 to 100, a year of four digits, and ties that keep their rules.
+The stricter rules for a name that's typed don't
 apply, so that a class from before those rules can be saved and opened again.
 
 **Only tested:**
@@ -130,8 +139,13 @@ apply, so that a class from before those rules can be saved and opened again.
   in their order. That every caption uses the class's mark between its names.
 - That exchanges are made within a row if they can be, that the note under the photograph tells of
   them truly, and that no row is empty.
+- That pairs are first seated side by side in a row that suits them, as many as fit, and the others by
+  height. That with no pair, everyone sits where they did before there were ties.
+- What the cards, the cast list, the album and the note say of ties, and who is marked.
+- That only a row's name reaches a caption's margin.
 - That a saved pupil keeps the face, the aging and the story that they had in the first release. A
-  save holds only seeds, so yearbook.tests pins 900 drawings, 100 lives and 1,000 stories.
+  save holds only seeds, so yearbook.tests pins 900 drawings, 100 lives and 1,000 stories. Only
+  stubble has been redrawn, and it measures the same.
 - That a reroll gives a new face, that features stay within their ranges, and that aging only goes
   one way.
 - Which names read the same, whom each intake admits, and who leaves when the class shrinks or goes
@@ -150,7 +164,7 @@ A browser that's killed can lose the last minute's changes.
 
 | In site/src | |
 |-|-|
-| rules/ | The class, the seating, the caption and the frame, with their claims. fairness.stet says what the seating may do |
+| rules/ | The class, its ties, the seating, the caption and the frame, with their claims. fairness.stet says what the seating may do |
 | life/ | Genes, aging, haircuts, clothes, poses and stories, as plain data |
 | draw/ | Turns those into curves, and measures them |
 | photograph.stet | Puts the three together |
@@ -161,4 +175,5 @@ Of Stet's parts, it uses the look, icons, tabs, menus, tooltips, shortcuts, the 
 undo, dialog, toasts and the file button of uploads. The pupil's card isn't a dialog: on a phone it
 looks like a sheet, but a modal one would stop you from picking the next face. The notice of an unread
 save isn't a toast, since one of those goes when its button is pressed, and the offer has to stay. It
-leaves out data_table and panes, since it has no table and nothing to resize.
+leaves out data_table and panes, since it has no table and nothing to resize. A tie's classmate is picked
+from a plain select and not a combobox: there are 39 at most, and a phone's own picker needs no keyboard.

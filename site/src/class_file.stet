@@ -28,6 +28,6 @@ pub proof fn keeps_the_class(saved: Yearbook, present: Yearbook) {
   claim opened.class.is_same_as(saved.class)
   claim opened.school == saved.school and opened.first_year == saved.first_year
 
-  // A photograph is made from these and the age alone.
+  // A photograph is made from these, the ties and the age alone.
   claim opened.class.pupils.map(it => it.nature) == saved.class.pupils.map(it => it.nature)
 }

@@ -46,12 +46,11 @@ pub spec fn is_in_turn(earlier: Place, later: Place) -> Bool {
 }
 
 pub spec fn is_named(swaps: [Swap], place: Place) -> Bool {
-  who = place.figure.who
-  any swap in swaps {
-    swap.first == who
-      or swap.second == who
-      or (swap.neighbors is some((a, b)) and (a == who or b == who))
-  }
+  any swap in swaps { swap.names(place.figure.who) }
+}
+
+pub spec fn Swap.names(self, who: Int) -> Bool {
+  @first == who or @second == who or (@neighbors is some((a, b)) and (a == who or b == who))
 }
 
 pub spec fn exchanged(places: [Place], a: Int, b: Int) -> [Place] {

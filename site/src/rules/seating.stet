@@ -127,16 +127,26 @@ fn change_seats(edit places: List<Place>, pairs: [Pair]) -> List<Swap> {
 
   var swaps = List<Swap>()
   while gentlest_move(places, pairs) is some(move) {
+    invariant places.size == old places.size
+    invariant every at, place in places { place == (old places)[at] or is_named(swaps, place) }
     decreases covered_count(places)
 
     (a, b) = (move.a, move.b)
     changed = moved(places, move)
-    swaps.push(Swap {
+    swap = Swap {
       hidden: who_came_into_view(places, changed),
       first: places[a].figure.who,
       second: places[b].figure.who,
       neighbors: move.neighbors.map(((c, d)) => (places[c].figure.who, places[d].figure.who)),
-    })
+    }
+
+    prove every at, place in changed { place == places[at] or swap.names(place.figure.who) }
+    spec earlier = swaps
+    swaps.push(swap)
+    prove swaps[swaps.size - 1] == swap
+    prove every place in changed {
+      if is_named(earlier, place) or swap.names(place.figure.who) { is_named(swaps, place) }
+    }
 
     places = changed
   }
@@ -159,6 +169,8 @@ fn moved(places: [Place], move: Move) -> List<Place> {
   proved require move.fits(places.size)
   claim is_permutation(result.map(place => place.figure), places.map(place => place.figure))
   claim result.map(place => place.seat) == places.map(place => place.seat)
+  claim result.map(place => place.books) == places.map(place => place.books)
+  claim if move.neighbors is none { result == exchanged(places, move.a, move.b) }
 
   once = swapped(places, move.a, move.b)
   if move.neighbors is some((c, d)) { swapped(once, c, d) } else { once }
@@ -184,21 +196,85 @@ fn gentlest_move(places: [Place], pairs: [Pair]) -> Move? {
 
   hidden = hidden_count(places)
   if hidden == 0 { return none }
-  var moves = single_moves(places.size)
-  moves += double_moves(moves, places, pairs)
-  moves.sort_by(move => upheaval(places[move.a], places[move.b], move.neighbors is not none))
-  harmless = moves.first_where(move => {
-    changed = moved(places, move)
-    hidden_count(changed) < hidden and parted_count(places, changed, pairs) == 0
-  })
+  moves = moves_in_order(places, pairs)
+  best = best_of(moves, places, pairs, hidden)
+  prove every b in 0..places.size {
+    every a in 0..b {
+      moves.has(Move { a, b }) and moved(places, Move { a, b }) == exchanged(places, a, b)
+    }
+  }
 
-  if harmless is some(move) { return move }
-  helpful = moves.filter(move => hidden_count(moved(places, move)) < hidden)
-  helpful.min_by(move => parted_count(places, moved(places, move), pairs))
+  prove if best is some(move) {
+    fewest = parted_count(places, moved(places, move), pairs)
+    every b in 0..places.size {
+      every a in 0..b {
+        not swap_helps(places, a, b)
+          or fewest <= parted_count(places, moved(places, Move { a, b }), pairs)
+      }
+    }
+  }
+
+  best
+}
+
+// Returns the first of the helpful moves that part the fewest pairs.
+fn best_of(moves: [Move], places: [Place], pairs: [Pair], hidden: Int) -> Move? {
+  proved require every move in moves { move.fits(places.size) }
+  claim if result is some(move) {
+    moves.has(move) and covered_count(moved(places, move)) < hidden
+  }
+
+  claim every move in moves {
+    covered_count(moved(places, move)) >= hidden
+      or (result is some(best)
+        and parted_count(places, moved(places, best), pairs)
+          <= parted_count(places, moved(places, move), pairs))
+  }
+
+  var best: Move? = none, fewest = 0
+  for done, move in moves {
+    invariant if best is some(it) {
+      moves.has(it)
+        and covered_count(moved(places, it)) < hidden
+        and fewest == parted_count(places, moved(places, it), pairs)
+    }
+
+    invariant every tried in moves[..done] {
+      covered_count(moved(places, tried)) >= hidden
+        or (best is not none and fewest <= parted_count(places, moved(places, tried), pairs))
+    }
+
+    changed = moved(places, move)
+    if hidden_count(changed) >= hidden { continue }
+    parted = parted_count(places, changed, pairs)
+    if parted == 0 { return move }
+    if best is none or parted < fewest {
+      best = move
+      fewest = parted
+    }
+  }
+
+  best
+}
+
+// Returns every move, beginning with those that do least to the order of height.
+fn moves_in_order(places: [Place], pairs: [Pair]) -> List<Move> {
+  claim every move in result {
+    move.fits(places.size) and (move.neighbors is none or not pairs.is_empty())
+  }
+
+  claim every b in 0..places.size {
+    every a in 0..b { result.has(Move { a, b }) }
+  }
+
+  singles = single_moves(places.size)
+  var moves = singles + double_moves(singles, places, pairs)
+  moves.sort_by(move => upheaval(places[move.a], places[move.b], move.neighbors is not none))
+  moves
 }
 
 fn parted_count(before: [Place], after: [Place], pairs: [Pair]) -> Int {
-  claim (result != 0) == parts_a_pair(before, after, pairs)
+  claim result >= 0 and (result != 0) == parts_a_pair(before, after, pairs)
 
   pairs.count(pair => pair.is_together(before) and not pair.is_together(after))
 }

@@ -62,16 +62,19 @@ view TieRow(pupil: Pupil, tie: Tie) {
   <div class="tie">
     <p>
       "{tie.kind.toward} "
-      <button
-        class="link"
-        on.click={
-          spotlight.choose(other.id)
-          Window.focus("card")
-        }
-      >
-        {other.name}
-      </button>
-      ", "
+      <span>
+        <button
+          class="link"
+          on.click={
+            spotlight.choose(other.id)
+            Window.focus("card")
+          }
+        >
+          {other.name}
+        </button>
+        ","
+      </span>
+      " "
       <span>{ages_of(tie)}</span>
     </p>
     <button
