@@ -106,6 +106,7 @@ fn swapped(places: [Place], a: Int, b: Int) -> List<Place> {
   claim is_permutation(result.map(place => place.figure), places.map(place => place.figure))
   claim result.map(place => place.seat) == places.map(place => place.seat)
   claim result == exchanged(places, a, b)
+  claim if places.all_distinct(it => it.figure.who) { result.all_distinct(it => it.figure.who) }
 
   var changed = places.list()
   changed[a].figure = places[b].figure
@@ -127,20 +128,12 @@ fn change_seats(edit places: List<Place>, pairs: [Pair]) -> List<Swap> {
 
   var swaps = List<Swap>()
   while gentlest_move(places, pairs) is some(move) {
-    invariant places.size == old places.size
+    invariant places.size == old places.size and places.all_distinct(place => place.figure.who)
     invariant every at, place in places { place == (old places)[at] or is_named(swaps, place) }
     decreases covered_count(places)
 
-    (a, b) = (move.a, move.b)
     changed = moved(places, move)
-    swap = Swap {
-      hidden: who_came_into_view(places, changed),
-      first: places[a].figure.who,
-      second: places[b].figure.who,
-      neighbors: move.neighbors.map(((c, d)) => (places[c].figure.who, places[d].figure.who)),
-    }
-
-    prove every at, place in changed { place == places[at] or swap.names(place.figure.who) }
+    swap = swap_for(places, move)
     spec earlier = swaps
     swaps.push(swap)
     prove swaps[swaps.size - 1] == swap
@@ -171,9 +164,31 @@ fn moved(places: [Place], move: Move) -> List<Place> {
   claim result.map(place => place.seat) == places.map(place => place.seat)
   claim result.map(place => place.books) == places.map(place => place.books)
   claim if move.neighbors is none { result == exchanged(places, move.a, move.b) }
+  claim if places.all_distinct(it => it.figure.who) { result.all_distinct(it => it.figure.who) }
 
   once = swapped(places, move.a, move.b)
   if move.neighbors is some((c, d)) { swapped(once, c, d) } else { once }
+}
+
+fn swap_for(places: [Place], move: Move) -> Swap {
+  proved require move.fits(places.size) and places.all_distinct(place => place.figure.who)
+  proved require covered_count(moved(places, move)) < covered_count(places)
+  claim every at, place in moved(places, move) {
+    place == places[at] or result.names(place.figure.who)
+  }
+
+  claim (result.neighbors is none) == (move.neighbors is none)
+
+  Swap {
+    hidden: who_came_into_view(places, moved(places, move)),
+    first: places[move.a].figure.who,
+    second: places[move.b].figure.who,
+    neighbors: if move.neighbors is some((c, d)) {
+      (places[c].figure.who, places[d].figure.who)
+    } else {
+      none
+    },
+  }
 }
 
 // Finds the helpful move that parts the fewest pairs, and then does least to the order of height.
@@ -204,32 +219,53 @@ fn gentlest_move(places: [Place], pairs: [Pair]) -> Move? {
     }
   }
 
-  prove if best is some(move) {
-    fewest = parted_count(places, moved(places, move), pairs)
-    every b in 0..places.size {
-      every a in 0..b {
-        not swap_helps(places, a, b)
-          or fewest <= parted_count(places, moved(places, Move { a, b }), pairs)
-      }
-    }
+  prove every b in 0..places.size {
+    every a in 0..b { is_no_better(places, pairs, best, a, b) }
+  } by {
+    prove moves.has(Move { a, b })
+    prove is_as_good(best, Move { a, b }, places, pairs)
+    holds_for_exchange(places, pairs, best, a, b)
   }
 
   best
 }
 
+// If the move helps, then `best` parts no more pairs than it does.
+spec fn is_as_good(best: Move?, move: Move, places: [Place], pairs: [Pair]) -> Bool {
+  move.fits(places.size)
+    and (covered_count(moved(places, move)) >= covered_count(places)
+      or (best is some(it)
+        and it.fits(places.size)
+        and parted_count(places, moved(places, it), pairs)
+          <= parted_count(places, moved(places, move), pairs)))
+}
+
+// If the exchange helps and parts no pair, then nor does `best`.
+spec fn is_no_better(places: [Place], pairs: [Pair], best: Move?, a: Int, b: Int) -> Bool {
+  0 <= a < b < places.size
+    and (not swap_helps(places, a, b)
+      or (best is some(it)
+        and it.fits(places.size)
+        and (parts_a_pair(places, exchanged(places, a, b), pairs)
+          or not parts_a_pair(places, moved(places, it), pairs))))
+}
+
+proof fn holds_for_exchange(places: [Place], pairs: [Pair], best: Move?, a: Int, b: Int) {
+  require 0 <= a < b < places.size and is_as_good(best, Move { a, b }, places, pairs)
+  claim is_no_better(places, pairs, best, a, b)
+
+  prove moved(places, Move { a, b }) == exchanged(places, a, b)
+}
+
 // Returns the first of the helpful moves that part the fewest pairs.
 fn best_of(moves: [Move], places: [Place], pairs: [Pair], hidden: Int) -> Move? {
   proved require every move in moves { move.fits(places.size) }
+  proved require hidden == covered_count(places)
   claim if result is some(move) {
     moves.has(move) and covered_count(moved(places, move)) < hidden
   }
 
-  claim every move in moves {
-    covered_count(moved(places, move)) >= hidden
-      or (result is some(best)
-        and parted_count(places, moved(places, best), pairs)
-          <= parted_count(places, moved(places, move), pairs))
-  }
+  claim every move in moves { is_as_good(result, move, places, pairs) }
 
   var best: Move? = none, fewest = 0
   for done, move in moves {
