@@ -158,7 +158,8 @@ apply, so that a class from before those rules can be saved and opened again.
 The rules are about a photograph at rest. People glide to new seats for a fifth of a second, and may
 pass in front of each other. A reroll can move other people's seats, though not their features. A
 browser has no lock on its storage, so if two tabs save at the very same moment, one change may be lost.
-A browser that's killed can lose the last minute's changes.
+A browser that's killed can lose the last minute's changes. A file with every tie that the rules allow,
+some 60,000, takes a few seconds to open, and about ten to show in the album.
 
 ## The code
 

@@ -34,6 +34,7 @@ test "best friends sit together unless one is married" {
   }
 
   expect are_beside(rows_at(tab, 30), "Wilf Thackray", "Margot Wren")
+  expect not tab.has_text(css(".remarks"), "parted")
 }
 
 test "the screen, the album and a saved photograph seat a pair alike" {

@@ -4,8 +4,9 @@ import ../class_file { odd_file }
 import ../rules/class { Class }
 import ../rules/pupil { Nature }
 import ../rules/ranges { Ranges, Span }
+import ../rules/ties { barnaby, enid, marriage, tie, wilf, zora }
 import ../yearbook { Yearbook, unruly_book }
-import ./helpers { lock, names, open_with, save, saved_book }
+import ./helpers { lock, names, open_tied, open_with, save, saved_book }
 
 with test_tabs
 
@@ -34,10 +35,10 @@ fn small_file() -> Text {
   class_file.write(Yearbook { class: Class(5, 2), school: "St Ann" })
 }
 
-// The cast list, and the photographs at 7 and at 80.
+// The cast list, and the photographs at 7, 30 and 80.
 fn keepsakes_of(tab: BrowserTab) -> List<Text> {
   var files: List<Text> = [save(tab, "The cast list, with your notes")]
-  for age in [7, 80] {
+  for age in [7, 30, 80] {
     tab.type("Age", "{age}")
     files.push(save(tab, "The photograph at {age}, as SVG"))
   }
@@ -218,4 +219,19 @@ test "a file that's larger than any class is refused unread" {
   tab = open_with(Yearbook { class: Class(4, 1) })
   choose_file(tab, small_file().pad_end(class_file.largest_file + 1))
   expect tab.has_text(css(".toast"), "It's too large to be a class.") and names(tab).size == 4
+}
+
+test "ties join the same people in another browser, opened twice running and after a reload" {
+  set_time_limit(120s)
+  home =
+    open_tied([marriage, tie(:best_friends, wilf, barnaby, 7, 80), tie(:rivals, enid, zora, 7, 80)])
+  file = save(home, "The class, as a file to open again")
+  away = open_tab("/", browser: "library")
+  for _ in 0..2 { choose_file(away, file) }
+  away.click("Replace the class")
+  at_home = keepsakes_of(home)
+  expect at_home[0].contains("Rivals with Zora Pargeter, 7 to 80")
+  expect keepsakes_of(away) == at_home
+  away.reload()
+  expect keepsakes_of(away) == at_home
 }
