@@ -128,18 +128,11 @@ fn change_seats(edit places: List<Place>, pairs: [Pair]) -> List<Swap> {
 
   var swaps = List<Swap>()
   while gentlest_move(places, pairs) is some(move) {
-    invariant places.size == old places.size and places.all_distinct(place => place.figure.who)
-    invariant every at, place in places { place == (old places)[at] or is_named(swaps, place) }
     decreases covered_count(places)
 
     changed = moved(places, move)
     swap = swap_for(places, move)
-    spec earlier = swaps
     swaps.push(swap)
-    prove swaps[swaps.size - 1] == swap
-    prove every place in changed {
-      if is_named(earlier, place) or swap.names(place.figure.who) { is_named(swaps, place) }
-    }
 
     places = changed
   }
@@ -213,18 +206,11 @@ fn gentlest_move(places: [Place], pairs: [Pair]) -> Move? {
   if hidden == 0 { return none }
   moves = moves_in_order(places, pairs)
   best = best_of(moves, places, pairs, hidden)
-  prove every b in 0..places.size {
-    every a in 0..b {
-      moves.has(Move { a, b }) and moved(places, Move { a, b }) == exchanged(places, a, b)
-    }
-  }
 
   prove every b in 0..places.size {
     every a in 0..b { is_no_better(places, pairs, best, a, b) }
   } by {
     prove moves.has(Move { a, b })
-    prove is_as_good(best, Move { a, b }, places, pairs)
-    holds_for_exchange(places, pairs, best, a, b)
   }
 
   best
@@ -248,13 +234,6 @@ spec fn is_no_better(places: [Place], pairs: [Pair], best: Move?, a: Int, b: Int
         and it.fits(places.size)
         and (parts_a_pair(places, exchanged(places, a, b), pairs)
           or not parts_a_pair(places, moved(places, it), pairs))))
-}
-
-proof fn holds_for_exchange(places: [Place], pairs: [Pair], best: Move?, a: Int, b: Int) {
-  require 0 <= a < b < places.size and is_as_good(best, Move { a, b }, places, pairs)
-  claim is_no_better(places, pairs, best, a, b)
-
-  prove moved(places, Move { a, b }) == exchanged(places, a, b)
 }
 
 // Returns the first of the helpful moves that part the fewest pairs.

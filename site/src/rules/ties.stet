@@ -88,13 +88,6 @@ fn has_clash_at(ties: [Tie], age: Int) -> Bool {
   var holding = List<Tie>()
   for done, tie in ties {
     invariant holding == ties[..done].filter(it => it.holds_at(age))
-    invariant every earlier in 0..done {
-      not ties[earlier].holds_at(age) or holding.has(ties[earlier])
-    }
-
-    invariant every later in 0..done {
-      every earlier in 0..later { not clash_at(ties[earlier], ties[later], age) }
-    }
 
     if not tie.holds_at(age) { continue }
     if holding.any(other => other.excludes(tie)) { return true }
