@@ -21,6 +21,12 @@ It's written in Stet, whose pages are experimental. It has only been tried in Ch
 - **Pick a face or a name** to see that person's whole life and three lines of their story. Lock them
   (L), reroll them (R), rename them or keep notes. Typing a name or a note locks them. A name
   is saved on Enter or on leaving the field, so Escape or a reload drops one that's half typed.
+- **Each pupil's story is their own.** Nobody in the first class, and nobody who joins a class by a reroll,
+  the size or the intake, has the childhood ("At seven"), the calling ("Later", up to its first comma) or
+  the secret of a classmate. The endings of "Later" may repeat. There are 64 childhoods, 64 callings and
+  64 secrets. A pupil keeps their story for as long as they stay, whoever comes or goes.
+- **A class that was saved with repeats keeps them,** since she may have written about those people.
+  Rerolling one of the two ends a repeat. Undo, or sliding the size back, returns pupils as they were.
 - **A name can have commas.** While any name in the class has one, every row of the caption parts its
   names with semicolons. So a new name can't have a semicolon, though one that's already saved stays,
   and can then read as two. Only the plain `,` and `;` count, and not lookalikes such as `，` or `؛`.
@@ -28,7 +34,8 @@ It's written in Stet, whose pages are experimental. It has only been tried in Ch
   another, both included. Any two may marry, from 18. Nobody has two spouses or two best friends at one
   age, and the same two can't have ties of one kind that overlap. Adding or changing a tie locks both,
   and removing one unlocks nobody. Both cards and the cast list show it, earliest first. Picking a pupil
-  faintly marks whoever is tied to them at that age.
+  faintly marks whoever is tied to them at that age. If a tie is refused, the reason and the form's
+  buttons are brought into view.
 - **A pupil who's replaced or leaves takes their ties along,** and the page says how many. Undo brings
   both back, and so does sliding the size back before any other change.
 - **Faces** is a contact sheet, for locking and rerolling quickly. **Album** has the nine photographs
