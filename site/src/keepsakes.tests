@@ -1,3 +1,5 @@
+import crc
+import ./class_file
 import ./draw/curve { Point, Segment, at }
 import ./draw/paint { rgb }
 import ./draw/portrait { Portrait }
@@ -328,4 +330,20 @@ test "in a saved caption, rows begin at one margin, and a line that runs on is i
   for (x, line) in lines {
     expect x - margin == if line.contains("from left:") { 0.0 } else { 72.0 }
   }
+}
+
+// The first class's file and its cast list, from the release before each had a story of their own.
+pub const file_with_repeats: [u8] = embed "golden/class_with_repeats.json"
+pub const cast_with_repeats: [u8] = embed "golden/cast_with_repeats.txt"
+
+test "a class that was saved with repeats opens, and keeps every story" {
+  book = class_file.read(file_with_repeats.utf8_lossy()) else panic("an old file can be read")
+  expect cast_list(Yearbook().replaced_by(book)).bytes == cast_with_repeats
+}
+
+test "the first class keeps its names, and its photographs at 7 and 80" {
+  book = Yearbook()
+  people = book.class.pupils.map(pupil => pupil.nature)
+  prints = [7, 80].map(age => mounted_print(book, Photograph(people, Age(age))))
+  expect prints.map(it => crc.crc32(0, it).hex(8)) == ["0f3d5f30", "d05f062c"]
 }

@@ -1,3 +1,4 @@
+import crc
 import random
 import ./seats { Staging, seats_for }
 import ./sight { Box, Outline, Place }
@@ -71,4 +72,18 @@ test "a lone pair's row is one of their own two, or between them" (heights: Heig
     places => places.filter(it => pair.has(it.figure.who)).map(it => it.seat.row)
   ) else panic("there are two")
   expect own[1] <= shared[0] <= own[0]
+}
+
+// This answer comes from the release that brought in ties.
+test "with pairs, everyone is first put where they always have been" {
+  var seats = "", rng = random.new(1)
+  for size in 4..=40 {
+    for wanted in 1..=size / 2 {
+      heights = List.filled_by(size, _ => rng.below(size))
+      places = lined_up(heights, chance_pairs(size, wanted, u32(wanted)))
+      seats.add("{places.map(it => "{it.figure.who}").join(" ")}\n")
+    }
+  }
+
+  expect crc.crc32(0, seats).hex(8) == "90e0e3a3"
 }
