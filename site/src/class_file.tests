@@ -96,6 +96,15 @@ test "a file from before ties has none" {
   expect opened("\{\"class\":{saved_class_of(4)}}").ties.is_empty()
 }
 
+test "a file is refused if a story has a line that doesn't exist" {
+  part = each("childhood", "calling", "turn", "secret")
+  last = if part == "turn" { 13 } else { 63 }
+  plot = `"given_plot":{"childhood":0,"calling":0,"turn":0,"secret":0},"notes"`
+  file = "\{\"class\":{saved_class_of(4).replace(`"notes"`, plot)}}"
+  files = [-1, 0, last, last + 1].map(line => file.replace("{part}\":0", "{part}\":{line}"))
+  expect files.map(it => read(it) is not none) == [false, true, true, false]
+}
+
 test "a file whose ties break a rule is refused" {
   file = write(Yearbook { class: first_class_with([marriage, tie(:married, pearl, wilf, 50, 80)]) })
   expect read(file) is not none

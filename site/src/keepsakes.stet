@@ -127,7 +127,7 @@ fn width_of(text: Str) -> Int {
 // Returns everyone's story, their ties and her notes on them, as plain text.
 pub fn cast_list(book: Yearbook) -> Text {
   entries = book.class.pupils.map(pupil => {
-    story = story_of(pupil.nature)
+    story = story_of(pupil.plot())
     ties = book.class.ties_of(pupil.id).map(tie => "{tie_line(book.class, tie, pupil.id)}\n")
     notes = if pupil.notes.is_blank() { "" } else { "Notes: {pupil.notes.trim()}\n" }
     "{pupil.name}\nAt seven: {story.at_seven}\nLater: {story.later}\nSecret: {story.secret}\n"

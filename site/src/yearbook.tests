@@ -8,6 +8,7 @@ import ./life/aging { looks_at }
 import ./life/story { story_of }
 import ./life/style { style_at }
 import ./life/years { Reunion, oldest, reunion_of }
+import ./rules/plots
 import ./rules/pupil { Nature }
 import ./rules/ranges { Feature, Ranges, Span }
 
@@ -60,7 +61,7 @@ test "a pupil who was saved has the same coloring, growth and story" {
     "166.9 cm, skin #efc5a5, hair #2c2222",
     "158.0 cm, skin #efc5a5, hair #dddcda",
   ]
-  story = story_of(tom.nature)
+  story = story_of(tom.plot())
   expect [story.at_seven, story.later, story.secret] == [
     "Knows where the caretaker hides the key.",
     "Takes over the family funeral parlor, and marries the same person twice.",
@@ -85,7 +86,7 @@ fn sample(index: Int) -> Nature {
 fn checksum(lines: [Text]) -> Text { crc.crc32(0, lines.join("\n")).hex(8) }
 
 test "every seed has the same story" {
-  stories = List.filled_by(1000, index => story_of(sample(index)))
+  stories = List.filled_by(1000, index => story_of(plots.from_seed(sample(index))))
   expect checksum(stories.flat_map(it => [it.at_seven, it.later, it.secret])) == "5c23c354"
 }
 

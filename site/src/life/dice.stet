@@ -3,7 +3,7 @@ import random
 import ../rules/pupil { Nature }
 import ./blend { mix }
 
-pub type Topic = genes | path | hairdo | outfit | pose | story
+pub type Topic = genes | path | hairdo | outfit | pose | story | plot
 
 pub type Dice { rng: random.Rng }
 
@@ -13,6 +13,8 @@ pub fn Dice.new(nature: Nature, topic: Topic, occasion: Int = 0) -> Dice {
 
 // Returns a number from 0 to 1.
 pub fn Dice.share(edit self) -> F64 { @rng.float() }
+
+pub fn Dice.below(edit self, count: Int) -> Int { @rng.below(count) }
 
 pub fn Dice.between(edit self, low: F64, high: F64) -> F64 { mix(low, high, @share()) }
 

@@ -3,6 +3,7 @@ import json { Json }
 import random
 import unicode
 import ./names
+import ./plots
 import ./pupil { Name, Nature, Pupil, Sex, longest_name }
 import ./ranges { Feature, Ranges, Span }
 import ./ties { Tie, TieRefusal, age_of_marriage, have_no_clash }
@@ -60,7 +61,9 @@ pub fn Class.new(size: ClassSize, luck: u32) -> Class {
   claim result.pupils.size == size
 
   var pupils = List<Pupil>()
-  for id in 0..size { pupils.push(newcomer(id, luck, pupils, Ranges {}, :mixed)) }
+  for id in 0..size {
+    pupils.push(Pupil { ..newcomer(id, luck, pupils, Ranges {}, :mixed), given_plot: none })
+  }
 
   Class { pupils, next_id: size }
 }
@@ -89,12 +92,16 @@ pub fn Class.separator(self) -> Char {
   if @pupils.any(pupil => pupil.name.has(',')) { ';' } else { ',' }
 }
 
-// They fit the ranges and the intake, and have nothing of anybody who came before them.
+// They fit the ranges and the intake, and have nothing of anybody who came before them. No
+// classmate has their childhood, their calling or their secret.
 spec fn Class.is_newcomer(self, pupil: Pupil) -> Bool {
   pupil.nature.ranges == @ranges
     and @intake.admits(pupil.nature.sex)
     and not pupil.is_locked
     and pupil.notes == ""
+    and every other in @pupils {
+      other.id == pupil.id or not pupil.plot().shares_a_line_with(other.plot())
+    }
 }
 
 spec fn count_of(pupils: [Pupil], sex: Sex) -> Int {
@@ -134,6 +141,7 @@ fn newcomer(
   claim result.nature.ranges == ranges and intake.admits(result.nature.sex)
   claim every pupil in pupils { pupil.name != result.name }
   claim not left.has(result.name)
+  claim every pupil in pupils { not result.plot().shares_a_line_with(pupil.plot()) }
 
   var rng = random.stream(luck, id)
   coin: Sex = if rng.chance(0.5) { :girl } else { :boy }
@@ -144,7 +152,12 @@ fn newcomer(
   }
 
   nature = Nature { seed: u32.wrap(rng.next()), sex, ranges }
-  Pupil { id, name: names.invent(nature, pupils.map(pupil => pupil.name), left), nature }
+  Pupil {
+    id,
+    name: names.invent(nature, pupils.map(pupil => pupil.name), left),
+    nature,
+    given_plot: plots.invent(nature, pupils.map(pupil => pupil.plot())),
+  }
 }
 
 // Just those ties are left whose pupils are both still here, exactly as they were. A newcomer may

@@ -1,3 +1,5 @@
+import ../life/story { own_lines, story_of }
+
 fn ids(class: Class) -> List<Int> { class.pupils.map(pupil => pupil.id) }
 
 test "a reroll replaces that one person" (luck: u32) {
@@ -153,4 +155,52 @@ test "when a school goes mixed, any place on the register is as likely to change
 
   // Each should change 100 times, give or take 7.
   expect changes.all(count => 70 <= count <= 130)
+}
+
+fn lines_of(pupil: Pupil) -> List<Text> { own_lines(story_of(pupil.plot())) }
+
+type Change = reroll(u8) | reroll_all | resize(ClassSize) | intake(Intake) | lock(u8)
+type Changes = List<Change> where it.size <= 8
+
+// Everyone in these saves has the same seed, so the class begins with nothing but repeats.
+test "whoever joins has lines of their own, and whoever stays keeps theirs" (
+  size: ClassSize,
+  changes: Changes,
+  luck: u32,
+) {
+  var class = json.decode<Class>(saved_class_of(size))
+  for step, change in changes {
+    (before, throw) = (copy class, luck +% u32(step))
+    match change {
+      :reroll(id) => class.reroll([Int(id) % size], throw)
+      :reroll_all => class.reroll(ids(class), throw)
+      :resize(wanted) => class.resize(wanted, throw)
+      :intake(intake) => class.set_intake(intake, throw)
+      :lock(id) => class.set_locked(Int(id) % size, true)
+    }
+
+    lines = class.pupils.flat_map(lines_of)
+    for pupil in class.pupils {
+      if before.pupils.first_where(it => it.name == pupil.name) is some(was) {
+        expect story_of(pupil.plot()) == story_of(was.plot())
+      } else {
+        expect lines_of(pupil).all(own => lines.count(line => line == own) == 1)
+      }
+    }
+  }
+}
+
+test "a reroll in the largest class gives three new lines, and any of the 192 can come up" {
+  var class = Class(largest_class, 1), seen = Set<Text>()
+  for luck in 0..1000 {
+    at = luck % largest_class
+    before = lines_of(class.pupils[at])
+    class.reroll([at], u32(luck))
+    for line in lines_of(class.pupils[at]) {
+      expect not before.has(line)
+      seen.add(line)
+    }
+  }
+
+  expect seen.size == 192
 }

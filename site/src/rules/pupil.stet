@@ -1,4 +1,5 @@
 import json { Json }
+import ./plots { Plot }
 import ./ranges { Ranges }
 
 pub type Sex = girl | boy
@@ -18,9 +19,13 @@ pub data Pupil {
   nature: Nature,
   is_locked: Bool = false,
   notes: Text = "",
+  // Those who were saved before stories were kept apart have none, and go by their seed.
+  given_plot: Plot? = none,
 }
 
 pub Pupil is Json
+
+pub fn Pupil.plot(self) -> Plot { @given_plot else plots.from_seed(@nature) }
 
 const left_to_right_mark = "\u{200e}"
 

@@ -10,7 +10,7 @@ import ./tie_list { TieList }
 import ./year
 
 pub view PupilPanel(pupil: Pupil) {
-  live story = story_of(pupil.nature)
+  live story = story_of(pupil.plot())
   live who = desk.book.class.pupils.find_where(it => it.id == pupil.id)
 
   <section id="card" class="panel pupil" tabindex="-1" aria-label="About {pupil.name}">

@@ -111,7 +111,7 @@ test "notes are kept with their pupil, and protect them from a reroll" {
 test "the card tells this pupil's story, and its portraits go to their years" {
   tab = open_tab("/")
   nature = saved_book(tab).class.pupils[7].nature
-  story = story_of(nature)
+  story = story_of(saved_book(tab).class.pupils[7].plot())
   tab.click(name_of(7))
   tab.click("See {name_of(7)} at 60")
   expect tab.value("Age") == "60"
