@@ -3,6 +3,7 @@ import ./class_file
 import ./draw/curve { Point, Segment, at }
 import ./draw/paint { rgb }
 import ./draw/portrait { Portrait }
+import ./life/story { own_lines, stories_in, variety }
 import ./life/years { Age }
 import ./remarks { seating_notes }
 import ./rules/class { Class }
@@ -346,4 +347,33 @@ test "the first class keeps its names, and its photographs at 7 and 80" {
   people = book.class.pupils.map(pupil => pupil.nature)
   prints = [7, 80].map(age => mounted_print(book, Photograph(people, Age(age))))
   expect prints.map(it => crc.crc32(0, it).hex(8)) == ["0f3d5f30", "d05f062c"]
+}
+
+test "in the first class, a line stays with whoever has it first, and only repeats change" {
+  before = stories_in(cast_with_repeats.utf8_lossy())
+  after = stories_in(cast_list(Yearbook()))
+  expect variety(after) == [24, 24, 24]
+  var changes = [0, 0, 0]
+  for at, was in before {
+    expect after[at].later.cut(',').1 == was.later.cut(',').1
+    for part, line in own_lines(was) {
+      is_repeat = before[..at].any(earlier => own_lines(earlier)[part] == line)
+      expect (own_lines(after[at])[part] != line) == is_repeat
+      if is_repeat { changes[part] += 1 }
+    }
+  }
+
+  expect changes == [6, 11, 9]
+}
+
+test "there's one mayor, and one who remembers none of these people" {
+  before = stories_in(cast_with_repeats.utf8_lossy())
+  after = stories_in(cast_list(Yearbook()))
+  (orla, asha, ned, wilf, monty) = (2, 3, 8, 9, 13)
+  expect after[orla].later == "Serves two terms as mayor, and is not spoken of at home."
+  expect after.count(it => it.later.contains("mayor")) == 1
+  expect after[ned].later.ends_with(", and is briefly, wrongly, famous.")
+  expect after[asha].secret == "Remembers none of these people."
+  expect after.count(it => it.secret == after[asha].secret) == 1
+  expect after[wilf] == before[wilf] and after[monty] == before[monty]
 }

@@ -57,13 +57,17 @@ pub type Class {
 
 pub Class is Json
 
+// The first class had its stories before they were kept apart, so only their repeats are replaced.
 pub fn Class.new(size: ClassSize, luck: u32) -> Class {
   claim result.pupils.size == size
+  claim every at, pupil in result.pupils {
+    every earlier in result.pupils[..at] { not pupil.plot().shares_a_line_with(earlier.plot()) }
+  }
 
   var pupils = List<Pupil>()
-  for id in 0..size {
-    pupils.push(Pupil { ..newcomer(id, luck, pupils, Ranges {}, :mixed), given_plot: none })
-  }
+  for id in 0..size { pupils.push(newcomer(id, luck, pupils, Ranges {}, :mixed)) }
+  own_plots = plots.without_repeats(pupils.map(pupil => pupil.nature))
+  for at, plot in own_plots { pupils[at].given_plot = plot }
 
   Class { pupils, next_id: size }
 }

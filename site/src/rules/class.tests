@@ -204,3 +204,7 @@ test "a reroll in the largest class gives three new lines, and any of the 192 ca
 
   expect seen.size == 192
 }
+
+test "a new class of any size has no repeat" (size: ClassSize, luck: u32) {
+  expect Set.of(Class(size, luck).pupils.flat_map(lines_of)).size == 3 * size
+}

@@ -41,6 +41,40 @@ pub fn invent(nature: Nature, taken: [Plot]) -> Plot {
   }
 }
 
+// Returns the plots of their seeds, with another line in place of each that somebody earlier has.
+pub fn without_repeats(people: [Nature]) -> List<Plot> {
+  claim result.size == people.size
+  claim every at, plot in result {
+    every earlier in result[..at] { not plot.shares_a_line_with(earlier) }
+  }
+
+  claim every at, plot in result {
+    plot.has_kept(from_seed(people[at]), people[..at].map(from_seed))
+  }
+
+  seeded = people.map(from_seed)
+  var plots = List<Plot>()
+  for at, nature in people {
+    // It avoids the lines of those further down the register too, so that they can keep theirs.
+    spare = invent(nature, plots + seeded[at..])
+    var plot = seeded[at]
+    if plots.any(it => it.childhood == plot.childhood) { plot.childhood = spare.childhood }
+    if plots.any(it => it.calling == plot.calling) { plot.calling = spare.calling }
+    if plots.any(it => it.secret == plot.secret) { plot.secret = spare.secret }
+    plots.push(plot)
+  }
+
+  plots
+}
+
+// It has the turn that it had, and every line that nobody `earlier` had too.
+spec fn Plot.has_kept(self, was: Plot, earlier: [Plot]) -> Bool {
+  @turn == was.turn
+    and (@childhood == was.childhood or earlier.any(it => it.childhood == was.childhood))
+    and (@calling == was.calling or earlier.any(it => it.calling == was.calling))
+    and (@secret == was.secret or earlier.any(it => it.secret == was.secret))
+}
+
 // There are more lines than the largest class can use up, so some are always free.
 fn lines_other_than(taken: [Line]) -> List<Line> {
   List.filled_by(line_count, at => Line(at)).filter(line => not taken.has(line))
