@@ -68,6 +68,20 @@ test "a class that's saved in one browser is the same in another, and after a re
   expect keepsakes_of(away) == at_home
 }
 
+test "a rerolled class of 40 has the same stories after a reload, and in another browser" {
+  set_time_limit(120s)
+  home = open_tab("/")
+  home.type("Class size", "40")
+  home.click("Reroll everyone")
+  file = save(home, "The class, as a file to open again")
+  cast = save(home, "The cast list, with your notes")
+  home.reload()
+  expect save(home, "The cast list, with your notes") == cast
+  away = open_tab("/", browser: "library")
+  choose_file(away, file)
+  expect save(away, "The cast list, with your notes") == cast
+}
+
 test "a file brings its order, ranges and intake, and each pupil's own ranges" {
   var book = unruly_book(6, 3)
   book.class.set_intake(:boys, 1)
