@@ -27,6 +27,16 @@ pub view TieForm(pupil: Pupil, was: Tie?, on.close) {
     none
   }
 
+  // On a phone the card is short, and the reason can push the buttons off its foot.
+  action submit() {
+    restart if running
+
+    @complaint = save()
+    if @complaint is none { return }
+    await next_draw()
+    Window.scroll_into_view("tie-foot")
+  }
+
   // Escape would otherwise close the whole card.
   fn cancel(key: KeyEvent) {
     key.stop_propagation()
@@ -35,7 +45,7 @@ pub view TieForm(pupil: Pupil, was: Tie?, on.close) {
 
   <form
     aria-label={if was is none { "New tie" } else { "Change the tie" }}
-    on.submit={@complaint = save()}
+    on.submit={submit()}
     on.input={@complaint = none}
     on.keydown.escape={cancel(event)}
   >
@@ -56,11 +66,13 @@ pub view TieForm(pupil: Pupil, was: Tie?, on.close) {
     </label>
     <label>"From age" <input inputmode="numeric" value={edit @from}/></label>
     <label>"To age" <input inputmode="numeric" value={edit @to}/></label>
-    if @complaint is some(complaint) { <p class="danger" role="alert">{complaint}</p> }
-    <button class="primary">
-      if was is none { "Add the tie" } else { "Save the tie" }
-    </button>
-    <button type="button" on.click={on.close()}>"Cancel"</button>
+    <div id="tie-foot" class="foot">
+      if @complaint is some(complaint) { <p class="danger" role="alert">{complaint}</p> }
+      <button class="primary">
+        if was is none { "Add the tie" } else { "Save the tie" }
+      </button>
+      <button type="button" on.click={on.close()}>"Cancel"</button>
+    </div>
   </form>
 }
 

@@ -1,6 +1,6 @@
 import json
 import test_tabs { BrowserTab, css, open_tab }
-import ../rules/ties { marriage }
+import ../rules/ties { barnaby, enid, marriage, tie, wilf, zora }
 import ../yearbook { Yearbook }
 import ./helpers { open_tied, pick, save, saved_book, ties_shown }
 
@@ -132,4 +132,37 @@ test "a tie is checked against one that another tab has only just saved" {
   add_tie(tab, "Pearl Stroud", "Married", "Wilf Thackray", "30", "40")
   expect tab.is_visible("Wilf Thackray is already married to Margot Wren from 25 to 49.")
   expect saved_book(tab) == theirs
+}
+
+// The reason and both buttons are wholly within the card, which ends at the foot of the screen.
+fn expect_refusal_in_view(tab: BrowserTab, submit: Str) {
+  card = tab.bounding_box(css(".panel.pupil"))
+  for target in [css(".ties .danger"), Text(submit), Text("Cancel")] {
+    box = tab.bounding_box(target)
+    expect card.y <= box.y and box.y + box.height <= min(card.y + card.height, 844.0)
+  }
+}
+
+test "on a phone, the reason for a refusal comes into view with both buttons, every time" {
+  set_time_limit(120s)
+  tab = open_tied([
+    marriage,
+    tie(:best_friends, wilf, barnaby, 7, 80),
+    tie(:rivals, wilf, enid, 7, 80),
+    tie(:rivals, wilf, zora, 7, 80),
+  ])
+
+  tab.resize(390, 844)
+  add_tie(tab, "Wilf Thackray", "Married", "Ada Duarte", "30", "80")
+  expect tab.is_visible("Wilf Thackray is already married to Margot Wren from 25 to 49.")
+  expect_refusal_in_view(tab, "Add the tie")
+  tab.scroll_by(css(".panel.pupil"), 0.0, -1000.0)
+  tab.press_in("To age", "enter")
+  expect_refusal_in_view(tab, "Add the tie")
+
+  tab.click("Cancel")
+  tab.click("Change: Married to Margot Wren, 25 to 49")
+  tab.type("From age", "17")
+  tab.press("enter")
+  expect_refusal_in_view(tab, "Save the tie")
 }
