@@ -64,6 +64,9 @@ pub fn Class.new(size: ClassSize, luck: u32) -> Class {
     every earlier in result.pupils[..at] { not pupil.plot().shares_a_line_with(earlier.plot()) }
   }
 
+  spec seeded = result.pupils.map(pupil => plots.from_seed(pupil.nature))
+  claim every at, pupil in result.pupils { pupil.plot().has_kept(seeded[at], seeded[..at]) }
+
   var pupils = List<Pupil>()
   for id in 0..size { pupils.push(newcomer(id, luck, pupils, Ranges {}, :mixed)) }
   own_plots = plots.without_repeats(pupils.map(pupil => pupil.nature))

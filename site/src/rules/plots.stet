@@ -52,27 +52,41 @@ pub fn without_repeats(people: [Nature]) -> List<Plot> {
     plot.has_kept(from_seed(people[at]), people[..at].map(from_seed))
   }
 
-  seeded = people.map(from_seed)
-  var plots = List<Plot>()
+  var plots = people.map(from_seed)
+  spec seeded = plots
   for at, nature in people {
+    invariant plots.size == seeded.size and plots[at..] == seeded[at..]
+    invariant every done in 0..at { plots[done].has_kept(seeded[done], seeded[..done]) }
+    invariant every done in 0..at {
+      every later in at..plots.size { plots[done].has_taken_nothing(seeded[done], seeded[later]) }
+    }
+
     // It avoids the lines of those further down the register too, so that they can keep theirs.
-    spare = invent(nature, plots + seeded[at..])
-    var plot = seeded[at]
-    if plots.any(it => it.childhood == plot.childhood) { plot.childhood = spare.childhood }
-    if plots.any(it => it.calling == plot.calling) { plot.calling = spare.calling }
-    if plots.any(it => it.secret == plot.secret) { plot.secret = spare.secret }
-    plots.push(plot)
+    spare = invent(nature, plots)
+    earlier = plots[..at]
+    var plot = plots[at]
+    if earlier.any(it => it.childhood == plot.childhood) { plot.childhood = spare.childhood }
+    if earlier.any(it => it.calling == plot.calling) { plot.calling = spare.calling }
+    if earlier.any(it => it.secret == plot.secret) { plot.secret = spare.secret }
+    plots[at] = plot
   }
 
   plots
 }
 
 // It has the turn that it had, and every line that nobody `earlier` had too.
-spec fn Plot.has_kept(self, was: Plot, earlier: [Plot]) -> Bool {
+pub spec fn Plot.has_kept(self, was: Plot, earlier: [Plot]) -> Bool {
   @turn == was.turn
     and (@childhood == was.childhood or earlier.any(it => it.childhood == was.childhood))
     and (@calling == was.calling or earlier.any(it => it.calling == was.calling))
     and (@secret == was.secret or earlier.any(it => it.secret == was.secret))
+}
+
+// None of the lines that it has been given since it `was` is the other's.
+spec fn Plot.has_taken_nothing(self, was: Plot, other: Plot) -> Bool {
+  (@childhood == was.childhood or @childhood != other.childhood)
+    and (@calling == was.calling or @calling != other.calling)
+    and (@secret == was.secret or @secret != other.secret)
 }
 
 // There are more lines than the largest class can use up, so some are always free.
