@@ -81,10 +81,12 @@ classes with the full ranges and pairs picked by chance.
 - The caption has those same places, a row at a time from the back, and each row from left to right.
 - No point of anyone's measured eyes and mouth is inside the measured outline of somebody who's
   painted after them, or outside the frame. Somebody counts as hidden only if such a point is covered.
-- With no pairs, people are first seated by height, with each row in the order of the register. If the
-  first seating hides nobody, then nobody is moved or raised.
+- People who are in no pair are first seated by height among themselves, and in each row they're in the
+  order of the register, however many pairs there are. If the first seating hides nobody, then nobody is
+  moved or raised.
 - Anyone who's moved from that seat is in the photograph's list of exchanges. So if somebody is
-  behind a taller person, one of the two is in that list, or it records that pairs upset the order.
+  behind a taller person, one of the two is in that list, or else one of the two is in a pair and it
+  records that pairs upset the order.
 - A change of seat parts a pair only if every exchange of two seats that would help parts one too.
 - Books are only used once no exchange of two seats would leave fewer faces hidden. With one book
   fewer, their owner would be hidden.
@@ -146,8 +148,8 @@ apply, so that a class from before those rules can be saved and opened again.
   in their order. That every caption uses the class's mark between its names.
 - That exchanges are made within a row if they can be, that the note under the photograph tells of
   them truly, and that no row is empty.
-- That pairs are first seated side by side in a row that suits them, as many as fit, and the others by
-  height. That with no pair, everyone sits where they did before there were ties.
+- That pairs are first seated side by side in a row that suits them, as many as fit, and that those who
+  don't fit go by height. That with no pair, everyone sits where they did before there were ties.
 - What the cards, the cast list, the album and the note say of ties, and who is marked.
 - That only a row's name reaches a caption's margin.
 - That a saved pupil keeps the face, the aging and the story that they had in the first release. A

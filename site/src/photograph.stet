@@ -5,7 +5,7 @@ import ./life/blend { mix, ramp }
 import ./life/pose { Pose }
 import ./life/years { Age }
 import ./rules/caption { Line, lines_of }
-import ./rules/fairness { Swap, is_by_height, is_fair, is_named }
+import ./rules/fairness { Swap, is_by_height, is_fair, is_named, is_paired }
 import ./rules/frame { frame_round, is_in_frame }
 import ./rules/pairs { Pair }
 import ./rules/pupil { Nature }
@@ -82,13 +82,18 @@ pub fn Photograph.new(people: [Nature], age: Age, pairs: [Pair] = []) -> Photogr
 }
 
 // If somebody is behind a taller person, a note says that one of the two changed seats, or that
-// pairs have upset the order.
+// pairs have upset the order. That's no excuse if neither of the two is in a pair.
 pub proof fn keeps_height_order(photograph: Photograph, back: Place, front: Place) {
   require photograph.places.has(back) and photograph.places.has(front)
   require back.seat.row > front.seat.row and back.figure.height_mm < front.figure.height_mm
   claim is_named(photograph.swaps, back)
     or is_named(photograph.swaps, front)
     or (photograph.is_height_upset and not photograph.pairs.is_empty())
+
+  claim is_named(photograph.swaps, back)
+    or is_named(photograph.swaps, front)
+    or is_paired(back.figure, photograph.pairs)
+    or is_paired(front.figure, photograph.pairs)
 }
 
 // Two classes that share a pupil show the same face, so neither a tie nor rerolling the others can

@@ -1,6 +1,6 @@
 // What the photographer may do. None of this runs: it's what the seating is proved against.
 import ./pairs { Pair }
-import ./sight { Place, covered_count, every_face_shows, is_covered }
+import ./sight { Figure, Place, covered_count, every_face_shows, is_covered }
 
 // Somebody was in the way of `hidden`, so `first` and `second` changed seats. Each is a `who`.
 // If a pair moved as one, the `neighbors` of those two changed seats as well.
@@ -10,11 +10,12 @@ pub data Swap { hidden: Int, first: Int, second: Int, neighbors: (Int, Int)? = n
 pub spec fn is_fair(first_try: [Place], swaps: [Swap], places: [Place], pairs: [Pair]) -> Bool {
   seated = without_books(places)
 
-  // The same people begin in the same seats, with no books. If there are no pairs, they go by
+  // The same people begin in the same seats, with no books. Those who are in no pair go by
   // height and by the register.
   is_permutation(places.map(place => place.figure), first_try.map(place => place.figure))
     and places.map(place => place.seat) == first_try.map(place => place.seat)
     and (if pairs.is_empty() { is_by_height(first_try) and follows_register(first_try) })
+    and has_unpaired_in_order(first_try, pairs)
     and (every place in first_try { place.books == 0 })
     // If that hides nobody, it's the photograph.
     and (if every_face_shows(first_try) { places == first_try and swaps.is_empty() })
@@ -43,6 +44,23 @@ pub spec fn follows_register(places: [Place]) -> Bool {
 
 pub spec fn is_in_turn(earlier: Place, later: Place) -> Bool {
   earlier.seat.row != later.seat.row or earlier.figure.who <= later.figure.who
+}
+
+pub spec fn is_paired(figure: Figure, pairs: [Pair]) -> Bool {
+  any pair in pairs { pair.first == figure.who or pair.second == figure.who }
+}
+
+// Of any two who are in no pair, the one who's further back is no shorter, and two in one row are
+// in the order of the register.
+pub spec fn has_unpaired_in_order(places: [Place], pairs: [Pair]) -> Bool {
+  every a, one in places {
+    every b, other in places {
+      is_paired(one.figure, pairs)
+        or is_paired(other.figure, pairs)
+        or ((one.seat.row <= other.seat.row or one.figure.height_mm >= other.figure.height_mm)
+          and (a >= b or is_in_turn(one, other)))
+    }
+  }
 }
 
 pub spec fn is_named(swaps: [Swap], place: Place) -> Bool {

@@ -1,7 +1,7 @@
 import crc
 import random
 import ./seats { Staging, seats_for }
-import ./sight { Box, Outline, Place }
+import ./sight { Box, Outline }
 
 fn lined_up(heights: [Int], pairs: [Pair]) -> List<Place> {
   face = Box { left: 0, right: 0, bottom: 0, top: 0 }
@@ -14,8 +14,7 @@ fn lined_up(heights: [Int], pairs: [Pair]) -> List<Place> {
   })
 
   seats = seats_for(figures.size, Staging { half_pitch: 50, rise: 70, bench: 50, usual_legs: 100 })
-  order = line_up(figures, seats, pairs)
-  List.filled_by(seats.size, at => Place { figure: order[at], seat: seats[at] })
+  line_up(figures, seats, pairs)
 }
 
 // Pairs off that many couples, or as many as there can be.

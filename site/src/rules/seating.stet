@@ -32,7 +32,7 @@ pub fn arrange(figures: [Figure], staging: Staging, pairs: [Pair] = []) -> Seati
   var places = if pairs.is_empty() {
     by_height(figures, staging)
   } else {
-    in_pairs(figures, staging, pairs)
+    line_up(figures, seats_for(figures.size, staging), pairs)
   }
 
   spec first_try = places
@@ -89,16 +89,6 @@ fn by_height(figures: [Figure], staging: Staging) -> List<Place> {
   }
 
   places
-}
-
-fn in_pairs(figures: [Figure], staging: Staging, pairs: [Pair]) -> List<Place> {
-  claim is_permutation(result.map(place => place.figure), figures)
-  claim result.map(place => place.seat) == seats_for(figures.size, staging)
-  claim every place in result { place.books == 0 }
-
-  seats = seats_for(figures.size, staging)
-  lined_up = line_up(figures, seats, pairs)
-  List.filled_by(seats.size, at => Place { figure: lined_up[at], seat: seats[at] })
 }
 
 fn swapped(places: [Place], a: Int, b: Int) -> List<Place> {

@@ -123,7 +123,7 @@ test "the notes retell the moves of pairs too, and none is parted needlessly" (
     List.filled_by(crowd.size, who => figure(who, 1200 + crowd[who].0, hat: crowd[who].1.height))
   pairs = chance_pairs(crowd.size, 3, luck)
   seating = arrange(figures, staging, pairs: pairs)
-  var places = in_pairs(figures, staging, pairs)
+  var places = line_up(figures, seats_for(figures.size, staging), pairs)
   for swap in seating.swaps {
     var changed = with_seats_changed(places, swap.first, swap.second)
     if swap.neighbors is some((one, other)) { changed = with_seats_changed(changed, one, other) }
