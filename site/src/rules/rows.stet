@@ -12,7 +12,7 @@ pub fn with_room(pairs: [Pair], seats: [Seat]) -> List<Pair> {
   pairs[..min(pairs.size, room_for_pairs(seats))].list()
 }
 
-// Returns everyone in their first seat.
+// Returns everyone in their first seat. It fills a row at a time, from the back.
 pub fn line_up(figures: [Figure], seats: [Seat], pairs: [Pair]) -> List<Place> {
   proved require seats.size == figures.size and are_in_order(seats)
   claim is_permutation(result.map(place => place.figure), figures)
@@ -23,10 +23,11 @@ pub fn line_up(figures: [Figure], seats: [Seat], pairs: [Pair]) -> List<Place> {
   var waiting = parties_of(figures, with_room(pairs, seats)), places = List<Place>()
   while places.size < seats.size {
     decreases seats.size - places.size
-    invariant places.size <= seats.size and places.map(place => place.seat) == seats[..places.size]
     invariant is_permutation(places.map(place => place.figure) + people_of(waiting), figures)
     invariant is_tallest_first(waiting) and every party in waiting { party.is_true_to(pairs) }
     invariant has_unpaired_in_order(places, pairs)
+
+    // Whole rows have been filled, and nobody unpaired in them is shorter than one who's waiting.
     invariant every place in places {
       every seat in seats[places.size..] { place.seat.row > seat.row }
     }
@@ -47,15 +48,11 @@ pub fn line_up(figures: [Figure], seats: [Seat], pairs: [Pair]) -> List<Place> {
     filled = List.filled_by(length, at => Place { figure: people[at], seat: empty[at] })
     proof keeps_people(parties + waiting, were_waiting)
     prove filled.map(place => place.figure) == people
-    prove is_permutation(people + people_of(waiting), people_of(were_waiting))
     prove every place in filled {
       any party in parties { party.people.has(place.figure) }
     }
 
-    prove every party in parties { were_waiting.has(party) }
-    prove every party in waiting { were_waiting.has(party) }
     prove every figure in people { is_paired(figure, pairs) or not has_company(figure, parties) }
-    prove has_unpaired_in_order(filled, pairs)
     places += filled
   }
 
@@ -184,6 +181,7 @@ proof fn keeps_people(parties: [Party], reordered: [Party]) {
   prove every figure: Figure {
     people_of(parties).count_of(figure) == people_of(reordered).count_of(figure)
   } by {
+    // Each count is a sum over the parties, and a sum is the same in any order.
     counts_by_party(parties, figure)
     counts_by_party(reordered, figure)
     permutation_sum(parties, reordered, party => party.people.count_of(figure))
