@@ -97,6 +97,11 @@ classes with the full ranges and pairs picked by chance.
 **Proved of the class** (rules/class.stet):
 
 - It has from 4 to 40 pupils, and no two have exactly the same name.
+- Whoever joins by a reroll, the size or the intake has no classmate's childhood, calling or secret, even
+  in a class that has repeats. Nobody in the first class has another's either. There, each keeps the
+  ending that their seed gave them, and every line that the seed of nobody earlier on the register gave too.
+  Those claims are about the numbers of the lines, and life/story.stet proves that different numbers give
+  different words.
 - A reroll leaves the whole record of every other pupil as it was, and of anyone who's locked.
 - Changing the size, the intake or a range never changes or removes a locked pupil. For the rest,
   moving a range changes that one range and nothing else.
@@ -117,8 +122,8 @@ classes with the full ranges and pairs picked by chance.
 **Proved of a class's file** (class_file.stet and app.stet):
 
 - The text that's written reads back as the same class, if the school's name is within its limit. Put
-  in place of any other class, it has the same pupils in the same order, with their faces, names, locks
-  and notes, the same ties between them, and the same ranges, intake, school and first year. Those faces
+  in place of any other class, it has the same pupils in the same order, with their faces, names, stories,
+  locks and notes, the same ties between them, and the same ranges, intake, school and first year. Those faces
   and ties, and the age, are all that a photograph is made from. The limit of 16 MB is checked before this,
   and isn't part of the proof.
 - The page replaces her class only with one that the reader has accepted, and only after she has said
@@ -134,9 +139,9 @@ about which changes the page asks for.
 
 **Checked at run time:** a class is checked as it's read, from the browser or from a file. It has to
 have from 4 to 40 pupils, nobody twice, names of 1 to 32 characters of which no two are exactly the
-same, ranges from 0 to 100, a year of four digits, and ties that keep their rules.
-The stricter rules for a name that's typed don't
-apply, so that a class from before those rules can be saved and opened again.
+same, ranges from 0 to 100, a year of four digits, stories whose lines exist, and ties that keep their
+rules. The stricter rules for a name that's typed don't apply, and stories may repeat, so that a class
+from before those rules can be saved and opened again.
 
 **Only tested:**
 
@@ -152,9 +157,13 @@ apply, so that a class from before those rules can be saved and opened again.
   don't fit go by height. That with no pair, everyone sits where they did before there were ties.
 - What the cards, the cast list, the album and the note say of ties, and who is marked.
 - That only a row's name reaches a caption's margin.
-- That a saved pupil keeps the face, the aging and the story that they had in the first release. A
-  save holds only seeds, so yearbook.tests pins 900 drawings, 100 lives and 1,000 stories. Only
-  stubble has been redrawn, and it measures the same.
+- That a saved pupil keeps the face, the aging and the story that they were saved with. A save holds
+  seeds and the numbers of a story's lines, and an older one only seeds. So yearbook.tests pins 900
+  drawings, 100 lives and 1,000 stories, and story.tests pins the lines. Only stubble has been redrawn,
+  and it measures the same.
+- That a pupil's card and the cast list tell the same story, that a line is always free for a newcomer,
+  and that any line can come up.
+- That a refused tie's reason and buttons are in view on a phone.
 - That a reroll gives a new face, that features stay within their ranges, and that aging only goes
   one way.
 - Which names read the same, whom each intake admits, and who leaves when the class shrinks or goes
@@ -174,7 +183,7 @@ some 60,000, takes a few seconds to open, and about ten to show in the album.
 
 | In site/src | |
 |-|-|
-| rules/ | The class, its ties, the seating, the caption and the frame, with their claims. fairness.stet says what the seating may do |
+| rules/ | The class, its ties, who has which lines of story, the seating, the caption and the frame, with their claims. fairness.stet says what the seating may do |
 | life/ | Genes, aging, haircuts, clothes, poses and stories, as plain data |
 | draw/ | Turns those into curves, and measures them |
 | photograph.stet | Puts the three together |

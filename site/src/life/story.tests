@@ -1,3 +1,4 @@
+import crc
 import ../rules/plots { line_count, turn_count }
 
 test "there's a different line for every number" {
@@ -6,6 +7,12 @@ test "there's a different line for every number" {
   }
 
   expect turns.size == turn_count
+}
+
+// A save has the numbers of its lines. If this fails, pupils that she has saved have other stories.
+test "every number stands for the line that it always has" {
+  lines = childhoods[..64] + callings[..64] + turns[..14] + secrets[..64]
+  expect crc.crc32(0, lines.join("\n")).hex(8) == "e1532e04"
 }
 
 test "a calling runs up to the first comma, and the other lines are sentences" {

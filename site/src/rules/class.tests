@@ -159,7 +159,14 @@ test "when a school goes mixed, any place on the register is as likely to change
 
 fn lines_of(pupil: Pupil) -> List<Text> { own_lines(story_of(pupil.plot())) }
 
-type Change = reroll(u8) | reroll_all | resize(ClassSize) | intake(Intake) | lock(u8)
+type Change =
+  | reroll(u8)
+  | reroll_all
+  | resize(ClassSize)
+  | intake(Intake)
+  | lock(u8)
+  | range(Feature, Span)
+
 type Changes = List<Change> where it.size <= 8
 
 // Everyone in these saves has the same seed, so the class begins with nothing but repeats.
@@ -177,6 +184,7 @@ test "whoever joins has lines of their own, and whoever stays keeps theirs" (
       :resize(wanted) => class.resize(wanted, throw)
       :intake(intake) => class.set_intake(intake, throw)
       :lock(id) => class.set_locked(Int(id) % size, true)
+      :range(feature, span) => class.set_range(feature, span)
     }
 
     lines = class.pupils.flat_map(lines_of)
