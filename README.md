@@ -84,39 +84,44 @@ classes with the full ranges and pairs picked by chance.
 - People who are in no pair are first seated by height among themselves, and in each row they're in the
   order of the register, however many pairs there are. If the first seating hides nobody, then nobody is
   moved or raised.
-- Anyone who's moved from that seat is in the photograph's list of exchanges. So if somebody is
-  behind a taller person, one of the two is in that list, or else one of the two is in a pair and it
-  records that pairs upset the order.
-- A change of seat parts a pair only if every exchange of two seats that would help parts one too.
+- Anyone who's moved from their first seat is in the photograph's list of exchanges.
+- Somebody is behind a taller person only if one of the two is in that list, or is in a pair. If a pair
+  is the reason, the photograph records that pairs upset the order of height.
 - Books are only used once no exchange of two seats would leave fewer faces hidden. With one book
   fewer, their owner would be hidden.
 - Each person's measurements and drawing come from their own seed, sex and ranges, the age, and
   whether they sit or stand. Nothing else about the class can change them.
 - Taking the photograph always comes to an end.
 
+A change of seat parts a pair only if every exchange of two seats that would help parts one too. That's
+proved of the code that chooses one change. That every photograph keeps to it is only tested.
+
 **Proved of the class** (rules/class.stet):
 
 - It has from 4 to 40 pupils, and no two have exactly the same name.
-- Whoever joins by a reroll, the size or the intake has no classmate's childhood, calling or secret, even
-  in a class that has repeats. Nobody in the first class has another's either. There, each keeps the
-  ending that their seed gave them, and every line that the seed of nobody earlier on the register gave too.
-  Those claims are about the numbers of the lines, and life/story.stet proves that different numbers give
-  different words.
-- A reroll leaves the whole record of every other pupil as it was, and of anyone who's locked.
+- A new pupil, from a reroll, the size or the intake, has no classmate's childhood, calling or secret,
+  even in a class that has repeats. Pupils who come back by Undo or by sliding the size back aren't new.
+- Nobody in the first class shares a childhood, calling or secret. Only its repeats were replaced: whoever
+  is first on the register kept the line, and everyone kept their ending of "Later".
+- No two childhoods, callings or secrets in the lists have the same words (life/story.stet).
+- A reroll never replaces a locked pupil, or changes anyone else's face, name, story, lock or notes.
 - Changing the size, the intake or a range never changes or removes a locked pupil. For the rest,
   moving a range changes that one range and nothing else.
 - Going from Girls to Mixed replaces only unlocked girls, with boys, and just enough for half the
   class to be boys, or as near as the locks allow. So too from Boys. Mixed after Mixed changes nobody.
 - Locking changes only that pupil's lock. Renaming or writing a note changes only their name or
-  notes, and their lock. A name is refused exactly when it's too long, is new and has a semicolon,
-  or reads as blank or as somebody else's. Spacing, marks that don't show and the way that an accent
-  was typed don't count.
+  notes, and their lock.
+- A name is refused exactly when it's too long, is new and has a semicolon, or reads as blank or as
+  somebody else's. How a name reads is only tested: extra spaces, marks that don't show and the way that
+  an accent was typed don't count.
 - Every tie joins two different pupils who are in the class. Nobody has two spouses or two best friends
   at one age, or marries before 18.
-- A tie is refused exactly when it breaks a rule, or the one to be changed has gone, and then nothing
-  changes. Otherwise its two pupils are locked. Removing one changes no pupil.
+- A tie that would break those rules is refused, and a refusal changes nothing. One that's added or
+  changed locks its two pupils. Removing one changes no pupil. That every tie which the rules allow is
+  accepted is only tested.
 - A reroll, a size or an intake drops the ties of those who go, and no others.
 - The ties that make pairs are that age's marriages, and then its best friendships of two unmarried people.
+  That those two people are then seated side by side is only tested.
 - The mark that parts names is a semicolon exactly when some name has a comma.
 
 **Proved of a class's file** (class_file.stet and app.stet):
@@ -126,7 +131,7 @@ classes with the full ranges and pairs picked by chance.
   locks and notes, the same ties between them, and the same ranges, intake, school and first year. Those faces
   and ties, and the age, are all that a photograph is made from. The limit of 16 MB is checked before this,
   and isn't part of the proof.
-- The page replaces her class only with one that the reader has accepted, and only after she has said
+- Open replaces her class only with a file that has passed the checks below, and only after she has said
   yes or it has found nobody locked. That a good file is then opened, that she's asked about the right
   locks, and that a refusal or Cancel changes nothing else, are only tested.
 
@@ -166,8 +171,7 @@ from before those rules can be saved and opened again.
 - That a refused tie's reason and buttons are in view on a phone.
 - That a reroll gives a new face, that features stay within their ranges, and that aging only goes
   one way.
-- Which names read the same, whom each intake admits, and who leaves when the class shrinks or goes
-  mixed.
+- Whom each intake admits, and which unlocked pupils leave when the class shrinks or goes mixed.
 - That a file with odd ids, names or faces doesn't stop the page, then or later.
 - The page's controls, saving, Undo and files. That includes mixed runs of steps, which must leave
   locked pupils alone, a lock that another tab has only just saved, and that Undo goes back through
