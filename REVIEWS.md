@@ -76,3 +76,69 @@ I saw each of these, and each may be wanted.
 - A refused tie on a phone, between two names of 32 characters.
 
 I didn't try another browser, two tabs saving at the same moment, or a file with 60,000 ties.
+
+## 2027-01-09, second review, of fb48fc1
+
+The code is the same as in the review above, so its three bugs stand. I looked where it didn't: scrolling
+by touch, input methods, the ages between reunions, and the gaps that README.md names. I drove the built
+page in Chromium, with emulated touch and composition, and no real phone. There are two more bugs. Neither
+breaks a rule of SPEC.md or a claim.
+
+### Bugs
+
+Each starts from the first class, in a browser that has never seen the page.
+
+**1. On a phone, scrolling past the sliders changes the class, and can remove half of it.**
+
+- Input: on a phone 390 by 844, scroll down until "The class" shows. Put a finger on the size slider's
+  track, 110 pixels from the left of the screen, and swipe straight up to scroll further.
+- Right answer: the page scrolls, and there are still 24 pupils. She never moved sideways or tapped. The
+  eight sliders span the panel, and she has to scroll over them to reach School and First year.
+- What it did: the page scrolled, and the class was saved with 12 pupils. The same swipe from Skin's
+  track moved its low end from 0 to 25, which applies to every unlocked face. Each time the photograph
+  ended up off the screen, and there was no message, unless a tie was lost. Undo mends it if she notices,
+  but after a reload the twelve are gone for good. Of 32 swipes that began 10 pixels apart down that part
+  of the panel, 17 changed the class.
+
+**2. With an input method, every key is a step for Undo, so a short note wipes out the history.**
+
+- Input: press "Reroll everyone", pick a pupil, and click in the notes. With a Japanese input method,
+  type 悲しい, which is composed as k, か, かn, かな, かなs, かなし, かなしい, 悲しい. Do that 25 times
+  without leaving the field, for a note of 75 characters. Then press Undo until it's disabled.
+- Right answer: one Undo takes the note away, and a second brings back the first class. README.md says
+  that a step is "one run of typing or of erasing". That's what happens with 225 plain keys.
+- What it did: each word was 8 steps, and Undo went back through half-composed text, such as "かn". The
+  note used up all 200 steps, so the reroll couldn't be undone, and the class from before it was lost.
+
+### For the owner to decide
+
+I saw each of these, and each may be wanted.
+
+- **On a phone, the size slider runs away from her finger.** On Faces, a drag from 24 takes it off the
+  screen at 27, and 2,000 pixels down at 40. The drag still works, but she can't see the size. On
+  Photograph it moves by up to 190 pixels.
+- **In the album, R and T act with no card showing.** While she follows Orla, R replaces Orla in all nine
+  photographs, and the page follows a stranger. T seems to do nothing, but the form for a tie is open
+  when she goes back to Photograph.
+- **A browser that's killed loses recent work,** as README.md says. Words that were added to a note 15
+  seconds before were gone on the next visit, with no notice.
+- **A lookalike comma can make one name read as two,** as README.md says. "Ann，Bo" is accepted, and
+  the caption keeps its commas. That's the comma that a Chinese keyboard types.
+
+### Tried, and found nothing wrong
+
+- 592 photographs: eight classes of 4 to 40 pupils, with locks and ties picked by chance, at every age
+  from 7 to 80. Everyone appeared once, and the caption was in the order on the screen. Nobody was painted
+  over four points on each of a face's last twelve marks, apart from one line of hair. The note named
+  just the pairs that were parted, with the right reason, and just those who were on books.
+- A file with 60,460 ties. It took 1 second to open and 8 to show in the album, and outlasted a reload.
+- Two tabs, each typing 50 keys at the same moments, by script. One key was lost, as README.md allows,
+  and the tabs agreed afterward. Coming back by Back to a page whose note another tab had changed.
+- Storage that's blocked altogether. Typing a note, and printing, while the years play.
+- Ctrl+Z and L while a slider has the focus, letters in the Save menu, and Escape while composing.
+- Double clicks on adding and removing a tie. Changing a tie's classmate, and its Undo. Panning and
+  picking in a zoomed photograph. A range whose two ends meet. Two drags by touch, and their Undo.
+- Years at and past their limits, and oddly written. Names in Thai, Persian and Japanese. Long school
+  names on a small phone. A refused tie on a phone that's on its side.
+
+I didn't try a browser other than Chromium, or a screen reader.
