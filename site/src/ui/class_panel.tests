@@ -2,7 +2,7 @@ import test_tabs { BrowserTab, css, open_tab }
 import ../rules/class { Class, saved_class_of }
 import ../rules/pupil { Pupil, Sex }
 import ../yearbook { Yearbook }
-import ./helpers { lock, names, open_with, saved_book }
+import ./helpers { lock, names, open_phone, open_with, saved_book, scroll_until, stroke }
 
 with test_tabs
 
@@ -193,4 +193,47 @@ test "a saved class of three gives way too, and its text is put aside rather tha
   expect names(tab) == before
   tab.type("Class size", "5")
   expect tab.stored(:local, "yearbook.unread") == too_small
+}
+
+// Returns how far along the slider a point is that's 110 pixels from the left of the screen.
+fn at_110(tab: BrowserTab, slider: Str) -> F64 { 110.0 - tab.bounding_box(slider).x }
+
+test "on a phone, a swipe up from a slider's track scrolls the page, and leaves the first class" {
+  set_time_limit(120s)
+  tab = open_phone()
+  before = names(tab)
+  for slider in [Text("Age"), Text("Class size")] + Feature.all.map(it => "{it.label}, from") {
+    scroll_until(tab, slider, 800.0)
+    top = tab.bounding_box(css("h1")).y
+    stroke(tab, slider, at_110(tab, slider), [(0.0, -200.0)])
+    expect tab.bounding_box(css("h1")).y < top
+    expect names(tab) == before and tab.is_disabled("Undo")
+  }
+
+  expect tab.value("Class size") == "24" and tab.value("Age") == "7"
+  for feature in Feature.all {
+    expect tab.value("{feature.label}, from") == "0" and tab.value("{feature.label}, to") == "100"
+  }
+
+  tab.reload()
+  expect names(tab) == before and saved_book(tab) == Yearbook()
+}
+
+test "a tap or a sideways drag sets the size, and a swipe leaves Redo as it was" {
+  set_time_limit(120s)
+  tab = open_phone()
+  scroll_until(tab, "Class size", 600.0)
+  x = at_110(tab, "Class size")
+  stroke(tab, "Class size", x, [])
+  expect names(tab).size == 12
+  stroke(tab, "Class size", x, [(68.0, 0.0)])
+  twenty = names(tab)
+  expect twenty.size == 20
+  tab.click("Undo")
+  expect names(tab).size == 12
+  scroll_until(tab, "Class size", 600.0)
+  stroke(tab, "Class size", 250.0, [(0.0, -200.0)])
+  expect names(tab).size == 12 and tab.value("Class size") == "12"
+  tab.click("Redo")
+  expect names(tab) == twenty
 }

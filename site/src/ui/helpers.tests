@@ -58,3 +58,24 @@ pub fn pick(tab: BrowserTab, name: Str) { tab.click(css("figcaption .name", text
 
 // The ties on the card that's open.
 pub fn ties_shown(tab: BrowserTab) -> List<Text> { tab.texts(css(".tie p")) }
+
+// Opens the page on a phone, in a browser that has never seen it.
+pub fn open_phone() -> BrowserTab {
+  tab = open_blank_tab()
+  tab.add_touch_screen()
+  tab.resize(390, 844)
+  tab.visit("/")
+  tab
+}
+
+// Scrolls the page until the target is `y` pixels down the window, or as near to that as it goes.
+pub fn scroll_until(tab: BrowserTab, target: Str, y: F64) {
+  tab.scroll_by(css("html"), 0.0, tab.bounding_box(target).y - y)
+}
+
+// Puts a finger on a slider, `x` pixels along it, and takes it by each of these offsets from there.
+pub fn stroke(tab: BrowserTab, slider: Str, x: F64, path: [(F64, F64)]) {
+  tab.finger_down(slider, x, 12.0)
+  for (right, down) in path { tab.finger_move(slider, x + right, 12.0 + down) }
+  tab.finger_up()
+}
