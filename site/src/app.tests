@@ -1,7 +1,7 @@
 import json
 import test_tabs { BrowserTab, css, open_blank_tab, open_tab, wait }
 import ./rules/class { Class }
-import ./ui/helpers { names, open_with }
+import ./ui/helpers { names, open_phone, open_with, saved_book, scroll_until, sliders, stroke }
 import ./yearbook { Yearbook }
 
 with test_tabs
@@ -213,4 +213,42 @@ test "dismissing the notice in one tab ends it in another, and is no change to t
   tab.click("Dismiss")
   expect not other.is_visible(notice) and tab.is_disabled("Undo")
   expect tab.stored(:local, "yearbook") == "damaged"
+}
+
+// Ways that a finger can go which the browser takes for a scroll, as offsets from where it lands.
+const swipes: List<List<(F64, F64)>> = [
+  [(0.0, -120.0)],
+  [(0.0, 120.0)],
+  [(16.0, -60.0)],
+  [(-16.0, -16.0), (-16.0, -120.0)],
+  [(9.0, 0.0), (9.0, -120.0)],
+  [(0.0, -60.0), (-24.0, -60.0)],
+]
+
+test "no scroll changes anything, even for a moment, from the track or the thumb of any slider" {
+  set_time_limit(240s)
+  tab = open_phone()
+  for size in ["4", "5"] { tab.type("Class size", size) }
+  redone = saved_book(tab)
+  tab.click("Undo")
+  saved = tab.stored(:local, "yearbook")
+  path = swipes[each(0..swipes.size)]
+  for slider in sliders(tab) {
+    (width, value) = (tab.bounding_box(slider).width, tab.value(slider))
+    thumb = if slider.ends_with(", to") { width - 8.0 } else { 8.0 }
+    for x in [thumb, width / 2.0] {
+      scroll_until(tab, slider, 600.0)
+      always(
+        () => tab.stored(:local, "yearbook") == saved and tab.texts(css("output")) == ["Age 7"],
+        () => stroke(tab, slider, x, path),
+      )
+
+      expect tab.value(slider) == value
+    }
+  }
+
+  tab.click("Redo")
+  expect saved_book(tab) == redone and tab.is_disabled("Redo")
+  for _ in 0..2 { tab.click("Undo") }
+  expect saved_book(tab) == Yearbook() and tab.is_disabled("Undo")
 }

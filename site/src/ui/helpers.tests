@@ -3,6 +3,7 @@ import test_tabs { BrowserTab, css, open_blank_tab }
 import ../draw/ink { strokes }
 import ../draw/portrait { Portrait }
 import ../life/years { Age }
+import ../rules/ranges { Feature }
 import ../rules/ties { Tie, first_class_with }
 import ../yearbook { Yearbook }
 
@@ -78,4 +79,12 @@ pub fn stroke(tab: BrowserTab, slider: Str, x: F64, path: [(F64, F64)]) {
   tab.finger_down(slider, x, 12.0)
   for (right, down) in path { tab.finger_move(slider, x + right, 12.0 + down) }
   tab.finger_up()
+}
+
+// The label of every thumb on the page.
+pub fn sliders(tab: BrowserTab) -> List<Text> {
+  var labels: List<Text> = ["Age", "Class size"]
+  for feature in Feature.all { labels.extend(["{feature.label}, from", "{feature.label}, to"]) }
+  expect tab.count(css("input[type=range]")) == labels.size
+  labels
 }
