@@ -16,6 +16,8 @@ It's written in Stet, whose pages are experimental. It has only been tried in Ch
   of their own. Clothes, haircuts, glances and pranks change at each of nine occasions.
 - **Set the size** (4 to 40) **and the range of features.** Moving a range changes the unlocked faces
   as you watch. Within their ranges, hair and eyes tend to suit the skin, so they shift with it.
+- **A swipe that scrolls the page changes nothing,** whichever slider it begins on. A tap sets a slider
+  as the finger lifts, and a drag once it has clearly gone sideways.
 - **Choose Girls, Mixed or Boys.** Going from Girls to Mixed replaces unlocked girls, picked by chance,
   until half the class, rounded down, are boys. From Boys it's the other way round.
 - **Pick a face or a name** to see that person's whole life and three lines of their story. Lock them
@@ -169,6 +171,7 @@ from before those rules can be saved and opened again.
 - That a pupil's card and the cast list tell the same story, that a line is always free for a newcomer,
   and that any line can come up.
 - That a refused tie's reason and buttons are in view on a phone.
+- That scrolling from a slider changes nothing. The touches are Chromium's emulation, and not a real phone's.
 - That a reroll gives a new face, that features stay within their ranges, and that aging only goes
   one way.
 - Whom each intake admits, and which unlocked pupils leave when the class shrinks or goes mixed.

@@ -222,7 +222,7 @@ const swipes: List<List<(F64, F64)>> = [
   [(16.0, -60.0)],
   [(-16.0, -16.0), (-16.0, -120.0)],
   [(9.0, 0.0), (9.0, -120.0)],
-  [(0.0, -60.0), (-24.0, -60.0)],
+  [(0.0, -30.0), (-18.0, -30.0)],
 ]
 
 test "no scroll changes anything, even for a moment, from the track or the thumb of any slider" {

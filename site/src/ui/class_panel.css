@@ -1,6 +1,7 @@
 .hint { margin: -0.3rem 0 0; color: var(--faded-ink); font-size: 0.88rem }
 
 .size span { display: flex; justify-content: space-between }
+.size input { display: block; width: 100% }
 
 .segmented { display: flex }
 .segmented button { flex: 1 }

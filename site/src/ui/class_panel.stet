@@ -3,8 +3,11 @@ import ../rules/class { ClassSize, Intake, largest_class, smallest_class }
 import ../rules/ranges { Feature, Percent, Span }
 import ../yearbook { Year }
 import ./desk
+import ./grip { Grip, grip }
 
 pub view ClassPanel() {
+  live size = grip(Int(desk.book.class.pupils.size), on.slide: desk.resize(ClassSize(value)))
+
   class = desk.book.class
 
   <section class="panel" aria-label="The class">
@@ -12,15 +15,17 @@ pub view ClassPanel() {
     <p class="hint">"Pick any face or name to lock it, reroll it or read its story."</p>
     <label class="size">
       <span>"Class size " <b>"{class.pupils.size}"</b></span>
-      <input
-        type="range"
-        aria-label="Class size"
-        min={smallest_class}
-        max={largest_class}
-        value={class.pupils.size}
-        on.input={desk.resize(ClassSize(value))}
-        on.change={desk.report_lost_ties()}
-      />
+      <Grip grip={@size}>
+        <input
+          type="range"
+          aria-label="Class size"
+          min={smallest_class}
+          max={largest_class}
+          value={@size.thumb}
+          on.input={@size.move_thumb(value)}
+          on.change={desk.report_lost_ties()}
+        />
+      </Grip>
     </label>
     <div class="segmented" role="group" aria-label="Intake">
       for intake in Intake.all {
@@ -78,26 +83,26 @@ view FirstYear() {
 
 view FeatureRange(feature: Feature, span: Span) {
   var range = Range { low: span.low, high: span.high }
+  live ends = grip(span, on.slide: desk.set_range(feature, value))
 
-  // Undo and other tabs change the span without touching the slider.
+  // Undo and other tabs change the span without touching the slider, and a scroll puts it back.
   task follow_span {
-    restart on span
+    restart on @ends.thumb
 
-    @range = Range { low: span.low, high: span.high }
+    @range = Range { low: @ends.thumb.low, high: @ends.thumb.high }
   }
 
   <div class="feature">
     <p><small>{feature.least}</small><span>{feature.label}</span><small>{feature.most}</small></p>
-    <range_slider.Slider
-      aria-label={feature.label}
-      low_label="{feature.label}, from"
-      high_label="{feature.label}, to"
-      step={5}
-      value={edit @range}
-      on.input={desk.set_range(feature, Span {
-        low: Percent(@range.low),
-        high: Percent(@range.high),
-      })}
-    />
+    <Grip grip={@ends}>
+      <range_slider.Slider
+        aria-label={feature.label}
+        low_label="{feature.label}, from"
+        high_label="{feature.label}, to"
+        step={5}
+        value={edit @range}
+        on.input={@ends.move_thumb(Span { low: Percent(@range.low), high: Percent(@range.high) })}
+      />
+    </Grip>
   </div>
 }

@@ -1,4 +1,4 @@
-import test_tabs { BrowserTab, css, open_tab }
+import test_tabs { BrowserTab, css, open_tab, wait }
 import ../rules/class { Class, saved_class_of }
 import ../rules/pupil { Pupil, Sex }
 import ../yearbook { Yearbook }
@@ -236,4 +236,61 @@ test "a tap or a sideways drag sets the size, and a swipe leaves Redo as it was"
   expect names(tab).size == 12 and tab.value("Class size") == "12"
   tab.click("Redo")
   expect names(tab) == twenty
+}
+
+test "a sideways drag sets a slider however short it is, and a long one before the finger lifts" {
+  set_time_limit(120s)
+  tab = open_phone()
+  (slider, short, long) =
+    each(("Age", "40", "64"), ("Class size", "20", "33"), ("Skin, from", "20", "60"))
+
+  scroll_until(tab, slider, 600.0)
+  middle = tab.bounding_box(slider).width / 2.0
+  stroke(tab, slider, middle, [(-16.0, 0.0)])
+  expect setting(tab, slider) == short and tab.value(slider) == short
+  tab.finger_down(slider, middle, 12.0)
+  tab.finger_move(slider, middle + 100.0, 40.0)
+  expect setting(tab, slider) == long
+  tab.finger_up()
+  expect setting(tab, slider) == long and tab.value(slider) == long
+}
+
+// What the page has made of a slider, which needn't be what its thumb shows.
+fn setting(tab: BrowserTab, slider: Str) -> Text {
+  match slider {
+    "Age" => tab.texts(css("output"))[0].replace("Age ", "")
+    "Class size" => "{saved_book(tab).class.pupils.size}"
+    else => "{saved_book(tab).class.ranges.skin.low}"
+  }
+}
+
+test "after a scroll or an interrupted touch, a slider still answers to the keys" {
+  set_time_limit(120s)
+  tab = open_phone()
+  scroll_until(tab, "Class size", 600.0)
+  tab.finger_down("Class size", 80.0, 12.0)
+  if each(true, false) {
+    tab.finger_move("Class size", 80.0, -100.0)
+    tab.finger_up()
+  } else {
+    tab.cancel_touch()
+  }
+
+  expect tab.value("Class size") == "24" and tab.is_disabled("Undo")
+  tab.press_in("Class size", "left")
+  expect names(tab).size == 23
+}
+
+test "a swipe from the age doesn't stop the years from playing, and a tap does" {
+  set_time_limit(120s)
+  tab = open_phone()
+  tab.click("Play the years")
+  stroke(tab, "Age", 200.0, [(0.0, -100.0)])
+  wait(1s)
+  expect tab.value("Age") == "9" and tab.is_visible("Pause")
+  tab.finger_down("Age", 183.0, 12.0)
+  wait(1s)
+  tab.finger_up()
+  wait(1s)
+  expect tab.texts(css("output")) == ["Age 44"] and tab.is_visible("Play the years")
 }

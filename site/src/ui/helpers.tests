@@ -76,15 +76,24 @@ pub fn scroll_until(tab: BrowserTab, target: Str, y: F64) {
 
 // Puts a finger on a slider, `x` pixels along it, and takes it by each of these offsets from there.
 pub fn stroke(tab: BrowserTab, slider: Str, x: F64, path: [(F64, F64)]) {
+  start = tab.bounding_box(slider)
   tab.finger_down(slider, x, 12.0)
-  for (right, down) in path { tab.finger_move(slider, x + right, 12.0 + down) }
+  for (right, down) in path {
+    // The slider moves as the page scrolls, and so does half of a range as its thumb does.
+    now = tab.bounding_box(slider)
+    tab.finger_move(slider, start.x - now.x + x + right, start.y - now.y + 12.0 + down)
+  }
+
   tab.finger_up()
 }
 
 // The label of every thumb on the page.
 pub fn sliders(tab: BrowserTab) -> List<Text> {
   var labels: List<Text> = ["Age", "Class size"]
-  for feature in Feature.all { labels.extend(["{feature.label}, from", "{feature.label}, to"]) }
+  for feature in Feature.all {
+    labels.extend(["{feature.label}, from", "{feature.label}, to"])
+  }
+
   expect tab.count(css("input[type=range]")) == labels.size
   labels
 }

@@ -1,8 +1,11 @@
 import icons { Icon }
 import ../life/years { Reunion, oldest, youngest }
+import ./grip { Grip, grip }
 import ./year
 
 pub view Timeline() {
+  live age = grip(year.age, on.slide: year.go_to(value))
+
   <div class="timeline">
     <button
       class="icon primary"
@@ -13,15 +16,17 @@ pub view Timeline() {
     </button>
     <output for="age"><small>"Age"</small>" {year.age}"</output>
     <div class="years">
-      <input
-        id="age"
-        type="range"
-        aria-label="Age"
-        min={youngest}
-        max={oldest}
-        value={year.age}
-        on.input={year.go_to(value)}
-      />
+      <Grip grip={@age}>
+        <input
+          id="age"
+          type="range"
+          aria-label="Age"
+          min={youngest}
+          max={oldest}
+          value={@age.thumb}
+          on.input={@age.move_thumb(value)}
+        />
+      </Grip>
       <div class="stops">
         for reunion in Reunion.all {
           <button
