@@ -237,3 +237,27 @@ test "a name that was saved with a semicolon stays, with no complaint, but can't
   tab.reload()
   expect names(tab)[3] == "Bell; Zoë"
 }
+
+const not_saved = "This name isn't saved"
+
+test "a name that was refused and is now free is saved by Enter, or by leaving the field" {
+  set_time_limit(120s)
+  tab = open_tab("/")
+  tab.click("Ambrose Abara")
+  tab.type("Name", "Orla Nakamura")
+  tab.press("enter")
+  expect tab.texts(css(".panel .danger")) == ["Somebody in the class already has that name."]
+  tab.click("Reroll 23 unlocked")
+  expect tab.value("Name") == "Orla Nakamura" and tab.count(css(".panel .danger")) == 0
+  expect names(tab).has("Ambrose Abara") and not names(tab).has("Orla Nakamura")
+  was_flagged = tab.is_visible(not_saved)
+  tab.click("Name")
+  tab.press(each("enter", "tab"))
+  expect names(tab).has("Orla Nakamura") and not names(tab).has("Ambrose Abara")
+  expect was_flagged and not tab.is_visible(not_saved)
+  tab.reload()
+  pick(tab, "Orla Nakamura")
+  expect tab.value("Name") == "Orla Nakamura" and not tab.is_visible(not_saved)
+  cast = save(tab, "The cast list, with your notes")
+  expect cast.split_text("\n\n").list()[1].starts_with("Orla Nakamura\n")
+}
