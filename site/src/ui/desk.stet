@@ -177,9 +177,10 @@ pub fn begin_name(id: Int) {
   change(it => it.class.set_locked(id, true), control: :name(id))
 }
 
-// A name that's refused changes nothing, and the card is already saying why.
+// Fails if the class refuses the name.
 pub fn rename(id: Int, name: Str) {
-  change(it => it.class.rename(id, name) catch _ {}, control: :name(id))
+  change(it => it.class.rename(id, name), control: :name(id))
+  end_step()
 }
 
 pub fn set_notes(id: Int, notes: Str) {

@@ -3,6 +3,7 @@ import widgets/shortcuts { Command }
 import ./desk
 import ./spotlight
 import ./tie_list
+import ./unsaved_names
 
 type Shortcut = undo | redo | lock | reroll | tie | close
 
@@ -25,7 +26,10 @@ pub fn press(key: KeyEvent) {
     (:lock, some(pupil)) => desk.set_locked(pupil.id, not pupil.is_locked)
     (:reroll, some(pupil)) => desk.reroll(pupil.id)
     (:tie, some(_)) => tie_list.begin_tie()
-    (:close, _) => spotlight.clear()
+    (:close, some(pupil)) => {
+      unsaved_names.drop(pupil.id)
+      spotlight.clear()
+    }
     else => {}
   }
 }

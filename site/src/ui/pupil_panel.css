@@ -1,4 +1,5 @@
 .back {
+  grid-area: 1 / 1;
   justify-self: start;
   display: inline-flex;
   align-items: center;
@@ -10,6 +11,9 @@
 .name { font-family: var(--font-heading); font-size: 1.3rem }
 
 p { margin: 0; font-size: 0.88rem }
+
+/* This goes as she leaves the field. In a row of its own, it would move the button she was pressing. */
+.unsaved { grid-area: 1 / 1; place-self: center end; color: var(--primary); font-size: 0.8rem }
 
 .choices { display: grid; grid-template-columns: 1fr 1fr; gap: 0.5rem }
 .choices button:not(.primary) { background: #e9dcbd }

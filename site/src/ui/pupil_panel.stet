@@ -7,6 +7,7 @@ import ./bust { Bust }
 import ./desk
 import ./spotlight
 import ./tie_list { TieList }
+import ./unsaved_names
 import ./year
 
 pub view PupilPanel(pupil: Pupil) {
@@ -62,29 +63,26 @@ pub view PupilPanel(pupil: Pupil) {
 }
 
 view NameField(pupil: Pupil) {
-  var draft: Text = pupil.name
-  live name = pupil.name
+  live unsaved = unsaved_names.of(pupil.id)
+  live name: Text = @unsaved else pupil.name
 
   // This shows as she types. If it came when she left the field, it would move the button that she
   // was pressing.
-  live refusal = desk.book.class.refusal_of(pupil.id, @draft)
+  live refusal = desk.book.class.refusal_of(pupil.id, @name)
 
-  // A reroll or an Undo changes the name from outside the field.
-  task follow_name {
-    restart on @name
-
-    @draft = @name
-  }
-
+  // The browser sends no change unless she has typed since the last one.
   <input
     class="name"
     aria-label="Name"
     aria-invalid={@refusal is not none}
     spellcheck="false"
-    value={edit @draft}
-    on.input={desk.begin_name(pupil.id)}
-    on.change={desk.rename(pupil.id, @draft)}
+    value={@name}
+    on.input={unsaved_names.set(pupil, value)}
+    on.change={unsaved_names.save(pupil.id)}
+    on.keydown.enter={unsaved_names.save(pupil.id)}
+    on.blur={unsaved_names.save(pupil.id)}
   />
+  if @unsaved is not none { <p class="unsaved" role="status">"This name isn't saved"</p> }
   if @refusal is some(refusal) { <p class="danger" role="alert">{refusal.reason}</p> }
 }
 

@@ -344,3 +344,51 @@ test "whatever she does, a card has the saved name, or else says that it hasn't"
     expect tab.is_visible(not_saved) == not is_saved
   }
 }
+
+test "Escape, a reload or a reroll of its owner drops a name that isn't saved" {
+  set_time_limit(120s)
+  tab = open_refused()
+  was = first_name(tab)
+  tab.click("Reroll Pip")
+  match each(0..3) {
+    0 => tab.press_in("Name", "escape")
+    1 => tab.reload()
+    else => for button in ["Unlock", "Reroll", "Undo"] { tab.click(button) }
+  }
+
+  tab.click("Faces")
+  pick_face(tab, 0)
+  expect first_name(tab) == was and tab.value("Name") == was and not tab.is_visible(not_saved)
+}
+
+test "passing through the field changes nothing, even if the saved name is untidy" {
+  tab = open_tab("/")
+  tab.store(:local, "yearbook", json.encode(Yearbook()).replace("Ambrose Abara", "Ambrose  Abara"))
+  tab.click("Ambrose Abara")
+  for key in ["enter", "tab"] { tab.press_in("Name", key) }
+  expect first_name(tab) == "Ambrose  Abara" and tab.is_disabled("Undo")
+}
+
+test "each name that she enters is a step, and extra spaces leave none unsaved" {
+  tab = open_tab("/")
+  tab.click("Ambrose Abara")
+  for name in [" Pip ", "Jo", "Jo "] {
+    tab.type("Name", name)
+    tab.press("enter")
+    expect tab.value("Name") == name.trim() and not tab.is_visible(not_saved)
+  }
+
+  tab.click("Undo")
+  expect first_name(tab) == "Pip"
+}
+
+test "saying that a name isn't saved moves nothing on the card, and covers nothing" {
+  set_time_limit(120s)
+  tab = open_tab("/")
+  tab.resize(each(320, 1024), 768)
+  tab.click("Ambrose Abara")
+  before = tab.bounding_box("Reroll")
+  tab.type("Name", "Pip")
+  expect tab.bounding_box("Reroll") == before
+  expect not tab.bounding_box(css(".unsaved")).overlaps(tab.bounding_box("Back to the class"))
+}
