@@ -1,5 +1,5 @@
 import test_tabs { css, open_tab }
-import ./helpers { last_mark, name_of }
+import ./helpers { is_in_view, last_mark, name_of, saved_book, scroll_until }
 
 with test_tabs
 
@@ -25,4 +25,24 @@ test "the sheet shows each pupil at the age on the slider" {
     drawn = tab.attribute(css(".faces li:nth-child({who + 1}) .bust path:last-child"), "d")
     expect drawn == last_mark(who, 47)
   }
+}
+
+test "on a laptop, the last face's card opens in view, and the face stays there" {
+  set_time_limit(120s)
+  tab = open_tab("/")
+  (width, height, size) = each((1024, 768, "24"), (1366, 768, "40"), (1280, 650, "24"))
+  tab.resize(width, height)
+  tab.type("Class size", size)
+  tab.click("Faces")
+  face = css(".faces li:last-child .portrait")
+  scroll_until(tab, face, 0.0)
+  tab.click(face)
+  for target in [Text("Name"), Text("Lock"), Text("Reroll"), face] {
+    expect is_in_view(tab, target, height)
+  }
+
+  tab.scroll_by("Name", 0.0, 2000.0)
+  expect is_in_view(tab, "Your notes", height) and is_in_view(tab, face, height)
+  tab.type("Your notes", "Did it.")
+  expect saved_book(tab).class.pupils.last()?.notes == "Did it."
 }

@@ -97,3 +97,9 @@ pub fn sliders(tab: BrowserTab) -> List<Text> {
   expect tab.count(css("input[type=range]")) == labels.size
   labels
 }
+
+// All of it is inside a window of this height.
+pub fn is_in_view(tab: BrowserTab, target: Str, height: Int) -> Bool {
+  box = tab.bounding_box(target)
+  0.0 <= box.y and box.y + box.height <= F64(height)
+}
