@@ -1,7 +1,10 @@
 import json
 import test_tabs { BrowserTab, css, open_blank_tab, open_tab, wait }
 import ./rules/class { Class }
-import ./ui/helpers { names, open_phone, open_with, saved_book, scroll_until, sliders, stroke }
+import ./rules/ties { tie }
+import ./ui/helpers {
+  is_in_view, names, open_phone, open_with, saved_book, scroll_until, sliders, stroke,
+}
 import ./yearbook { Yearbook }
 
 with test_tabs
@@ -251,4 +254,36 @@ test "no scroll changes anything, even for a moment, from the track or the thumb
   expect saved_book(tab) == redone and tab.is_disabled("Redo")
   for _ in 0..2 { tab.click("Undo") }
   expect saved_book(tab) == Yearbook() and tab.is_disabled("Undo")
+}
+
+test "whatever she picks, wherever she has scrolled, it's in view with the top of its card" {
+  set_time_limit(240s)
+
+  // The first pupil's card is taller than any of these windows.
+  var class = Class(40, 1)
+  for other in 1..12 { class.add_tie(tie(:rivals, 0, other, 7, 80)) }
+  tab = open_with(Yearbook { class })
+  (width, height) = each((961, 500), (1024, 768), (1280, 650), (1920, 1080))
+  tab.resize(width, height)
+  for screen in ["Photograph", "Faces"] {
+    tab.click(screen)
+    for (who, y) in [(39, 0), (0, height - 200), (0, 0), (20, height - 200), (20, 0)] {
+      name = class.pupils[who].name
+      picked = css(if screen == "Faces" { ".portrait" } else { "figcaption .name" }, text: name)
+      scroll_until(tab, picked, F64(y + 10))
+      tab.click(picked)
+      for target in [picked, "Back to the class", "Name", "Reroll"] {
+        expect is_in_view(tab, target, height)
+      }
+
+      // She reads to the end of the card before she picks the next.
+      tab.scroll_by("Name", 0.0, 3000.0)
+      if not is_in_view(tab, "Your notes", height) { tab.scroll_by(css("html"), 0.0, 3000.0) }
+      expect is_in_view(tab, "Your notes", height)
+    }
+  }
+
+  tab.click(css(".portrait", text: class.pupils[0].name))
+  tab.click(css(".ties li:last-child .link"))
+  expect tab.value("Name") == class.pupils[11].name and is_in_view(tab, "Back to the class", height)
 }
