@@ -21,7 +21,8 @@ It's written in Stet, whose pages are experimental. It has only been tried in Ch
 - **Choose Girls, Mixed or Boys.** Going from Girls to Mixed replaces unlocked girls, picked by chance,
   until half the class, rounded down, are boys. From Boys it's the other way round.
 - **Pick a face or a name** to see that person's whole life and three lines of their story. Lock them
-  (L), reroll them (R), rename them or keep notes. Typing a name or a note locks them.
+  (L), reroll them (R), rename them or keep notes. Typing a name or a note locks them. The top of
+  their card comes into view, and the page stays where it is. A card that's taller than the window scrolls.
 - **A name that's allowed is saved on Enter or on leaving the field.** Freeing one that was taken renames
   nobody. Until it's saved it stays in the field, even if she goes to another card and back, and the card
   says that it isn't saved. Escape or a reload drops it, and so does a change of that pupil's saved name.
@@ -173,7 +174,7 @@ from before those rules can be saved and opened again.
 - That a pupil's card and the cast list tell the same story, that a line is always free for a newcomer,
   and that any line can come up.
 - That a refused tie's reason and buttons are in view on a phone.
-- That a card has the saved name, or says that it hasn't.
+- That a card has the saved name, or says that it hasn't, and that it opens in view.
 - That scrolling from a slider changes nothing. The touches are Chromium's emulation, and not a real phone's.
 - That a reroll gives a new face, that features stay within their ranges, and that aging only goes
   one way.

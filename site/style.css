@@ -94,6 +94,20 @@ main:not(:has(+ aside)) { grid-column: 1 / -1 }
   font-weight: 500;
 }
 
+/* A pupil's card stays in the window as the page scrolls, and scrolls by itself if it's too tall. */
+@media not (max-width: 60rem) {
+  aside:has(.pupil) {
+    position: sticky;
+    top: 0.75rem;
+    max-height: calc(100dvh - 2rem);
+    overflow-y: auto;
+    scrollbar-width: thin;
+    border-radius: 3px;
+    background: var(--mount);
+    box-shadow: 0 1px 2px #0006, 0 12px 32px #0005;
+  }
+}
+
 @media (max-width: 60rem) {
   .desk { grid-template: auto auto 1fr / minmax(0, 1fr); padding: 0.75rem }
 

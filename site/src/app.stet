@@ -74,7 +74,7 @@ view Page() {
 }
 
 view SidePanel() {
-  <aside>
+  <aside id="side">
     if spotlight.chosen is some(pupil) {
       <PupilPanel key={pupil.id} pupil={pupil}/>
     } else {

@@ -17,7 +17,11 @@ pub fn tied_at(age: Age) -> List<Int> {
   desk.book.class.ties_of(id).filter(tie => tie.holds_at(age)).map(tie => tie.other_than(id))
 }
 
-pub fn choose(id: Int) { @chosen_id = id }
+// Their card opens at its top, however far down the last one she had read.
+pub fn choose(id: Int) {
+  @chosen_id = id
+  Window.scroll("side", 0, 0)
+}
 
 pub fn clear() { @chosen_id = none }
 
