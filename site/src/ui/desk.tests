@@ -4,7 +4,7 @@ import random
 import test_tabs { BrowserTab, css }
 import ../rules/pupil { Pupil }
 import ../rules/ties { margot, marriage, ned, tie, wilf, zora }
-import ./helpers { names, open_tied, open_with, pick, saved_book }
+import ./helpers { drag, names, open_tied, open_with, pick, saved_book }
 
 with test_tabs
 
@@ -249,4 +249,34 @@ test "one drag of the size slider counts the lost ties once" {
   for x in [100.0, 2.0, 150.0, 2.0] { tab.point_at("Class size", x, 8.0) }
   tab.pointer_up()
   expect tab.is_visible("3 ties were removed.") and tab.texts(css("[data-kind]")).size == 1
+}
+
+// A thumb is 16 pixels wide, and the panel's sliders are 293.
+const size_step = (293.0 - 16.0) / 36.0
+const range_step = (293.0 - 32.0) / 100.0
+
+test "a drag from the size slider's track is one step, with the tie that it took" {
+  set_time_limit(120s)
+  tab = open_tied([tie(:best_friends, wilf, margot, 7, 80)])
+  pick(tab, "Margot Wren")
+  for button in ["Unlock", "Back to the class"] { tab.click(button) }
+  before = saved_book(tab)
+  drag(tab, "Class size", 8.0 + 4.0 * size_step, [(7.0 * size_step, 0.0)])
+  after = saved_book(tab)
+  expect after.class.pupils.size == 15 and tab.is_visible("1 tie was removed.")
+  tab.click("Undo")
+  expect names(tab).size == 24 and saved_book(tab) == before
+  tab.click("Redo")
+  expect saved_book(tab) == after
+}
+
+test "a drag from a range's track is one step, and the next drag is another" {
+  set_time_limit(120s)
+  tab = open_with(Yearbook())
+  for from in [20.0, 40.0] {
+    drag(tab, "Skin, from", 8.0 + from * range_step, [(20.0 * range_step, 0.0)])
+  }
+
+  expect tab.value("Skin, from") == "60"
+  expect undo_all(tab).map(book => Int(book.class.ranges.skin.low)) == [40, 0]
 }

@@ -103,3 +103,16 @@ pub fn is_in_view(tab: BrowserTab, target: Str, height: Int) -> Bool {
   box = tab.bounding_box(target)
   0.0 <= box.y and box.y + box.height <= F64(height)
 }
+
+// The same as `stroke`, with the mouse.
+pub fn drag(tab: BrowserTab, slider: Str, x: F64, path: [(F64, F64)]) {
+  start = tab.bounding_box(slider)
+  tab.point_at(slider, x, 12.0)
+  tab.pointer_down()
+  for (right, down) in path {
+    now = tab.bounding_box(slider)
+    tab.point_at(slider, start.x - now.x + x + right, start.y - now.y + 12.0 + down)
+  }
+
+  tab.pointer_up()
+}
