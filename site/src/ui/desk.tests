@@ -4,7 +4,7 @@ import random
 import test_tabs { BrowserTab, css }
 import ../rules/pupil { Pupil }
 import ../rules/ties { margot, marriage, ned, tie, wilf, zora }
-import ./helpers { drag, names, open_tied, open_with, pick, saved_book }
+import ./helpers { drag, names, open_tied, open_with, pick, saved_book, stroke }
 
 with test_tabs
 
@@ -279,4 +279,40 @@ test "a drag from a range's track is one step, and the next drag is another" {
 
   expect tab.value("Skin, from") == "60"
   expect undo_all(tab).map(book => Int(book.class.ranges.skin.low)) == [40, 0]
+}
+
+test "one Undo takes back one drag, wherever it begins and ends, and whatever came before it" {
+  set_time_limit(240s)
+  tab = open_with(Yearbook { class: Class(4, 1) })
+  is_finger = each(false, true)
+  slider = each("Class size", "Skin, from", "Curl, to")
+
+  // Positions are measured from the slider's own end, where its thumb starts.
+  way = if slider.ends_with(", to") { -1.0 } else { 1.0 }
+  own_end = tab.bounding_box(slider).x + (if way < 0.0 { 138.0 } else { 8.0 })
+  var stops = List<Yearbook>()
+  for (field, from, path) in [
+    ("", 60.0, [80.0, 100.0]),
+    ("", 100.0, [70.0, 40.0]),
+    ("", 40.0, [90.0, 40.0]),
+    ("", 70.0, [100.0, 40.0]),
+    ("School", 90.0, [60.0, 30.0]),
+    ("First year", 60.0, [90.0, 120.0]),
+    ("", 0.0, [30.0, 60.0]),
+  ] {
+    if field != "" {
+      stops.push(saved_book(tab))
+      tab.type(field, "1900")
+    }
+
+    // A year that's typed is saved as the drag takes her out of its field.
+    before = saved_book(tab)
+    stops.push(if field == "First year" { Yearbook { ..before, first_year: 1900 } } else { before })
+    x = own_end + way * from - tab.bounding_box(slider).x
+    offsets = path.map(to => (way * (to - from), 0.0))
+    if is_finger { stroke(tab, slider, x, offsets) } else { drag(tab, slider, x, offsets) }
+  }
+
+  earlier = undo_all(tab)
+  expect earlier.size == stops.size and earlier == stops.reversed()
 }
