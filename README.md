@@ -56,7 +56,8 @@ It's written in Stet, whose pages are experimental. It has only been tried in Ch
   file can freeze the page, one is also refused if it's over 16 MB, which is more than Chromium can
   keep, or if its school's name is over 1,000 characters. The field takes 40.
 - **The class is kept in the browser** too. Undo (Ctrl+Z) goes back 200 steps, until a reload or a
-  change in another tab. A step is one drag of a slider, or one run of typing or of erasing.
+  change in another tab. A step is one drag of a slider, wherever on it that begins, or one run of
+  typing or of erasing.
 - **If the browser's save can't be read,** the page says so, and offers that text as a download. The
   offer outlasts changes and reloads, until it's dismissed. If there's more than one such save, it
   gives them all. The next change also puts the text aside in the browser's storage, as `yearbook.unread`.

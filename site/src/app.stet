@@ -39,8 +39,8 @@ view Page() {
   <div
     class="desk light"
     on.keydown={keys.press(event)}
-    on.change={desk.end_step()}
-    on.focusin={desk.end_step()}
+    on.change={desk.end_typing()}
+    on.focusin={desk.end_typing()}
   >
     <header>
       <h1>"The Class Photograph"</h1>

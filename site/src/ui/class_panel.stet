@@ -6,7 +6,13 @@ import ./desk
 import ./grip { Grip, grip }
 
 pub view ClassPanel() {
-  live size = grip(Int(desk.book.class.pupils.size), on.slide: desk.resize(ClassSize(value)))
+  // A finger on a slider leaves the focus where it is. If a year that she has typed weren't entered
+  // first, it would be as she pressed Undo, which would then take back the year and not the drag.
+  live year = year_entry()
+  live size = grip(Int(desk.book.class.pupils.size), on.slide: {
+    @year.enter()
+    desk.resize(ClassSize(value))
+  })
 
   class = desk.book.class
 
@@ -36,54 +42,68 @@ pub view ClassPanel() {
     </div>
     <h3>"Range of features"</h3>
     for feature in Feature.all {
-      <FeatureRange feature={feature} span={class.ranges.of(feature)}/>
+      <FeatureRange
+        feature={feature}
+        span={class.ranges.of(feature)}
+        on.slide={
+          @year.enter()
+          desk.set_range(feature, value)
+        }
+      />
     }
     <div class="school">
       <label>
         "School" <input maxlength="40" value={desk.book.school} on.input={desk.set_school(value)}/>
       </label>
-      <FirstYear/>
+      <FirstYear entry={@year}/>
     </div>
   </section>
 }
 
-view FirstYear() {
-  var draft = "{desk.book.first_year}"
-  var is_refused = false
+helper year_entry() {
+  pub var draft = "{desk.book.first_year}"
+  pub var is_refused = false
   live first_year = desk.book.first_year
 
   // Undo, a file and other tabs change the year from outside the field.
   task follow_year {
     restart on @first_year
 
-    @draft = "{@first_year}"
+    set_draft("{@first_year}")
+  }
+
+  pub fn set_draft(text: Str) {
+    @draft = text
     @is_refused = false
   }
 
-  fn set_year() {
+  pub fn enter() {
+    if @draft == "{@first_year}" { return }
     year = Year.of(@draft.trim().to_int() else 0)
     @is_refused = year is none
     if year is some(first) { desk.set_first_year(first) }
     @draft = "{@first_year}"
   }
+}
 
+view FirstYear(entry: year_entry) {
   <label>
     "First year"
     <input
       inputmode="numeric"
-      value={edit @draft}
-      on.input={@is_refused = false}
-      on.change={set_year()}
+      value={entry.draft}
+      on.input={entry.set_draft(value)}
+      on.change={entry.enter()}
     />
   </label>
-  if @is_refused {
+  if entry.is_refused {
     <p class="danger" role="alert">"Give the year in full, such as 1954."</p>
   }
 }
 
-view FeatureRange(feature: Feature, span: Span) {
+view FeatureRange(feature: Feature, span: Span, on.slide: Span) {
   var range = Range { low: span.low, high: span.high }
-  live ends = grip(span, on.slide: desk.set_range(feature, value))
+  live ends = grip(span, on.slide: on.slide(value))
 
   // Undo and other tabs change the span without touching the slider, and a scroll puts it back.
   task follow_span {

@@ -82,8 +82,20 @@ fn change<E>(make_change: fn(edit Yearbook) fails E, control: Control? = none) {
   @saved.set(changed)
 }
 
-// She has let go of a slider or left a field, so Undo should be able to come back to here.
-pub fn end_step() { @is_step_over = true }
+// Undo should be able to come back to here.
+fn end_step() { @is_step_over = true }
+
+fn was_sliding() -> Bool { @last_control is some(:size | :range(_)) }
+
+// She has left a field. That can't end a drag, since the focus moves after a slider's first change.
+pub fn end_typing() {
+  if not was_sliding() { end_step() }
+}
+
+// She has let go of a slider, or is taking hold of one afresh.
+pub fn end_drag() {
+  if was_sliding() { end_step() }
+}
 
 pub fn report_lost_ties() {
   if @ties_lost > 0 {

@@ -3,7 +3,7 @@ import json
 import random
 import test_tabs { BrowserTab, css }
 import ../rules/pupil { Pupil }
-import ../rules/ties { margot, marriage, ned, tie, wilf, zora }
+import ../rules/ties { first_class_with, margot, marriage, ned, tie, wilf, zora }
 import ./helpers { drag, names, open_tied, open_with, pick, saved_book, stroke }
 
 with test_tabs
@@ -302,7 +302,7 @@ test "one Undo takes back one drag, wherever it begins and ends, and whatever ca
   ] {
     if field != "" {
       stops.push(saved_book(tab))
-      tab.type(field, "1900")
+      if field == "School" { tab.press_in(field, "x") } else { tab.type(field, "1900") }
     }
 
     // A year that's typed is saved as the drag takes her out of its field.
@@ -315,4 +315,16 @@ test "one Undo takes back one drag, wherever it begins and ends, and whatever ca
 
   earlier = undo_all(tab)
   expect earlier.size == stops.size and earlier == stops.reversed()
+}
+
+test "a tap that takes a tie says so, and a key after a drag is a step of its own" {
+  set_time_limit(120s)
+  var tied = Yearbook { class: first_class_with([marriage]) }
+  tied.class.set_locked(margot, false)
+  tab = open_with(tied)
+  stroke(tab, "Class size", 8.0, [])
+  expect names(tab).size == 4 and tab.is_visible("1 tie was removed.")
+  drag(tab, "Class size", 8.0, [(40.0, 0.0), (0.0, 0.0)])
+  for _ in 0..2 { tab.press_in("Class size", "right") }
+  expect undo_all(tab).map(book => Int(book.class.pupils.size)) == [5, 4, 4, 24]
 }
