@@ -1,6 +1,8 @@
-import test_tabs { css, open_tab }
-import ../rules/ties { marriage, ned, pearl, tie, wilf }
-import ./helpers { name_of, names, open_tied, pick }
+import test_tabs { BrowserTab, css, open_tab }
+import ../rules/class { Class, ClassSize }
+import ../rules/ties { barnaby, enid, first_class_with, margot, marriage, ned, pearl, tie, wilf }
+import ../yearbook { Yearbook }
+import ./helpers { name_of, names, open_tied, open_with, pick }
 
 with test_tabs
 
@@ -63,4 +65,53 @@ test "each photograph lists the ties that have begun or ended since the one befo
     "The rivalry of Ned Crake and Wilf Thackray began in 2008.",
     "The rivalry of Ned Crake and Wilf Thackray ended in 2008.",
   ]
+}
+
+// The room on a sheet of A4 and of Letter, in pixels, inside the margins.
+const papers = [(1047, 718), (980, 740)]
+
+// Opens the album with its print styles, in a window the size of that room.
+fn print(class: Class, width: Int, height: Int) -> BrowserTab {
+  tab = open_with(Yearbook { class })
+  tab.resize(width, height)
+  tab.click("Album")
+  tab.set_printing(true)
+  tab
+}
+
+// Returns the first class at this size, with some of it married from 25 to 80.
+fn married_off(size: ClassSize, couples: Int) -> Class {
+  var class = Yearbook().class
+  class.resize(size, 1)
+  for at in 0..couples {
+    class.add_tie(
+      tie(:married, class.pupils[2 * at].id, class.pupils[2 * at + 1].id, 25, 80)
+    ) catch _ {
+      panic("nobody marries twice")
+    }
+  }
+
+  class
+}
+
+test "four marriages fit on the sheet at 30, and the sheets before it keep their size" {
+  set_time_limit(120s)
+  (width, height) = each(papers)
+  couples = [(wilf, margot), (0, 1), (2, barnaby), (5, enid)]
+  class = first_class_with(couples.map(((one, other)) => tie(:married, one, other, 25, 80)))
+  tab = print(class, width, height)
+  expect tab.count(css(".album section:nth-child(4) .news li")) == 4
+  for sheet in tab.bounding_boxes(css(".album section")) { expect sheet.height <= F64(height) }
+  full_width = if width == 1047 { 823.0 } else { 825.0 }
+  for picture in tab.bounding_boxes(css(".picture"))[..3] {
+    expect picture.width.round() == full_width
+  }
+}
+
+test "a class of 40 has room for twelve marriages on one sheet" {
+  set_time_limit(120s)
+  (width, height) = each(papers)
+  tab = print(married_off(40, 12), width, height)
+  expect tab.count(css(".album section:nth-child(4) .news li")) == 12
+  for sheet in tab.bounding_boxes(css(".album section")) { expect sheet.height <= F64(height) }
 }
