@@ -115,3 +115,35 @@ test "a class of 40 has room for twelve marriages on one sheet" {
   expect tab.count(css(".album section:nth-child(4) .news li")) == 12
   for sheet in tab.bounding_boxes(css(".album section")) { expect sheet.height <= F64(height) }
 }
+
+test "up to twelve lines of news fit a sheet, whose photograph shrinks only as far as it must" {
+  set_time_limit(120s)
+  (width, height) = each(papers)
+  var class = married_off(each(6, 24, 40), 0)
+  ids = class.pupils.map(pupil => pupil.id)
+  if each(false, true) {
+    for id in ids { class.rename(id, "Wilhelmina Wainscot {id}") }
+  }
+
+  // Each rivalry is a line under the photograph of its year, and another under the next.
+  for (age, count) in [(7, 1), (12, 2), (18, 5), (30, 7), (60, 9)] {
+    for at in 0..count {
+      class.add_tie(tie(:rivals, ids[at % 3], ids[3 + at / 3], age, age))
+    }
+  }
+
+  tab = print(class, width, height)
+  lines = List.filled_by(9, at => tab.count(css(".album section:nth-child({at + 1}) .news li")))
+  expect lines.min() == 0 and lines.max() == 12
+  (sheets, mounts) = (tab.bounding_boxes(css(".album section")), tab.bounding_boxes(css(".mount")))
+  captions = tab.bounding_boxes(css("figcaption"))
+  for at, picture in tab.bounding_boxes(css(".picture")) {
+    caption = captions[at]
+    padding = caption.x - mounts[at].x
+    used = caption.y + caption.height + padding - sheets[at].y
+    expect sheets[at].height <= F64(height) and used < F64(height) + 0.1
+    expect picture.y + picture.height <= caption.y
+    expect (picture.width * 9.0 / 16.0 - picture.height).abs() < 0.1
+    expect (picture.width - caption.width).abs() < 0.1 or used > F64(height) - 0.1
+  }
+}
