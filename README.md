@@ -4,7 +4,7 @@ Invent a class of faces, then slide through the years to see the same people at 
 seven to eighty. It's a page of HTML and SVG for anyone who needs a cast to write about.
 
     stet run --watch    # serves it at http://127.0.0.1:8080
-    stet test           # some of the tests need Chromium
+    stet test --scripts # some of the tests need Chromium
     stet prove
     stet release        # writes the site to site/dist
 
@@ -48,7 +48,10 @@ It's written in Stet, whose pages are experimental. It has only been tried in Ch
   since the one before. A tie ends in the year of its last age, and is listed under the next photograph
   after that, so one that lasts to 80 never ends.
 - **Save** gives the whole class as a file to keep, the photograph as an SVG file or the cast as text,
-  or prints the album. If a large class has very long names, a printed caption runs on to a second sheet.
+  or prints the album.
+- **A printed photograph, its names and up to twelve lines of news fit one sheet** of A4 or Letter. The
+  photograph shrinks only as far as its sheet needs, and to no less than 30 mm high. With more news it
+  keeps its size, and the news runs on to another sheet. Very long names can run on too. Nothing is left out.
 - **Open** takes a class's file, in any browser, and replaces the whole class in one step for Undo. It
   asks first if anybody is locked, and again if another tab locks somebody meanwhile. A file that's cut
   short, isn't a class or breaks a rule of one is refused. The file is JSON, in the same form as the
@@ -167,6 +170,7 @@ from before those rules can be saved and opened again.
 - That pairs are first seated side by side in a row that suits them, as many as fit, and that those who
   don't fit go by height. That with no pair, everyone sits where they did before there were ties.
 - What the cards, the cast list, the album and the note say of ties, and who is marked.
+- What fits on a printed sheet. test/print_album.mjs prints to PDF, and counts the sheets and the letters.
 - That only a row's name reaches a caption's margin.
 - That a saved pupil keeps the face, the aging and the story that they were saved with. A save holds
   seeds and the numbers of a story's lines, and an older one only seeds. So yearbook.tests pins 900

@@ -60,7 +60,7 @@ async function visit() {
 }
 
 // Opens the album of the first class at this size, with some of it married from 25 to 80.
-async function openAlbum(size, marriages) {
+async function openAlbum(size, marriages, hasLongNames) {
   await visit()
   await run('localStorage.clear()')
   await visit()
@@ -70,6 +70,10 @@ async function openAlbum(size, marriages) {
     slider.dispatchEvent(new Event('input', { bubbles: true }))
   }`)
   const book = JSON.parse(await run('localStorage.yearbook'))
+  if (hasLongNames) {
+    for (const pupil of book.class.pupils) pupil.name = `${pupil.id}`.padEnd(32, ' Mmm')
+  }
+
   const ids = book.class.pupils.map(pupil => pupil.id)
   book.class.ties = Array.from({ length: marriages }, (_, at) => (
     { kind: 'married', first: ids[2 * at], second: ids[2 * at + 1], from: 25, to: 80 }
@@ -96,8 +100,13 @@ async function print(paperWidth, paperHeight) {
 try {
   const { targetId } = await send('Target.createTarget', { url: 'about:blank' })
   sessionId = (await send('Target.attachToTarget', { targetId, flatten: true })).sessionId
-  for (const [size, marriages, sheets] of [[24, 4, 9], [40, 12, 9], [40, 20, 10]]) {
-    await openAlbum(size, marriages)
+  for (const [size, marriages, hasLongNames, sheets] of [
+    [24, 4, false, 9],
+    [40, 12, false, 9],
+    [40, 20, false, 10],
+    [40, 12, true, 10],
+  ]) {
+    await openAlbum(size, marriages, hasLongNames)
     const roomy = await print(20, 30)
     assert(roomy.sheets === 9 && roomy.letters > 9 * size * 8)
     for (const [paper, width, height] of [['A4', 8.27, 11.69], ['Letter', 8.5, 11]]) {

@@ -28,4 +28,17 @@ h2 {
   section { display: block; break-inside: avoid }
   section + section { break-before: page }
   h2 { color: var(--ink); text-align: center }
+
+  /* The photograph starts small, and grows into what its words leave of the sheet, up to the width
+     of its mount. So words that still don't fit run on, where a limit on height would lose them. */
+  .one-sheet, .one-sheet :global(.mount) { display: flex; flex-direction: column; gap: 0 }
+  .one-sheet { min-height: 100vh }
+  .one-sheet :global(.mount) { flex: auto; width: 100%; container-type: inline-size }
+  .one-sheet :global(.picture) {
+    flex: 1 0 30mm;
+    align-self: center;
+    width: auto;
+    min-height: 0;
+    max-height: calc(100cqw * 9 / 16);
+  }
 }

@@ -8,6 +8,10 @@ import ./mount { Mount }
 import ./picture { Picture }
 import ./spotlight
 
+// A printed photograph shrinks to make room for this many lines of news. More run on to another
+// sheet.
+const most_news_on_a_sheet = 12
+
 pub view Album() {
   <p class="remarks">
     if spotlight.chosen is some(pupil) {
@@ -27,7 +31,7 @@ view AlbumPage(reunion: Reunion) {
   live photograph = Photograph(desk.people, reunion.age, pairs: @paired)
   live news = news_at(desk.book, reunion)
 
-  <section>
+  <section class.one-sheet={@news.size <= most_news_on_a_sheet}>
     <h2>{reunion.title}</h2>
     <Mount photograph={@photograph} news={@news}>
       <Picture book={desk.book} photograph={@photograph}/>
