@@ -65,6 +65,12 @@ It's written in Stet, whose pages are experimental. It has only been tried in Ch
   offer outlasts changes and reloads, until it's dismissed. If there's more than one such save, it
   gives them all. The next change also puts the text aside in the browser's storage, as `yearbook.unread`.
 
+## Limits
+
+- With an input method, a run of typing takes several steps of Undo.
+- Once the notice of full storage is dismissed, later failures to save aren't announced.
+- In the album, the shortcuts act on whoever is being followed.
+
 ## The rules
 
 Each person is drawn from their own seed and ranges, and the drawing is then measured, hat and all.
@@ -185,6 +191,7 @@ from before those rules can be saved and opened again.
   one way.
 - Whom each intake admits, and which unlocked pupils leave when the class shrinks or goes mixed.
 - That a file with odd ids, names or faces doesn't stop the page, then or later.
+- That one drag is one step for Undo, by mouse or by finger.
 - The page's controls, saving, Undo and files. That includes mixed runs of steps, which must leave
   locked pupils alone, a lock that another tab has only just saved, and that Undo goes back through
   everything that she stopped at. The notice of a save that can't be read, and its download.
@@ -204,7 +211,7 @@ some 60,000, takes a few seconds to open, and about ten to show in the album.
 | draw/ | Turns those into curves, and measures them |
 | photograph.stet | Puts the three together |
 | class_file.stet | Writes and reads the file that a class is kept in |
-| ui/ | The state and the views |
+| ui/ | The state and the views. Every slider goes through grip.stet, which tells a scroll from a drag |
 
 Of Stet's parts, it uses the look, icons, tabs, menus, tooltips, shortcuts, the range slider, zoomable,
 undo, dialog, toasts and the file button of uploads. The pupil's card isn't a dialog: on a phone it
