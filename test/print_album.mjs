@@ -19,13 +19,13 @@ const server = http.createServer((request, response) => {
   const file = path.join(process.env.SITE, request.url === '/' ? 'index.html' : request.url)
   response.setHeader('content-type', file.endsWith('.js') ? 'text/javascript' : 'text/html')
   response.end(fs.existsSync(file) ? fs.readFileSync(file) : '')
-}).listen(process.env.PORT, '127.0.0.1')
+}).listen(0, '127.0.0.1')
 
 const profile = fs.mkdtempSync(path.join(os.tmpdir(), 'album-'))
 const browser = spawn(
   chromium,
   ['--headless', '--no-sandbox', '--remote-debugging-pipe', `--user-data-dir=${profile}`],
-  { stdio: ['ignore', 'ignore', 'ignore', 'pipe', 'pipe'], timeout: 300_000 },
+  { stdio: ['ignore', 'ignore', 'ignore', 'pipe', 'pipe'], timeout: 600_000 },
 )
 
 const waiting = []
@@ -55,7 +55,7 @@ async function waitFor(expression) {
 
 async function visit() {
   await run('window.isOld = true')
-  await send('Page.navigate', { url: `http://127.0.0.1:${process.env.PORT}/` })
+  await send('Page.navigate', { url: `http://127.0.0.1:${server.address().port}/` })
   await waitFor(`!window.isOld && !!document.querySelector('.person')`)
 }
 
