@@ -3,8 +3,7 @@
 import ../rules/pupil { Pupil }
 import ./desk
 
-data Draft { saved: Text, typed: Text }
-  where saved != typed
+data Draft { saved: Text, typed: Text } where saved != typed
 
 // These are by the pupil's id.
 var drafts = Map<Int, Draft>()
