@@ -67,6 +67,17 @@ test "each photograph lists the ties that have begun or ended since the one befo
   ]
 }
 
+test "a tie that lasts to 79 ends under the last photograph" {
+  set_time_limit(120s)
+  tab = open_tied([tie(:rivals, ned, pearl, 70, 79)])
+  tab.click("Album")
+  expect tab.texts(css(".album section:nth-child(8) .news li"))
+    == ["The rivalry of Ned Crake and Pearl Stroud began in 2017."]
+  expect tab.texts(css(".album section:nth-child(9) .news li"))
+    == ["The rivalry of Ned Crake and Pearl Stroud ended in 2026."]
+  expect tab.count(css(".news li")) == 2
+}
+
 // The room on a sheet of A4 and of Letter, in pixels, inside the margins.
 const papers = [(1047, 718), (980, 740)]
 
@@ -114,6 +125,21 @@ test "a class of 40 has room for twelve marriages on one sheet" {
   tab = print(married_off(40, 12), width, height)
   expect tab.count(css(".album section:nth-child(4) .news li")) == 12
   for sheet in tab.bounding_boxes(css(".album section")) { expect sheet.height <= F64(height) }
+}
+
+test "a photograph shrinks for twelve lines of news, and keeps its size while thirteen run on" {
+  set_time_limit(120s)
+  (width, height) = papers[0]
+  couples = each(12, 13)
+  tab = print(married_off(40, couples), width, height)
+  pictures = tab.bounding_boxes(css(".picture"))
+  (at_7, at_30) = (pictures[0].width, pictures[3].width)
+  sheet = tab.bounding_boxes(css(".album section"))[3]
+  if couples == 12 {
+    expect at_30 < at_7 and sheet.height <= F64(height)
+  } else {
+    expect at_30.round() == at_7.round() and sheet.height > F64(height)
+  }
 }
 
 test "up to twelve lines of news fit a sheet, whose photograph shrinks only as far as it must" {

@@ -294,3 +294,40 @@ test "a swipe from the age doesn't stop the years from playing, and a tap does" 
   wait(1s)
   expect tab.texts(css("output")) == ["Age 44"] and tab.is_visible("Play the years")
 }
+
+test "a tap on a slider enters a typed year first, and one that's refused is no step for Undo" {
+  set_time_limit(120s)
+  tab = open_phone()
+  tab.type("First year", "54")
+  scroll_until(tab, "Class size", 600.0)
+  stroke(tab, "Class size", at_110(tab, "Class size"), [])
+  expect names(tab).size == 12 and tab.value("First year") == "1954" and tab.is_visible(complaint)
+  tab.click("Undo")
+  expect names(tab).size == 24 and tab.is_disabled("Undo")
+}
+
+test "the size slider still brings people back after a change of age or screen" {
+  tab = open_tab("/")
+  tab.type("Class size", "10")
+  tab.type("Age", "50")
+  tab.click("Faces")
+  tab.type("Class size", "24")
+  expect saved_book(tab) == Yearbook()
+}
+
+test "the size slider brings new faces after a letter of the school's name" {
+  tab = open_tab("/")
+  first = Yearbook().class.pupils
+  tab.type("Class size", "10")
+  tab.press_in("School", "s")
+  tab.type("Class size", "24")
+  pupils = saved_book(tab).class.pupils
+  expect pupils.size == 24 and pupils[..10] == first[..10]
+  expect not pupils[10..].any(pupil => first.any(it => it.nature == pupil.nature))
+  for _ in 0..3 {
+    expect saved_book(tab) != Yearbook()
+    tab.click("Undo")
+  }
+
+  expect saved_book(tab) == Yearbook() and tab.is_disabled("Undo")
+}

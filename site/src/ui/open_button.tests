@@ -249,3 +249,19 @@ test "ties join the same people in another browser, opened twice running and aft
   away.reload()
   expect keepsakes_of(away) == at_home
 }
+
+test "opening a file drops a name that isn't saved, and Undo doesn't bring it back" {
+  set_time_limit(120s)
+  tab = open_tab("/")
+  tab.click("Ambrose Abara")
+  tab.type("Name", "Orla Nakamura")
+  tab.press("enter")
+  expect tab.is_visible("This name isn't saved")
+  choose_file(tab, save(tab, "The class, as a file to open again"))
+  expect tab.is_visible("1 locked pupil would be replaced.")
+  for button in ["Replace the class", "Undo"] {
+    tab.click(button)
+    tab.click("Ambrose Abara")
+    expect tab.value("Name") == "Ambrose Abara" and not tab.is_visible("This name isn't saved")
+  }
+}

@@ -392,3 +392,24 @@ test "saying that a name isn't saved moves nothing on the card, and covers nothi
   expect tab.bounding_box("Reroll") == before
   expect not tab.bounding_box(css(".unsaved")).overlaps(tab.bounding_box("Back to the class"))
 }
+
+test "a name's length is judged before its semicolon, and 32 characters with a comma are saved" {
+  tab = open_tab("/")
+  tab.click("Ambrose Abara")
+  for (name, reason) in [
+    ("Wilhelmina Featherstonehaugh; Jr.", "That name is too long for the caption."),
+    (
+      "Wilhelmina Featherstonehaugh; Jr",
+      "A name can't have a semicolon, since the caption uses those to part names.",
+    ),
+  ] {
+    tab.type("Name", name)
+    tab.press("enter")
+    expect tab.texts(css(".panel .danger")) == [reason] and first_name(tab) == "Ambrose Abara"
+  }
+
+  tab.type("Name", "Wilhelmina Featherstonehaugh, Jr")
+  tab.press("enter")
+  expect first_name(tab) == "Wilhelmina Featherstonehaugh, Jr"
+  expect tab.count(css(".panel .danger")) == 0
+}
