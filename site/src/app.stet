@@ -7,6 +7,7 @@ import ./ui/album { Album }
 import ./ui/class_panel { ClassPanel }
 import ./ui/desk
 import ./ui/faces { Faces }
+import ./ui/history
 import ./ui/keys
 import ./ui/one_photograph { OnePhotograph }
 import ./ui/pupil_panel { PupilPanel }
@@ -39,8 +40,8 @@ view Page() {
   <div
     class="desk light"
     on.keydown={keys.press(event)}
-    on.change={desk.end_typing()}
-    on.focusin={desk.end_typing()}
+    on.change={history.hear(:left_field)}
+    on.focusin={history.hear(:left_field)}
   >
     <header>
       <h1>"The Class Photograph"</h1>

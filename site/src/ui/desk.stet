@@ -1,6 +1,5 @@
 // The yearbook that's open, and every change to it. Each is saved at once, and can be undone.
 import storage
-import extra/undo
 import widgets/toasts
 import ../photograph { Photograph }
 import ../rules/class { Class, ClassSize, Intake }
@@ -9,28 +8,23 @@ import ../rules/pupil { Pupil }
 import ../rules/ranges { Feature, Span }
 import ../rules/ties { Tie }
 import ../yearbook { Year, Yearbook }
-import ./typing { Edit, edit_between }
+import ./history { Change }
+import ./typing { edit_between }
 import ./unread
 import ./year
-
-// A run of changes by one slider or field is a single step for Undo, until `end_step`. Adding text
-// and erasing it are separate runs, so that Undo can bring back what was erased.
-type Control =
-  | size
-  | range(Feature)
-  | school(Edit)
-  | name(id: Int)
-  | notes(id: Int, edit_made: Edit)
 
 // How things stood when the size slider began to move.
 data Resizing { class: Class, luck: u32 }
 
 const save_key = "yearbook"
 
-var history = undo.History<Yearbook>.new(max_steps: 200)
-var last_control: Control? = none
-var is_step_over = false
+// This goes up with each change, each press of Undo or Redo, and each save by another tab.
+var revision = 0
+
 var resizing: Resizing? = none
+
+// The revision that the size slider last left. At any other, `resizing` is out of date.
+var resized_at: Int? = none
 
 // How many ties have left with their pupils, unreported. Sliding the size back returns some.
 var ties_lost = 0
@@ -38,8 +32,6 @@ var ties_lost = 0
 live saved = storage.slot(save_key, Yearbook(), on.outside_change: forget_history())
 
 pub live book = @saved.value
-pub live can_undo = @history.can_undo()
-pub live can_redo = @history.can_redo()
 
 // Names, notes and locks aren't in these, so changing them doesn't take the photograph again.
 pub live people = @book.class.pupils.map(pupil => pupil.nature)
@@ -49,8 +41,8 @@ pub live photograph = Photograph(@people, year.age, pairs: @paired)
 
 // Undo would otherwise erase what another tab has done.
 fn forget_history() {
-  @history.clear()
-  @last_control = none
+  history.forget()
+  @revision += 1
 }
 
 // Word of another tab's save can come late. A change that began from the older book would erase it.
@@ -71,30 +63,14 @@ task watch_save {
 
 fn new_luck() -> u32 { u32(Random.below(1 << 32)) }
 
-fn change<E>(make_change: fn(edit Yearbook) fails E, control: Control? = none) {
+fn change<E>(make_change: fn(edit Yearbook) fails E, kind: Change = :single) {
   catch_up()
   var changed = copy @book
   make_change(edit changed)
   if changed == @book { return }
-  if control is none or control != @last_control or @is_step_over { @history.record(@book) }
-  @last_control = control
-  @is_step_over = false
+  history.record(kind, @book)
+  @revision += 1
   @saved.set(changed)
-}
-
-// Undo should be able to come back to here.
-fn end_step() { @is_step_over = true }
-
-fn was_sliding() -> Bool { @last_control is some(:size | :range(_)) }
-
-// She has left a field. That can't end a drag, since the focus moves after a slider's first change.
-pub fn end_typing() {
-  if not was_sliding() { end_step() }
-}
-
-// She has let go of a slider, or is taking hold of one afresh.
-pub fn end_drag() {
-  if was_sliding() { end_step() }
 }
 
 pub fn report_lost_ties() {
@@ -106,33 +82,26 @@ pub fn report_lost_ties() {
 }
 
 // Makes a change in which pupils may be replaced or leave. A slider reports once she lets go.
-fn change_pupils(make_change: fn(edit Yearbook), control: Control? = none) {
+fn change_pupils(make_change: fn(edit Yearbook), kind: Change = :single) {
   catch_up()
   ties_before = @book.class.ties.size
-  change(make_change, control: control)
+  change(make_change, kind: kind)
   @ties_lost += ties_before - @book.class.ties.size
-  if control is none { report_lost_ties() }
-}
-
-// Text that's typed over is gone at once, so that's always a step of its own.
-fn classify_edit(before: Str, after: Str) -> Edit {
-  made = edit_between(before, after)
-  if made == :replaced { end_step() }
-  made
+  if kind == :single { report_lost_ties() }
 }
 
 pub fn undo_change() {
   catch_up()
   var earlier = copy @book
-  if @history.undo(edit earlier) { @saved.set(earlier) }
-  @last_control = none
+  if history.go_back(edit earlier) { @saved.set(earlier) }
+  @revision += 1
 }
 
 pub fn redo_change() {
   catch_up()
   var later = copy @book
-  if @history.redo(edit later) { @saved.set(later) }
-  @last_control = none
+  if history.go_forward(edit later) { @saved.set(later) }
+  @revision += 1
 }
 
 // This includes anyone whom another tab has only just locked.
@@ -151,7 +120,7 @@ pub fn reroll_unlocked() {
 // Each size is worked out from where the slider began, so sliding back brings the same people back.
 pub fn resize(size: ClassSize) {
   catch_up()
-  if @last_control != :size {
+  if @resized_at != @revision {
     @resizing = Resizing { class: @book.class, luck: new_luck() }
   }
 
@@ -159,7 +128,9 @@ pub fn resize(size: ClassSize) {
   change_pupils(it => {
     it.class = start.class
     it.class.resize(size, start.luck)
-  }, control: :size)
+  }, kind: :size)
+
+  @resized_at = @revision
 }
 
 pub fn set_intake(intake: Intake) {
@@ -168,11 +139,11 @@ pub fn set_intake(intake: Intake) {
 }
 
 pub fn set_range(feature: Feature, span: Span) {
-  change(it => it.class.set_range(feature, span), control: :range(feature))
+  change(it => it.class.set_range(feature, span), kind: :range(feature))
 }
 
 pub fn set_school(name: Str) {
-  change(it => it.school = name, control: :school(classify_edit(@book.school, name)))
+  change(it => it.school = name, kind: :school(edit_between(@book.school, name)))
 }
 
 pub fn set_first_year(first: Year) { change(it => it.first_year = first) }
@@ -185,20 +156,18 @@ pub fn reroll(id: Int) {
 pub fn set_locked(id: Int, is_locked: Bool) { change(it => it.class.set_locked(id, is_locked)) }
 
 // The first key locks them. If that waited until she left the field, a press on Lock would unlock.
-pub fn begin_name(id: Int) {
-  change(it => it.class.set_locked(id, true), control: :name(id))
-}
+pub fn begin_name(id: Int) { change(it => it.class.set_locked(id, true), kind: :name(id)) }
 
 // Fails if the class refuses the name.
 pub fn rename(id: Int, name: Str) {
-  change(it => it.class.rename(id, name), control: :name(id))
-  end_step()
+  change(it => it.class.rename(id, name), kind: :name(id))
+  history.hear(:entered_name)
 }
 
 pub fn set_notes(id: Int, notes: Str) {
   pupil = @book.class.pupils.first_where(it => it.id == id) else return
-  made = classify_edit(pupil.notes, notes)
-  change(it => it.class.set_notes(id, notes), control: :notes(id, made))
+  made = edit_between(pupil.notes, notes)
+  change(it => it.class.set_notes(id, notes), kind: :notes(id, made))
 }
 
 // Adds the tie, in place of the one that `was` there if any. Fails if the class refuses it.

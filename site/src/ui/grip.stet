@@ -1,6 +1,6 @@
 // The browser moves a slider as soon as a finger lands on it, even if the finger goes on to scroll
 // the page. So what a finger sets is held back, until it's known to be a tap or a sideways drag.
-import ./desk
+import ./history
 
 // A browser decides whether to scroll before a finger has gone this many pixels.
 const slop = 16.0
@@ -50,24 +50,25 @@ pub helper grip<T: Copy + Owned>(value: T, on.slide: T) {
   }
 }
 
-// Each drag is one step for Undo, even one that ends where it began, and so sends no change.
+// Undo hears of the pointer as well as of changes, since a drag that ends where it began sends
+// none.
 pub view Grip<T: Copy + Owned>(grip: grip<T>, children: view()) {
   // A scroll has no pointerup, and can go on moving the thumb until the touch ends. A pen's scroll
   // may have no touch either, and is over by the next press or key.
   <div
     on.pointerdown={
-      desk.end_drag()
+      history.hear(:changed_grip)
       grip.press(event)
     }
     on.pointermove={grip.move(event)}
     on.pointercancel={grip.scroll()}
     on.pointerup={
       grip.set_free()
-      desk.end_drag()
+      history.hear(:changed_grip)
     }
     on.touchend={grip.set_free()}
     on.keydown={grip.set_free()}
-    on.change={desk.end_drag()}
+    on.change={history.hear(:changed_grip)}
   >
     children()
   </div>

@@ -1,5 +1,6 @@
 import icons { Icon }
 import ./desk
+import ./history
 import ./open_button { OpenButton }
 import ./save_menu { SaveMenu }
 
@@ -11,7 +12,7 @@ pub view Toolbar(on.print_album) {
       class="icon ghost"
       aria-label="Undo"
       data-tip="Undo"
-      disabled={not desk.can_undo}
+      disabled={not history.can_undo}
       on.click={desk.undo_change()}
     >
       <Icon name={icons.undo_2}/>
@@ -20,7 +21,7 @@ pub view Toolbar(on.print_album) {
       class="icon ghost"
       aria-label="Redo"
       data-tip="Redo"
-      disabled={not desk.can_redo}
+      disabled={not history.can_redo}
       on.click={desk.redo_change()}
     >
       <Icon name={icons.redo_2}/>
