@@ -3,6 +3,7 @@ import ../life/years { Reunion }
 import ../photograph { Photograph }
 import ../rules/pairs { pairs_at }
 import ../tie_words { news_at }
+import ./camera
 import ./desk
 import ./mount { Mount }
 import ./picture { Picture }
@@ -28,7 +29,7 @@ pub view Album() {
 
 view AlbumPage(reunion: Reunion) {
   live paired = pairs_at(desk.book.class, reunion.age)
-  live photograph = Photograph(desk.people, reunion.age, pairs: @paired)
+  live photograph = Photograph(camera.people, reunion.age, pairs: @paired)
   live news = news_at(desk.book, reunion)
 
   <section class.one-sheet={@news.size <= most_news_on_a_sheet}>

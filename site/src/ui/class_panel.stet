@@ -2,8 +2,11 @@ import widgets/range_slider { Range }
 import ../rules/class { ClassSize, Intake, largest_class, smallest_class }
 import ../rules/ranges { Feature, Percent, Span }
 import ../yearbook { Year }
+import ./changes
 import ./desk
 import ./grip { Grip, grip }
+import ./lost_ties
+import ./size_slider
 
 pub view ClassPanel() {
   // A finger on a slider leaves the focus where it is. If a year that she has typed weren't entered
@@ -11,7 +14,7 @@ pub view ClassPanel() {
   live year = year_entry()
   live size = grip(Int(desk.book.class.pupils.size), on.slide: {
     @year.enter()
-    desk.resize(ClassSize(value))
+    size_slider.slide_to(ClassSize(value))
   })
 
   class = desk.book.class
@@ -29,13 +32,13 @@ pub view ClassPanel() {
           max={largest_class}
           value={@size.thumb}
           on.input={@size.move_thumb(value)}
-          on.change={desk.report_lost_ties()}
+          on.change={lost_ties.report()}
         />
       </Grip>
     </label>
     <div class="segmented" role="group" aria-label="Intake">
       for intake in Intake.all {
-        <button aria-pressed={intake == class.intake} on.click={desk.set_intake(intake)}>
+        <button aria-pressed={intake == class.intake} on.click={changes.set_intake(intake)}>
           {intake.label}
         </button>
       }
@@ -47,13 +50,14 @@ pub view ClassPanel() {
         span={class.ranges.of(feature)}
         on.slide={
           @year.enter()
-          desk.set_range(feature, value)
+          changes.set_range(feature, value)
         }
       />
     }
     <div class="school">
       <label>
-        "School" <input maxlength="40" value={desk.book.school} on.input={desk.set_school(value)}/>
+        "School"
+        <input maxlength="40" value={desk.book.school} on.input={changes.set_school(value)}/>
       </label>
       <FirstYear entry={@year}/>
     </div>
@@ -81,7 +85,7 @@ helper year_entry() {
     if @draft == "{@first_year}" { return }
     year = Year.of(@draft.trim().to_int() else 0)
     @is_refused = year is none
-    if year is some(first) { desk.set_first_year(first) }
+    if year is some(first) { changes.set_first_year(first) }
     @draft = "{@first_year}"
   }
 }

@@ -2,6 +2,7 @@
 import json
 import random
 import test_tabs { BrowserTab, css }
+import ../rules/class { Class }
 import ../rules/pupil { Pupil }
 import ../rules/ties { first_class_with, margot, marriage, ned, tie, wilf, zora }
 import ./helpers { drag, names, open_tied, open_with, pick, saved_book, stroke }

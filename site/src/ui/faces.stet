@@ -2,6 +2,7 @@
 import icons { Icon }
 import ../rules/pupil { Pupil }
 import ./bust { Bust }
+import ./changes
 import ./desk
 import ./spotlight
 import ./year
@@ -28,7 +29,7 @@ view Snapshot(pupil: Pupil) {
         aria-label="Lock {pupil.name}"
         aria-pressed={pupil.is_locked}
         data-tip={if pupil.is_locked { "Unlock" } else { "Lock" }}
-        on.click={desk.set_locked(pupil.id, not pupil.is_locked)}
+        on.click={changes.set_locked(pupil.id, not pupil.is_locked)}
       >
         <Icon name={if pupil.is_locked { icons.lock } else { icons.lock_open }}/>
       </button>
@@ -37,7 +38,7 @@ view Snapshot(pupil: Pupil) {
         aria-label="Reroll {pupil.name}"
         data-tip="Reroll"
         disabled={pupil.is_locked}
-        on.click={desk.reroll(pupil.id)}
+        on.click={changes.reroll(pupil.id)}
       >
         <Icon name={icons.dices}/>
       </button>

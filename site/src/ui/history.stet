@@ -25,8 +25,8 @@ pub type Event =
 table ends_step(kind: Change, event: Event) -> Bool {
   :single                                | _              => true
   // Text that's typed over is gone at once, so that's always a step of its own.
-  :school(:replaced) | _ => true
-  :notes(_, :replaced) | _ => true
+  :school(:replaced)                     | _              => true
+  :notes(_, :replaced)                   | _              => true
   _                                      | :changed(next) => next != kind
   _                                      | :entered_name  => true
   // Leaving a field can't end a drag, since the focus moves after a slider's first change.

@@ -1,5 +1,6 @@
 // Keyboard shortcuts.
 import widgets/shortcuts { Command }
+import ./changes
 import ./desk
 import ./spotlight
 import ./tie_list
@@ -23,8 +24,8 @@ pub fn press(key: KeyEvent) {
   match (shortcut, spotlight.chosen) {
     (:undo, _) => desk.undo_change()
     (:redo, _) => desk.redo_change()
-    (:lock, some(pupil)) => desk.set_locked(pupil.id, not pupil.is_locked)
-    (:reroll, some(pupil)) => desk.reroll(pupil.id)
+    (:lock, some(pupil)) => changes.set_locked(pupil.id, not pupil.is_locked)
+    (:reroll, some(pupil)) => changes.reroll(pupil.id)
     (:tie, some(_)) => tie_list.begin_tie()
     (:close, some(pupil)) => {
       unsaved_names.drop(pupil.id)

@@ -4,6 +4,8 @@ import ../life/years { Reunion, reunion_of }
 import ../remarks { whereabouts }
 import ../rules/pupil { Pupil }
 import ./bust { Bust }
+import ./camera
+import ./changes
 import ./desk
 import ./spotlight
 import ./tie_list { TieList }
@@ -24,7 +26,7 @@ pub view PupilPanel(pupil: Pupil) {
         class.primary={pupil.is_locked}
         data-tip="A locked face is never rerolled"
         data-tip-keys="L"
-        on.click={desk.set_locked(pupil.id, not pupil.is_locked)}
+        on.click={changes.set_locked(pupil.id, not pupil.is_locked)}
       >
         if pupil.is_locked {
           <Icon name={icons.lock}/>"Unlock"
@@ -36,7 +38,7 @@ pub view PupilPanel(pupil: Pupil) {
         data-tip="Put somebody new in this place"
         data-tip-keys="R"
         disabled={pupil.is_locked}
-        on.click={desk.reroll(pupil.id)}
+        on.click={changes.reroll(pupil.id)}
       >
         <Icon name={icons.dices}/>"Reroll"
       </button>
@@ -46,7 +48,7 @@ pub view PupilPanel(pupil: Pupil) {
     <dl>
       if @who is some(who) {
         <dt>"Here"</dt>
-        <dd>{whereabouts(desk.photograph, desk.book.class.pupils, who)}</dd>
+        <dd>{whereabouts(camera.photograph, desk.book.class.pupils, who)}</dd>
       }
       <dt>"At seven"</dt><dd>{@story.at_seven}</dd>
       <dt>"Later"</dt><dd>{@story.later}</dd>
@@ -57,7 +59,7 @@ pub view PupilPanel(pupil: Pupil) {
       rows="2"
       placeholder="Your own notes. Writing one locks the face."
       value={pupil.notes}
-      on.input={desk.set_notes(pupil.id, value)}
+      on.input={changes.set_notes(pupil.id, value)}
     ></textarea>
   </section>
 }

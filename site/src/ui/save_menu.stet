@@ -2,6 +2,7 @@ import icons { Icon }
 import widgets/menus
 import ../class_file
 import ../keepsakes { cast_list, mounted_print }
+import ./camera
 import ./desk
 import ./year
 
@@ -22,7 +23,7 @@ fn save_class() {
 }
 
 fn save_photograph() {
-  file = mounted_print(desk.book, desk.photograph)
+  file = mounted_print(desk.book, camera.photograph)
   Files.download(Files.from_bytes("class-at-{year.age}.svg", "image/svg+xml", file))
 }
 

@@ -3,6 +3,7 @@ import ../life/years { Age, oldest }
 import ../rules/pupil { Pupil }
 import ../rules/ties { Kind, Tie }
 import ../tie_words { no_classmate, not_an_age, reason_for }
+import ./changes
 import ./desk
 import ./year
 
@@ -22,7 +23,10 @@ pub view TieForm(pupil: Pupil, was: Tie?, on.close) {
     // The two keep their order, so that saving a tie as it was is no step for Undo.
     (first, second) = if was?.second == pupil.id { (other, pupil.id) } else { (pupil.id, other) }
     wanted = Tie { kind: @kind, first, second, from: first_age, to: last_age }
-    desk.save_tie(was, wanted) catch refusal { return reason_for(refusal, desk.book.class, wanted) }
+    changes.save_tie(was, wanted) catch refusal {
+      return reason_for(refusal, desk.book.class, wanted)
+    }
+
     on.close()
     none
   }

@@ -3,6 +3,7 @@ import icons { Icon }
 import ../rules/pupil { Pupil }
 import ../rules/ties { Tie }
 import ../tie_words { ages_of, tie_line }
+import ./changes
 import ./desk
 import ./spotlight
 import ./tie_form { TieForm }
@@ -90,7 +91,7 @@ view TieRow(pupil: Pupil, tie: Tie) {
       aria-label="Remove: {line}"
       data-tip="Remove"
       on.click={
-        desk.remove_tie(tie)
+        changes.remove_tie(tie)
         finish()
       }
     >

@@ -1,4 +1,5 @@
 import icons { Icon }
+import ./changes
 import ./desk
 import ./history
 import ./open_button { OpenButton }
@@ -28,7 +29,7 @@ pub view Toolbar(on.print_album) {
     </button>
     <OpenButton/>
     <SaveMenu on.print_album={on.print_album()}/>
-    <button class="primary" disabled={@unlocked == 0} on.click={desk.reroll_unlocked()}>
+    <button class="primary" disabled={@unlocked == 0} on.click={changes.reroll_unlocked()}>
       <Icon name={icons.dices}/>
       if @unlocked == 0 {
         "Everyone is locked"

@@ -1,6 +1,7 @@
 // Names that she has typed and not saved. Each outlasts its card, since she may have to go to a
 // classmate's to free it.
 import ../rules/pupil { Pupil }
+import ./changes
 import ./desk
 
 data Draft { saved: Text, typed: Text } where saved != typed
@@ -17,13 +18,13 @@ pub fn set(pupil: Pupil, typed: Str) {
     @drafts[pupil.id] = Draft { saved: pupil.name, typed }
   }
 
-  desk.begin_name(pupil.id)
+  changes.begin_name(pupil.id)
 }
 
 // A name that's refused stays as it is, and the card is already saying why.
 pub fn save(id: Int) {
   typed = of(id) else return
-  desk.rename(id, typed) catch _ { return }
+  changes.rename(id, typed) catch _ { return }
   drop(id)
 }
 
