@@ -1,21 +1,29 @@
 import widgets/range_slider { Range }
 import ../rules/class { ClassSize, Intake, largest_class, smallest_class }
 import ../rules/ranges { Feature, Percent, Span }
-import ../yearbook { Year }
 import ./changes
 import ./desk
+import ./first_year { FirstYear, year_entry }
 import ./grip { Grip, grip }
 import ./lost_ties
 import ./size_slider
 
+type Slide = size(ClassSize) | range(Feature, Span)
+
 pub view ClassPanel() {
-  // A finger on a slider leaves the focus where it is. If a year that she has typed weren't entered
-  // first, it would be as she pressed Undo, which would then take back the year and not the drag.
-  live year = year_entry()
-  live size = grip(Int(desk.book.class.pupils.size), on.slide: {
-    @year.enter()
-    size_slider.slide_to(ClassSize(value))
-  })
+  live first_year = year_entry()
+  live size = grip(Int(desk.book.class.pupils.size), on.slide: slide(:size(ClassSize(value))))
+
+  // Every slider on the panel comes through here.
+  fn slide(to: Slide) {
+    // A finger on a slider leaves the focus where it is. If a typed year weren't entered first, it
+    // would be as she pressed Undo, which would then take back the year and not the drag.
+    @first_year.enter()
+    match to {
+      :size(wanted) => size_slider.slide_to(wanted)
+      :range(feature, span) => changes.set_range(feature, span)
+    }
+  }
 
   class = desk.book.class
 
@@ -48,10 +56,7 @@ pub view ClassPanel() {
       <FeatureRange
         feature={feature}
         span={class.ranges.of(feature)}
-        on.slide={
-          @year.enter()
-          changes.set_range(feature, value)
-        }
+        on.slide={slide(:range(feature, value))}
       />
     }
     <div class="school">
@@ -59,50 +64,9 @@ pub view ClassPanel() {
         "School"
         <input maxlength="40" value={desk.book.school} on.input={changes.set_school(value)}/>
       </label>
-      <FirstYear entry={@year}/>
+      <FirstYear entry={@first_year}/>
     </div>
   </section>
-}
-
-helper year_entry() {
-  pub var draft = "{desk.book.first_year}"
-  pub var is_refused = false
-  live first_year = desk.book.first_year
-
-  // Undo, a file and other tabs change the year from outside the field.
-  task follow_year {
-    restart on @first_year
-
-    set_draft("{@first_year}")
-  }
-
-  pub fn set_draft(text: Str) {
-    @draft = text
-    @is_refused = false
-  }
-
-  pub fn enter() {
-    if @draft == "{@first_year}" { return }
-    year = Year.of(@draft.trim().to_int() else 0)
-    @is_refused = year is none
-    if year is some(first) { changes.set_first_year(first) }
-    @draft = "{@first_year}"
-  }
-}
-
-view FirstYear(entry: year_entry) {
-  <label>
-    "First year"
-    <input
-      inputmode="numeric"
-      value={entry.draft}
-      on.input={entry.set_draft(value)}
-      on.change={entry.enter()}
-    />
-  </label>
-  if entry.is_refused {
-    <p class="danger" role="alert">"Give the year in full, such as 1954."</p>
-  }
 }
 
 view FeatureRange(feature: Feature, span: Span, on.slide: Span) {

@@ -1,11 +1,11 @@
 // A contact sheet, for going through the class one face at a time.
 import icons { Icon }
 import ../rules/pupil { Pupil }
+import ./age
 import ./bust { Bust }
 import ./changes
 import ./desk
 import ./spotlight
-import ./year
 
 pub view Faces() {
   <ul class="faces">
@@ -20,7 +20,7 @@ view Snapshot(pupil: Pupil) {
       aria-pressed={spotlight.is_chosen(pupil.id)}
       on.click={spotlight.choose(pupil.id)}
     >
-      <Bust nature={pupil.nature} age={year.age}/>
+      <Bust nature={pupil.nature} age={age.showing}/>
       <span>{pupil.name}</span>
     </button>
     <div>

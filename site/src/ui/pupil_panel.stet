@@ -3,6 +3,7 @@ import ../life/story { story_of }
 import ../life/years { Reunion, reunion_of }
 import ../remarks { whereabouts }
 import ../rules/pupil { Pupil }
+import ./age
 import ./bust { Bust }
 import ./camera
 import ./changes
@@ -10,7 +11,6 @@ import ./desk
 import ./spotlight
 import ./tie_list { TieList }
 import ./unsaved_names
-import ./year
 
 pub view PupilPanel(pupil: Pupil) {
   live story = story_of(pupil.plot())
@@ -95,8 +95,8 @@ view Life(pupil: Pupil) {
       <button
         class="plain"
         aria-label="See {pupil.name} at {reunion.age}"
-        aria-pressed={reunion == reunion_of(year.age)}
-        on.click={year.go_to(reunion.age)}
+        aria-pressed={reunion == reunion_of(age.showing)}
+        on.click={age.go_to(reunion.age)}
       >
         <Bust nature={pupil.nature} age={reunion.age}/>
         <span>"{reunion.age}"</span>

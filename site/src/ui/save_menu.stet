@@ -2,16 +2,16 @@ import icons { Icon }
 import widgets/menus
 import ../class_file
 import ../keepsakes { cast_list, mounted_print }
+import ./age
 import ./camera
 import ./desk
-import ./year
 
 pub view SaveMenu(on.print_album) {
   <menus.Menu class="ghost">
     view label() { <Icon name={icons.download}/>"Save" }
     <menus.MenuItem on.click={save_class()}>"The class, as a file to open again"</menus.MenuItem>
     <menus.MenuItem on.click={save_photograph()}>
-      "The photograph at {year.age}, as SVG"
+      "The photograph at {age.showing}, as SVG"
     </menus.MenuItem>
     <menus.MenuItem on.click={save_cast_list()}>"The cast list, with your notes"</menus.MenuItem>
     <menus.MenuItem on.click={on.print_album()}>"Print the album"</menus.MenuItem>
@@ -24,7 +24,7 @@ fn save_class() {
 
 fn save_photograph() {
   file = mounted_print(desk.book, camera.photograph)
-  Files.download(Files.from_bytes("class-at-{year.age}.svg", "image/svg+xml", file))
+  Files.download(Files.from_bytes("class-at-{age.showing}.svg", "image/svg+xml", file))
 }
 
 fn save_cast_list() {

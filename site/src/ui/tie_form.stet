@@ -3,14 +3,14 @@ import ../life/years { Age, oldest }
 import ../rules/pupil { Pupil }
 import ../rules/ties { Kind, Tie }
 import ../tie_words { no_classmate, not_an_age, reason_for }
+import ./age
 import ./changes
 import ./desk
-import ./year
 
 pub view TieForm(pupil: Pupil, was: Tie?, on.close) {
   var kind = was?.kind else Kind.best_friends
   var classmate = was.map(tie => "{tie.other_than(pupil.id)}") else ""
-  var from = "{was?.from else year.age}"
+  var from = "{was?.from else age.showing}"
   var to = "{was?.to else oldest}"
   var complaint: Text? = none
 

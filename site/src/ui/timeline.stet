@@ -1,30 +1,30 @@
 import icons { Icon }
 import ../life/years { Reunion, oldest, youngest }
+import ./age
 import ./grip { Grip, grip }
-import ./year
 
 pub view Timeline() {
-  live age = grip(year.age, on.slide: year.go_to(value))
+  live slider = grip(age.showing, on.slide: age.go_to(value))
 
   <div class="timeline">
     <button
       class="icon primary"
-      aria-label={if year.play.running { "Pause" } else { "Play the years" }}
-      on.click={if year.play.running { year.play.stop() } else { year.play() }}
+      aria-label={if age.play.running { "Pause" } else { "Play the years" }}
+      on.click={if age.play.running { age.play.stop() } else { age.play() }}
     >
-      <Icon name={if year.play.running { icons.pause } else { icons.play }}/>
+      <Icon name={if age.play.running { icons.pause } else { icons.play }}/>
     </button>
-    <output for="age"><small>"Age"</small>" {year.age}"</output>
+    <output for="age"><small>"Age"</small>" {age.showing}"</output>
     <div class="years">
-      <Grip grip={@age}>
+      <Grip grip={@slider}>
         <input
           id="age"
           type="range"
           aria-label="Age"
           min={youngest}
           max={oldest}
-          value={@age.thumb}
-          on.input={@age.move_thumb(value)}
+          value={@slider.thumb}
+          on.input={@slider.move_thumb(value)}
         />
       </Grip>
       <div class="stops">
@@ -32,9 +32,9 @@ pub view Timeline() {
           <button
             class="plain"
             aria-label="Age {reunion.age}: {reunion.title}"
-            aria-pressed={reunion.age == year.age}
+            aria-pressed={reunion.age == age.showing}
             style.left="{F64(reunion.age - youngest) * 100.0 / F64(oldest - youngest)}%"
-            on.click={year.go_to(reunion.age)}
+            on.click={age.go_to(reunion.age)}
           >
             "{reunion.age}"
           </button>
