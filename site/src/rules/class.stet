@@ -1,8 +1,7 @@
 // Who is in the class, and every way in which that can change.
 import json { Json }
 import random
-import unicode
-import ./names
+import ./names { NameRefusal, as_read, tidied }
 import ./plots
 import ./pupil { Name, Nature, Pupil, Sex, longest_name }
 import ./ranges { Feature, Ranges, Span }
@@ -10,8 +9,6 @@ import ./ties { Tie, TieRefusal, age_of_marriage, have_no_clash }
 
 pub const smallest_class = 4
 pub const largest_class = 40
-
-const blank_braille = "\u{2800}"
 
 pub type ClassSize = Int where smallest_class <= it <= largest_class
 
@@ -355,13 +352,6 @@ pub fn Class.replaced_by(self, other: Class) -> Class {
   Class { ..other, pupils, ties: renumbered, next_id: @next_id + size }
 }
 
-pub table Refusal | reason: Str {
-  blank           | "A name can't be blank."
-  too_long        | "That name is too long for the caption."
-  semicolon       | "A name can't have a semicolon, since the caption uses those to part names."
-  taken           | "Somebody in the class already has that name."
-}
-
 // Whoever she renames or writes about is locked, so that a reroll can't throw her work away.
 pub fn Class.rename(edit self, id: Int, typed: Str) {
   spec wanted = tidied(typed)
@@ -394,31 +384,22 @@ pub fn Class.rename(edit self, id: Int, typed: Str) {
   at = @pupils.find_where(pupil => pupil.id == id) else return
   text = tidied(typed)
   reading = as_read(text)
-  if reading.is_blank() { fail Refusal.blank }
-  name = Name.of(text) else fail Refusal.too_long
-  if text.has(';') and text != tidied(@pupils[at].name) { fail Refusal.semicolon }
-  if @pupils.any(other => other.id != id and as_read(other.name) == reading) { fail Refusal.taken }
+  if reading.is_blank() { fail NameRefusal.blank }
+  name = Name.of(text) else fail NameRefusal.too_long
+  if text.has(';') and text != tidied(@pupils[at].name) { fail NameRefusal.semicolon }
+  if @pupils.any(other => other.id != id and as_read(other.name) == reading) {
+    fail NameRefusal.taken
+  }
+
   if name == @pupils[at].name { return }
   @pupils[at] = Pupil { ..@pupils[at], name, is_locked: true }
 }
 
 // Returns why `rename` would refuse this name, if it would.
-pub fn Class.refusal_of(self, id: Int, typed: Str) -> Refusal? {
+pub fn Class.refusal_of(self, id: Int, typed: Str) -> NameRefusal? {
   var trial = copy self
   trial.rename(id, typed) catch refusal { return refusal }
   none
-}
-
-fn tidied(typed: Str) -> Text { unicode.words(typed).join(" ") }
-
-// Two names that look alike in the caption are the same here, however they were typed.
-fn as_read(name: Str) -> Text {
-  var seen = ""
-  for c in name.replace(blank_braille, " ").chars {
-    if not unicode.is_default_ignorable(c) { seen.push_char(c) }
-  }
-
-  unicode.nfc(tidied(seen))
 }
 
 pub fn Class.set_notes(edit self, id: Int, notes: Str) {

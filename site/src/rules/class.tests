@@ -73,9 +73,9 @@ test "a new name is tidied and locks its owner, and a bad one is refused" {
   var class = Class(4, 1)
   class.rename(1, "  Zoë   de Witt ")
   expect class.pupils[1].name == "Zoë de Witt" and class.locked_count() == 1
-  expect class.rename(0, "Zoë de  Witt") fails Refusal.taken
-  expect class.rename(0, "  ") fails Refusal.blank
-  expect class.rename(0, "é".repeat(33)) fails Refusal.too_long
+  expect class.rename(0, "Zoë de  Witt") fails NameRefusal.taken
+  expect class.rename(0, "  ") fails NameRefusal.blank
+  expect class.rename(0, "é".repeat(33)) fails NameRefusal.too_long
   class.rename(0, "é".repeat(32))
 }
 
@@ -83,9 +83,9 @@ test "spaces that can't be seen make neither a name, nor a second owner of one" 
   var class = Class(4, 1)
   class.rename(1, "Jane Eyre")
   space = each("\u{a0}", "\u{2009}", "\u{3000}")
-  expect class.rename(0, space) fails Refusal.blank
-  expect class.rename(0, "\u{200b}{space}") fails Refusal.blank
-  expect class.rename(0, "Jane{space}Eyre{space}") fails Refusal.taken
+  expect class.rename(0, space) fails NameRefusal.blank
+  expect class.rename(0, "\u{200b}{space}") fails NameRefusal.blank
+  expect class.rename(0, "Jane{space}Eyre{space}") fails NameRefusal.taken
 }
 
 test "a reroll never hands an old name to a new face" {
@@ -100,8 +100,8 @@ test "a reroll never hands an old name to a new face" {
 test "a name can't be a mark that doesn't show, or somebody else's with its accent typed apart" {
   var class = Class(4, 1)
   class.rename(1, "Zoë Bell")
-  expect class.rename(0, "Zoe\u{308} Bell") fails Refusal.taken
-  expect class.rename(0, "\u{200e}") fails Refusal.blank
+  expect class.rename(0, "Zoe\u{308} Bell") fails NameRefusal.taken
+  expect class.rename(0, "\u{200e}") fails NameRefusal.blank
 }
 
 test "nothing that can't be seen makes a name, or a second owner of one" {
@@ -122,9 +122,9 @@ test "nothing that can't be seen makes a name, or a second owner of one" {
     "\u{e0020}",
   )
 
-  expect class.rename(0, "{unseen} {unseen}") fails Refusal.blank
+  expect class.rename(0, "{unseen} {unseen}") fails NameRefusal.blank
   for name in ["{unseen}Jane Eyre", "Jane{unseen} Eyre", "Jane {unseen} Eyre {unseen}"] {
-    expect class.rename(0, name) fails Refusal.taken
+    expect class.rename(0, name) fails NameRefusal.taken
   }
 }
 

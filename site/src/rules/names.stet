@@ -1,4 +1,6 @@
+// How a name is invented, how one reads, and why one can be refused.
 import random
+import unicode
 import ./pupil { Name, Nature }
 
 const girls = words("""
@@ -44,4 +46,25 @@ pub fn invent(nature: Nature, taken: [Name], left: [Name]) -> Name {
   whole_names = last_names.map(last => "{first} {last}").filter_map(name => Name.of(name))
   free = whole_names.filter(name => not taken.has(name) and not left.has(name))
   free[rng.below(free.size)]
+}
+
+pub table NameRefusal | reason: Str {
+  blank           | "A name can't be blank."
+  too_long        | "That name is too long for the caption."
+  semicolon       | "A name can't have a semicolon, since the caption uses those to part names."
+  taken           | "Somebody in the class already has that name."
+}
+
+pub fn tidied(typed: Str) -> Text { unicode.words(typed).join(" ") }
+
+const blank_braille = "\u{2800}"
+
+// Two names that look alike in the caption are the same here, however they were typed.
+pub fn as_read(name: Str) -> Text {
+  var seen = ""
+  for c in name.replace(blank_braille, " ").chars {
+    if not unicode.is_default_ignorable(c) { seen.push_char(c) }
+  }
+
+  unicode.nfc(tidied(seen))
 }
