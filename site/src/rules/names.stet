@@ -49,10 +49,10 @@ pub fn invent(nature: Nature, taken: [Name], left: [Name]) -> Name {
 }
 
 pub table NameRefusal | reason: Str {
-  blank           | "A name can't be blank."
-  too_long        | "That name is too long for the caption."
-  semicolon       | "A name can't have a semicolon, since the caption uses those to part names."
-  taken           | "Somebody in the class already has that name."
+  blank               | "A name can't be blank."
+  too_long            | "That name is too long for the caption."
+  semicolon           | "A name can't have a semicolon, since the caption uses those to part names."
+  taken               | "Somebody in the class already has that name."
 }
 
 pub fn tidied(typed: Str) -> Text { unicode.words(typed).join(" ") }
