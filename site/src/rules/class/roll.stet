@@ -73,6 +73,13 @@ spec fn Class.has_kept_ties(self, before: Class) -> Bool {
   }
 }
 
+// The newcomer takes over the leaver's place on the register and their id, but not their ties.
+fn Class.put_newcomer(edit self, at: Int, luck: u32, intake: Intake, left: [Name]) {
+  id = @pupils[at].id
+  @pupils[at] = newcomer(id, luck, @pupils, @ranges, intake, left: left)
+  @ties.retain(tie => not tie.has(id))
+}
+
 // Puts somebody new in place of each chosen pupil who isn't locked.
 pub fn Class.reroll(edit self, chosen: [Int], luck: u32) {
   claim @pupils.size == old @pupils.size and @ranges == old @ranges and @intake == old @intake
@@ -88,10 +95,8 @@ pub fn Class.reroll(edit self, chosen: [Int], luck: u32) {
 
   left = @pupils.map(pupil => pupil.name)
   for at in 0..@pupils.size {
-    id = @pupils[at].id
-    if chosen.has(id) and not @pupils[at].is_locked {
-      @pupils[at] = newcomer(id, luck, @pupils, @ranges, @intake, left: left)
-      @ties.retain(tie => not tie.has(id))
+    if chosen.has(@pupils[at].id) and not @pupils[at].is_locked {
+      @put_newcomer(at, luck, @intake, left)
     }
   }
 }
@@ -182,8 +187,7 @@ fn Class.bring_in(edit self, sex: Sex, luck: u32) {
     could_go = @pupils.filter(pupil => pupil.nature.sex != sex and not pupil.is_locked)
     leaver = rng.choice(could_go) else break
     at = @pupils.find(leaver) else panic("they were picked from the class")
-    @pupils[at] = newcomer(leaver.id, luck, @pupils, @ranges, only, left: left)
-    @ties.retain(tie => not tie.has(leaver.id))
+    @put_newcomer(at, luck, only, left)
   }
 }
 
