@@ -14,7 +14,6 @@ pub spec fn is_fair(first_try: [Place], swaps: [Swap], places: [Place], pairs: [
   // height and by the register.
   is_permutation(places.map(place => place.figure), first_try.map(place => place.figure))
     and places.map(place => place.seat) == first_try.map(place => place.seat)
-    and (if pairs.is_empty() { is_by_height(first_try) and follows_register(first_try) })
     and has_unpaired_in_order(first_try, pairs)
     and (every place in first_try { place.books == 0 })
     // If that hides nobody, it's the photograph.
@@ -36,16 +35,6 @@ pub spec fn is_by_height(places: [Place]) -> Bool {
   }
 }
 
-pub spec fn follows_register(places: [Place]) -> Bool {
-  every earlier in 0..places.size {
-    every later in earlier + 1..places.size { is_in_turn(places[earlier], places[later]) }
-  }
-}
-
-pub spec fn is_in_turn(earlier: Place, later: Place) -> Bool {
-  earlier.seat.row != later.seat.row or earlier.figure.who <= later.figure.who
-}
-
 pub spec fn is_paired(figure: Figure, pairs: [Pair]) -> Bool {
   any pair in pairs { pair.first == figure.who or pair.second == figure.who }
 }
@@ -60,6 +49,19 @@ pub spec fn has_unpaired_in_order(places: [Place], pairs: [Pair]) -> Bool {
         or ((one.seat.row <= other.seat.row or one.figure.height_mm >= other.figure.height_mm)
           and (a >= b or is_in_turn(one, other)))
     }
+  }
+}
+
+spec fn is_in_turn(earlier: Place, later: Place) -> Bool {
+  earlier.seat.row != later.seat.row or earlier.figure.who <= later.figure.who
+}
+
+// With no pairs, that's everyone.
+pub proof fn orders_a_class_with_no_pairs(places: [Place]) {
+  require has_unpaired_in_order(places, [])
+  claim is_by_height(places)
+  claim every earlier in 0..places.size {
+    every later in earlier + 1..places.size { is_in_turn(places[earlier], places[later]) }
   }
 }
 

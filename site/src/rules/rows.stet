@@ -1,4 +1,5 @@
-// Shares out the rows, when some people have to sit side by side.
+// Shares out the rows. The tallest go at the back, and a pair sits side by side. Each row then
+// takes the order of the register, so that people stay near the same spot from year to year.
 import ./fairness { has_unpaired_in_order, is_paired }
 import ./pairs { Pair }
 import ./seats { are_in_order }

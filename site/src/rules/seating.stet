@@ -1,7 +1,7 @@
 // The photographer's job: rows by height, then changes of seat until every face can be seen.
 import ./fairness {
-  Swap, exchanged, follows_register, has_just_enough_books, is_by_height, is_fair, is_in_turn,
-  is_named, no_swap_helps, parts_a_pair, swap_helps, without_books,
+  Swap, exchanged, has_just_enough_books, is_by_height, is_fair, is_named, no_swap_helps,
+  parts_a_pair, swap_helps, without_books,
 }
 import ./pairs { Pair }
 import ./rows { line_up }
@@ -23,18 +23,13 @@ pub fn arrange(figures: [Figure], staging: Staging, pairs: [Pair] = []) -> Seati
   claim is_permutation(result.places.map(place => place.figure), figures)
   claim are_in_order(result.places.map(place => place.seat))
   claim every_face_shows(result.places)
-  claim if pairs.is_empty() { result.first_try == by_height(figures, staging) }
+  claim result.first_try == line_up(figures, seats_for(figures.size, staging), pairs)
   claim is_fair(result.first_try, result.swaps, result.places, pairs)
   claim result.is_height_upset
     == (not is_by_height(result.first_try) and not is_by_height(result.places))
   claim terminates
 
-  var places = if pairs.is_empty() {
-    by_height(figures, staging)
-  } else {
-    line_up(figures, seats_for(figures.size, staging), pairs)
-  }
-
+  var places = line_up(figures, seats_for(figures.size, staging), pairs)
   spec first_try = places
   began_by_height = goes_by_height(places)
   swaps = change_seats(edit places, pairs)
@@ -51,44 +46,6 @@ fn goes_by_height(places: [Place]) -> Bool {
       front => back.seat.row > front.seat.row and back.figure.height_mm < front.figure.height_mm
     )
   )
-}
-
-// The tallest go at the back. Each row then takes the order of the register, so that people stay
-// near the same spot from one year to the next.
-fn by_height(figures: [Figure], staging: Staging) -> List<Place> {
-  claim is_permutation(result.map(place => place.figure), figures)
-  claim are_in_order(result.map(place => place.seat))
-  claim is_by_height(result) and follows_register(result)
-  claim every place in result { place.books == 0 }
-
-  seats = seats_for(figures.size, staging)
-  tallest_first = figures.sorted_by(figure => -figure.height_mm)
-  var places =
-    List.filled_by(seats.size, at => Place { figure: tallest_first[at], seat: seats[at] })
-  for a in 0..places.size {
-    invariant is_permutation(places.map(place => place.figure), tallest_first)
-    invariant is_by_height(places)
-    invariant every done in 0..a {
-      every later in done + 1..places.size { is_in_turn(places[done], places[later]) }
-    }
-
-    for b in a + 1..places.size {
-      invariant is_permutation(places.map(place => place.figure), tallest_first)
-      invariant is_by_height(places)
-      invariant every done in 0..a {
-        every later in done + 1..places.size { is_in_turn(places[done], places[later]) }
-      }
-
-      invariant every later in a + 1..b { is_in_turn(places[a], places[later]) }
-
-      is_same_row = places[a].seat.row == places[b].seat.row
-      if is_same_row and places[b].figure.who < places[a].figure.who {
-        places = swapped(places, a, b)
-      }
-    }
-  }
-
-  places
 }
 
 fn swapped(places: [Place], a: Int, b: Int) -> List<Place> {

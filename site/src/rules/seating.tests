@@ -55,17 +55,33 @@ table Hat | height: Int {
 }
 
 type Build = Int where 0 <= it <= 3
+type Builds = List<Build> where it.size <= 40
 type Crowd = List<(Build, Hat)> where it.size <= 16
 
 fn position_of(places: [Place], who: Int) -> Int {
   places.find_where(place => place.figure.who == who) else panic("everyone has a place")
 }
 
+// A plain model of the first seating, where there are no pairs.
+fn by_height(figures: [Figure]) -> List<Place> {
+  seats = seats_for(figures.size, staging)
+  tallest_first = figures.sorted_by(figure => -figure.height_mm)
+  in_turn = positions(seats.size).sorted_by(at => (-seats[at].row, tallest_first[at].who))
+  List.filled_by(seats.size, at => Place { figure: tallest_first[in_turn[at]], seat: seats[at] })
+}
+
+test "with no pairs, the first seating goes by height, and among equals by the register" (
+  heights: Builds,
+) {
+  figures = List.filled_by(heights.size, who => figure(who, 1200 + heights[who]))
+  expect line_up(figures, seats_for(figures.size, staging), []) == by_height(figures)
+}
+
 test "the notes retell the changes of seat, each made within a row if it could be" (crowd: Crowd) {
   figures =
     List.filled_by(crowd.size, who => figure(who, 1200 + crowd[who].0, hat: crowd[who].1.height))
   seating = arrange(figures, staging)
-  var places = by_height(figures, staging)
+  var places = by_height(figures)
   for swap in seating.swaps {
     (a, b) = (position_of(places, swap.first), position_of(places, swap.second))
     changed = swapped(places, a, b)
