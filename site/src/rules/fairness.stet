@@ -3,7 +3,8 @@ import ./pairs { Pair }
 import ./sight { Figure, Place, covered_count, every_face_shows, is_covered }
 
 // Somebody was in the way of `hidden`, so `first` and `second` changed seats. Each is a `who`.
-// If a pair moved as one, the `neighbors` of those two changed seats as well.
+// If a pair moved as one, the `neighbors` of those two changed seats as well. It's the record of a
+// Move that was made, and the notes under the photograph are written from it.
 pub data Swap { hidden: Int, first: Int, second: Int, neighbors: (Int, Int)? = none }
 
 // People were put as in `first_try`, made these `swaps`, and were photographed in `places`.

@@ -1,5 +1,5 @@
 import ./rows { chance_pairs }
-import ./sight { Box, Column, Outline }
+import ./sight { Box, Column, Outline, hidden_count }
 
 const staging = Staging { half_pitch: 50, rise: 70, bench: 50, usual_legs: 100 }
 
@@ -57,6 +57,14 @@ table Hat | height: Int {
 type Build = Int where 0 <= it <= 3
 type Builds = List<Build> where it.size <= 40
 type Crowd = List<(Build, Hat)> where it.size <= 16
+
+// The people in the two seats change places.
+fn swapped(places: [Place], a: Int, b: Int) -> List<Place> {
+  var changed = places.list()
+  changed[a].figure = places[b].figure
+  changed[b].figure = places[a].figure
+  changed
+}
 
 fn position_of(places: [Place], who: Int) -> Int {
   places.find_where(place => place.figure.who == who) else panic("everyone has a place")
@@ -146,10 +154,12 @@ test "the notes retell the moves of pairs too, and none is parted needlessly" (
     expect is_hidden(places, position_of(places, swap.hidden))
     expect not is_hidden(changed, position_of(changed, swap.hidden))
     if not keeps_pairs(places, changed, pairs) {
-      for move in single_moves(places.size) {
-        instead = swapped(places, move.a, move.b)
-        expect hidden_count(instead) >= hidden_count(places)
-          or not keeps_pairs(places, instead, pairs)
+      for b in 0..places.size {
+        for a in 0..b {
+          instead = swapped(places, a, b)
+          expect hidden_count(instead) >= hidden_count(places)
+            or not keeps_pairs(places, instead, pairs)
+        }
       }
     }
 
