@@ -2,20 +2,25 @@
 import colors { Color }
 import markup
 import unicode
-import ./draw/furniture { books, slate_y }
-import ./draw/ink { Stroke, strokes }
+import ./draw/ink { Stroke }
+import ./layout { Chalk, Layer, caption_rows, chalk_color, chalk_on_slate, layers_of, view_box }
 import ./life/story { story_of }
+import ./life/years
 import ./photograph { Photograph }
-import ./rules/caption { row_name }
-import ./scenery { Scenery }
 import ./tie_words { tie_line }
 import ./yearbook { Yearbook }
-import ./life/years
 
-// These are in the units of the file, where the picture is 1600 by 900.
+// The card, in the units of the file. Each y is that of the line that its text stands on.
+const border = 40
+const picture_width = 1600
+const picture_height = 900
+const card_width = picture_width + 2 * border
+const middle = card_width / 2
+const title_y = border + picture_height + 54
+const first_line_y = title_y + 46
 const line_height = 36
-const widest_line = 1600
 const run_on_indent = 72
+const bottom_margin = 46
 
 // A row's first line has its `label`. Any more have none, and are indented.
 data CaptionLine { label: Text? = none, names: Text = "" }
@@ -26,12 +31,29 @@ fn CaptionLine.width(self) -> Int {
 
 // Returns the photograph on its card, as an SVG file.
 pub fn mounted_print(book: Yearbook, photograph: Photograph) -> Text {
-  frame = photograph.frame
   lines = caption_lines(book, photograph)
-  height = 1050 + line_height * lines.size
-  left = 840 - (lines.map(line => line.width()).max() else panic("a class has rows")) / 2
-  var names = List<Html>()
-  for i, line in lines {
+  height = line_y(lines.size - 1) + bottom_margin
+  file: Html = """
+    <svg xmlns='http://www.w3.org/2000/svg' viewBox='0 0 {card_width} {height}' font-family='Palatino, Georgia, serif' text-anchor='middle' fill='#382c24'>
+      <rect width='{card_width}' height='{height}' fill='#f7f0df'/>
+      <svg x='{border}' y='{border}' width='{picture_width}' height='{picture_height}' viewBox='{view_box(photograph)}'>
+        {layers_of(photograph).map(group)}{chalk_on_slate(book, photograph.age).map(chalk_text)}
+      </svg>
+      <text x='{middle}' y='{title_y}' font-size='34' letter-spacing='2'>{book.title(photograph.age)}</text>
+      {caption_text(lines)}
+    </svg>
+    """
+
+  file.xml()
+}
+
+fn line_y(at: Int) -> Int { first_line_y + line_height * at }
+
+// The lines share a left margin, and the widest is in the middle of the card.
+fn caption_text(lines: [CaptionLine]) -> List<Html> {
+  left = middle - (lines.map(line => line.width()).max() else panic("a class has rows")) / 2
+  var texts = List<Html>()
+  for at, line in lines {
     x = if line.label is none { left + run_on_indent } else { left }
     start: Html = if line.label is some(label) {
       "<tspan font-weight='bold'>{label}</tspan>"
@@ -39,44 +61,21 @@ pub fn mounted_print(book: Yearbook, photograph: Photograph) -> Text {
       ""
     }
 
-    y = 1040 + line_height * i
-    names.push(
-      "<text text-anchor='start' x='{x}' y='{y}' font-size='24'>{start}{line.names}</text>"
+    texts.push(
+      "<text text-anchor='start' x='{x}' y='{line_y(at)}' font-size='24'>{start}{line.names}</text>"
     )
   }
 
-  file: Html = """
-    <svg xmlns='http://www.w3.org/2000/svg' viewBox='0 0 1680 {height}' font-family='Palatino, Georgia, serif' text-anchor='middle' fill='#382c24'>
-      <rect width='1680' height='{height}' fill='#f7f0df'/>
-      <svg x='40' y='40' width='1600' height='900' viewBox='{frame.left} {-frame.top} {frame.right - frame.left} {frame.top - frame.bottom}'>
-        {picture(photograph)}
-        <text y='{slate_y - 2.0}' font-size='17' fill='#f4f1e6'>Age {photograph.age}</text>
-        <text y='{slate_y + 15.0}' font-size='13' fill='#f4f1e6'>{book.year_at(photograph.age)}</text>
-      </svg>
-      <text x='840' y='994' font-size='34' letter-spacing='2'>{book.title(photograph.age)}</text>
-      {names}
-    </svg>
-    """
-
-  file.xml()
+  texts
 }
 
-fn picture(photograph: Photograph) -> List<Html> {
-  scenery = Scenery(photograph)
-  var parts = [group(scenery.behind, 0, 0)].list()
-  for line in photograph.caption {
-    if line.row == 0 { parts.push(group(scenery.bench, 0, 0)) }
-    for place in line.places {
-      person = strokes(books(place)) + photograph.likenesses[place.figure.who].strokes
-      parts.push(group(person, place.seat.x, -place.y()))
-    }
-  }
-
-  parts + [group(scenery.slate, 0, 0)]
+fn chalk_text(chalk: Chalk) -> Html {
+  "\n    <text y='{chalk.y}' font-size='{chalk.size}' fill='{chalk_color}'>{chalk.words}</text>"
 }
 
-fn group(drawing: [Stroke], x: Int, y: Int) -> Html {
-  paths = drawing.map(path)
+fn group(layer: Layer) -> Html {
+  (x, y) = layer.origin()
+  paths = layer.drawings.flat_map(drawing => drawing.map(path))
   "<g transform='translate({x} {y}) scale(0.1)' stroke-linecap='round' stroke-linejoin='round'>{paths}</g>\n"
 }
 
@@ -92,12 +91,11 @@ fn paint(color: Color) -> Text {
 // SVG doesn't wrap text, so a long row is broken between two names.
 fn caption_lines(book: Yearbook, photograph: Photograph) -> List<CaptionLine> {
   var lines = List<CaptionLine>()
-  for row in photograph.caption {
-    var line = CaptionLine { label: "{row_name(row.row, photograph.caption.size)}, from left:" }
-    for at, place in row.places {
-      name = book.class.pupils[place.figure.who].name_in_line()
-        + (if at + 1 < row.places.size { "{book.class.separator()}" } else { "" })
-      if line.width() + width_of(" {name}") <= widest_line {
+  for row in caption_rows(book, photograph) {
+    var line = CaptionLine { label: row.label }
+    for entry in row.entries {
+      name = book.class.pupils[entry.who].name_in_line() + entry.separator
+      if line.width() + width_of(" {name}") <= picture_width {
         line.names.add(" {name}")
       } else {
         lines.push(replace(edit line, CaptionLine { names: name }))

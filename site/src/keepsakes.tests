@@ -1,12 +1,15 @@
 import crc
 import ./class_file
 import ./draw/curve { Point, Segment, at }
+import ./draw/furniture { books, slate_y }
+import ./draw/ink { strokes }
 import ./draw/paint { rgb }
 import ./draw/portrait { Portrait }
 import ./life/story { own_lines, stories_in, variety }
 import ./life/years { Age }
 import ./remarks { seating_notes }
 import ./rules/class { Class }
+import ./scenery { Scenery }
 import ./yearbook { unruly_book }
 
 fn photograph_of(book: Yearbook) -> Photograph {

@@ -1,5 +1,4 @@
-// Everything in a photograph but its people. The screen and a saved file both paint `behind`, the
-// rows that stand, `bench`, the row that sits, and then `slate`.
+// Everything in a photograph but its people.
 import ./draw/furniture { bench, slate }
 import ./draw/ink { Stroke, strokes }
 import ./draw/yard { yard }

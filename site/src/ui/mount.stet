@@ -1,7 +1,7 @@
 // A photograph on its card, with the names underneath, and then any news of ties.
 import icons { Icon }
+import ../layout { caption_rows }
 import ../photograph { Photograph }
-import ../rules/caption { row_name }
 import ../rules/pupil { Pupil }
 import ./desk
 import ./spotlight
@@ -16,15 +16,14 @@ pub view Mount(photograph: Photograph, news: [Text] = [], children: view()) {
     <figcaption>
       <h2>{book.title(photograph.age)}</h2>
       <div class="rows">
-        for line in photograph.caption {
+        for row in caption_rows(book, photograph) {
           <p>
-            <i>"{row_name(line.row, photograph.caption.size)}, from left: "</i>
-            for at, place in line.places key place.figure.who {
-              pupil = book.class.pupils[place.figure.who]
+            <i>"{row.label} "</i>
+            for entry in row.entries {
+              pupil = book.class.pupils[entry.who]
               <span>
-                <Name pupil={pupil} is_tied={@tied.has(pupil.id)}/> if at + 1 < line.places.size {
-                  "{book.class.separator()}"
-                }
+                <Name pupil={pupil} is_tied={@tied.has(pupil.id)}/>
+                {entry.separator}
               </span>
               " "
             }

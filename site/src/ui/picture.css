@@ -1,6 +1,6 @@
 .picture { display: block; width: 100%; height: auto; aspect-ratio: 16 / 9 }
 
-.chalk { fill: #f4f1e6; font-family: var(--font-heading); text-anchor: middle }
+.chalk { font-family: var(--font-heading); text-anchor: middle }
 
 @media (prefers-reduced-motion: no-preference) {
   .person { transition: transform 0.2s ease-out }

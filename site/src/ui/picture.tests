@@ -3,6 +3,7 @@ import test_tabs { BoundingBox, BrowserTab, css, wait }
 import ../draw/portrait { Portrait }
 import ../life/years { Age, Reunion }
 import ../rules/sight { Box }
+import ../scenery { Scenery }
 import ../yearbook { unruly_book }
 import ./helpers { open_with }
 
