@@ -1,7 +1,7 @@
 import json
 import test_tabs { BrowserTab, css, open_blank_tab, open_tab, wait }
+import ./fixtures { book_of_four, class_of_four, tie }
 import ./rules/class { Class }
-import ./rules/ties { tie }
 import ./ui/helpers {
   is_in_view, names, open_phone, open_with, saved_book, scroll_until, sliders, stroke,
 }
@@ -66,7 +66,7 @@ test "the key that plays the years also pauses them" {
 
 test "a button that can be pressed again keeps the focus" {
   set_time_limit(120s)
-  tab = open_with(Yearbook { class: Class(4, 1) })
+  tab = open_with(book_of_four())
   tab.click("Faces")
   tab.click(css(".faces li:first-child .portrait"))
   button = css(
@@ -125,7 +125,7 @@ test "a first visit has no notice, and nor has a save that can be read" {
 
 test "whatever is wrong with a save, it comes back exactly as it was" {
   set_time_limit(120s)
-  good = json.encode(Yearbook { class: Class(4, 1), school: "Zoë's" })
+  good = json.encode(Yearbook { class: class_of_four(), school: "Zoë's" })
   damaged = each(
     "",
     "null",
@@ -171,7 +171,7 @@ test "whatever she does meanwhile, the offer stands until she dismisses it, and 
 }
 
 test "a save that's spoiled while the page is open is offered too, however late word of it comes" {
-  tab = if each(true, false) { open_tab("/") } else { open_with(Yearbook { class: Class(4, 1) }) }
+  tab = if each(true, false) { open_tab("/") } else { open_with(book_of_four()) }
   is_heard = each(true, false)
   tab.store(:local, "yearbook", "damaged", is_heard: is_heard)
   if not is_heard { tab.type("Class size", "5") }
@@ -190,7 +190,7 @@ test "a second bad save doesn't take the place of the first, and isn't hushed by
 }
 
 test "a save that was put aside before there was a notice is offered once" {
-  tab = open_with(Yearbook { class: Class(4, 1) })
+  tab = open_with(book_of_four())
   tab.store(:local, "yearbook.unread", "damaged")
   tab.reload()
   expect rescue(tab) == ["damaged"]

@@ -1,10 +1,11 @@
+import ./fixtures {
+  book_of_four, class_of_four, first_class_with, margot, marriage, odd_file, pearl, photograph_of,
+  saved_class_of, tie, unruly_book, wilf,
+}
 import ./life/years { Age }
-import ./photograph { Photograph }
-import ./rules/class { Class, Intake, saved_class_of }
-import ./rules/pupil { Name, Nature, Pupil }
-import ./rules/ranges { Ranges }
-import ./rules/ties { Tie, first_class_with, margot, marriage, pearl, tie, wilf }
-import ./yearbook { unruly_book }
+import ./rules/class { Class, Intake }
+import ./rules/pupil { Nature }
+import ./rules/ties { Tie }
 
 test "a class reads back with whatever she has written" (school: Text, name: Text, notes: Text) {
   var book = Yearbook { ..unruly_book(6, 1), school, first_year: 1961 }
@@ -15,7 +16,7 @@ test "a class reads back with whatever she has written" (school: Text, name: Tex
 }
 
 test "a file that's cut short anywhere is refused" {
-  file = write(Yearbook { class: Class(4, 1) })
+  file = write(book_of_four())
   for size in 0..file.size { expect read(file[..size]) is none }
 }
 
@@ -45,20 +46,8 @@ test "a file that breaks a rule of the class is refused" {
 }
 
 test "a school's name may run well past its field, but not without end" {
-  books = [1000, 1001].map(size => Yearbook { class: Class(4, 1), school: "é".repeat(size) })
+  books = [1000, 1001].map(size => Yearbook { class: class_of_four(), school: "é".repeat(size) })
   expect books.map(book => read(write(book)) is not none) == [true, false]
-}
-
-// Returns a class that the page would never make, with ids at the very ends of their range.
-pub fn odd_file(natures: [Nature], names: [Text], ranges: Ranges = Ranges {}) -> Text {
-  pupils = List.filled_by(names.size, at => Pupil {
-    id: if at % 2 == 0 { Int.min_value() + at } else { Int.max_value() - at },
-    name: Name(names[at]),
-    nature: natures[at % natures.size],
-  })
-
-  class = "\"pupils\":{json.encode(pupils)},\"ranges\":{json.encode(ranges)}"
-  "\{\"class\":\{{class},\"next_id\":{Int.max_value()}},\"first_year\":9999}"
 }
 
 fn opened(file: Str) -> Class {
@@ -68,7 +57,7 @@ fn opened(file: Str) -> Class {
 test "whoever is in a file, their photograph can be taken" (one: Nature, two: Nature, age: Age) {
   set_time_limit(120s)
   class = opened(odd_file([one, two], List.filled_by(9, at => "P{at}")))
-  expect Photograph(class.pupils.map(pupil => pupil.nature), age).places.size == 9
+  expect photograph_of(class, age).places.size == 9
 }
 
 test "whatever ids and names a file has, there are more for newcomers" (luck: u32) {

@@ -5,20 +5,16 @@ import ./draw/furniture { books, slate_y }
 import ./draw/ink { strokes }
 import ./draw/paint { rgb }
 import ./draw/portrait { Portrait }
+import ./fixtures { cast_with_repeats, file_with_repeats, ned, photograph_of, unruly_book, wilf }
 import ./life/story { own_lines, stories_in, variety }
 import ./life/years { Age }
 import ./remarks { seating_notes }
 import ./rules/class { Class }
 import ./scenery { Scenery }
-import ./yearbook { unruly_book }
-
-fn photograph_of(book: Yearbook) -> Photograph {
-  Photograph(book.class.pupils.map(pupil => pupil.nature), 30)
-}
 
 test "a saved photograph paints each person once, in the order of the caption" {
   book = Yearbook { class: Class(9, 2) }
-  photograph = photograph_of(book)
+  photograph = photograph_of(book.class, 30)
   groups = mounted_print(book, photograph)
     .lines()
     .filter(line => line.contains("<g ") and not line.contains("translate(0 0)"))
@@ -32,7 +28,7 @@ test "a saved photograph paints each person once, in the order of the caption" {
 test "long names wrap without losing their order, and can't break the file" {
   var book = Yearbook { class: Class(40, 2), school: "Smith & <Jones>" }
   for id in 0..40 { book.class.rename(id, "Maximiliana Featherstonehaugh {id}") }
-  photograph = photograph_of(book)
+  photograph = photograph_of(book.class, 30)
   lines = saved_lines(book, photograph).map(((_, line)) => line)
   expect lines.size > 8
   expect_on_the_card(book, photograph)
@@ -122,7 +118,7 @@ fn Area.reaches(self, face: Area) -> Bool {
 
 // Expects each pupil's own eyes and mouth to be in the file once, in the picture and uncovered.
 fn expect_every_face(book: Yearbook, age: Age) -> Photograph {
-  photograph = Photograph(book.class.pupils.map(pupil => pupil.nature), age)
+  photograph = photograph_of(book.class, age)
   file = mounted_print(book, photograph)
   groups = groups_in(file)
   wholes = groups.map(group => area_round(group))
@@ -160,7 +156,7 @@ test "nothing covers a face in the saved photograph of a small class" (luck: u32
 test "a saved photograph has each person at their proved place, with their books and no more" {
   set_time_limit(120s)
   book = unruly_book(40, 6)
-  photograph = Photograph(book.class.pupils.map(pupil => pupil.nature), 7)
+  photograph = photograph_of(book.class, 7)
   scenery = Scenery(photograph)
   var expected: List<(Text, List<Stroke>)> = [("0 0", scenery.behind)]
   for index, place in photograph.places {
@@ -193,7 +189,7 @@ test "a saved mark keeps its colors and its width" {
 
 test "the only words in a saved picture are on the slate" {
   book = Yearbook { class: Class(4, 2) }
-  picture = Text(between(mounted_print(book, photograph_of(book)), "<svg x=", "</svg>"))
+  picture = Text(between(mounted_print(book, photograph_of(book.class, 30)), "<svg x=", "</svg>"))
   chalk = picture.split_text("<text y='").list()[1..]
   expect chalk.map(it => Text(between(it, ">", "<"))) == ["Age 30", "1977"]
   expect chalk.all(it => slate_y - 10.0 < numbers_in(it.cut_text("'").0)[0] < slate_y + 20.0)
@@ -202,7 +198,7 @@ test "the only words in a saved picture are on the slate" {
 test "a saved caption names the rows from the back, each from the left, by who is drawn there" {
   set_time_limit(120s)
   book = unruly_book(15, 0)
-  photograph = Photograph(book.class.pupils.map(pupil => pupil.nature), 7)
+  photograph = photograph_of(book.class, 7)
   for (row, title) in [(2, "Back row"), (1, "Middle row"), (0, "Front row")] {
     places = photograph.places.filter(place => place.seat.row == row).sorted_by(it => it.seat.x)
     names = places.map(place => Text(book.class.pupils[place.figure.who].name)).join(", ")
@@ -215,7 +211,7 @@ test "a saved caption names the rows from the back, each from the left, by who i
 test "two names in Hebrew are saved in the order in which their owners sit" {
   var book = Yearbook { class: Class(4, 2) }
   for id, name in ["אבי", "בן", "גד", "דן"] { book.class.rename(id, name) }
-  photograph = photograph_of(book)
+  photograph = photograph_of(book.class, 30)
   [left, right] = photograph.caption[1].places.map(
     place => Text(book.class.pupils[place.figure.who].name)
   ) else panic("two sit")
@@ -245,7 +241,7 @@ test "wherever names share a line of text, they're laid out in turn, in any scri
     book.class.rename(pupil.id, "{pasted}{first}{at}{last}")
   }
 
-  photograph = Photograph(book.class.pupils.map(pupil => pupil.nature), 7)
+  photograph = photograph_of(book.class, 7)
   notes = seating_notes(photograph, book.class.pupils)
   lines = saved_lines(book, photograph).map(((_, line)) => line)
   expect notes.size > 1 and lines.sum(line => line.count(last)) == 40
@@ -291,13 +287,13 @@ fn expect_on_the_card(book: Yearbook, photograph: Photograph) {
 test "names in capitals stay on the card" {
   var book = Yearbook { class: Class(40, 2) }
   for id in 0..40 { book.class.rename(id, "EMMA WOODHOUSE {id}") }
-  expect_on_the_card(book, photograph_of(book))
+  expect_on_the_card(book, photograph_of(book.class, 30))
 }
 
 test "names with commas stay on the card, and a row that runs on keeps its semicolons" {
   var book = Yearbook { class: Class(40, 2) }
   for id in 0..40 { book.class.rename(id, "WOODHOUSE, EMMA {id}") }
-  photograph = photograph_of(book)
+  photograph = photograph_of(book.class, 30)
   expect_on_the_card(book, photograph)
   lines = saved_lines(book, photograph).map(((_, line)) => line)
   expect lines.size > 4 and lines.sum(line => line.count(";")) == 36
@@ -306,7 +302,7 @@ test "names with commas stay on the card, and a row that runs on keeps its semic
 test "a saved caption stays on the card, however wide its letters and long its names" {
   set_time_limit(120s)
   var book = Yearbook { class: Class(40, 2) }
-  photograph = photograph_of(book)
+  photograph = photograph_of(book.class, 30)
   for letter in "ABCDEFGHIJKLMNOPQRSTUVWXYZabcdefghijklmnopqrstuvwxyzшШエ".chars {
     for length in [7, 12, 19, 30] {
       for id in 0..40 { book.class.rename(id, "{"{letter}".repeat(length)}{id}") }
@@ -328,17 +324,13 @@ fn saved_lines(book: Yearbook, photograph: Photograph) -> List<(F64, Text)> {
 test "in a saved caption, rows begin at one margin, and a line that runs on is indented" {
   var book = Yearbook { class: Class(40, 2) }
   for id in 0..40 { book.class.rename(id, "Maximiliana Featherstonehaugh {id}") }
-  lines = saved_lines(book, photograph_of(book))
+  lines = saved_lines(book, photograph_of(book.class, 30))
   margin = lines[0].0
   expect lines.size > 8 and 40.0 <= margin < 200.0
   for (x, line) in lines {
     expect x - margin == if line.contains("from left:") { 0.0 } else { 72.0 }
   }
 }
-
-// The first class's file and its cast list, from the release before each had a story of their own.
-pub const file_with_repeats: [u8] = embed "golden/class_with_repeats.json"
-pub const cast_with_repeats: [u8] = embed "golden/cast_with_repeats.txt"
 
 test "a class that was saved with repeats opens, and keeps every story" {
   book = class_file.read(file_with_repeats.utf8_lossy()) else panic("an old file can be read")
@@ -347,8 +339,7 @@ test "a class that was saved with repeats opens, and keeps every story" {
 
 test "the first class keeps its names, and its photographs at 7 and 80" {
   book = Yearbook()
-  people = book.class.pupils.map(pupil => pupil.nature)
-  prints = [7, 80].map(age => mounted_print(book, Photograph(people, Age(age))))
+  prints = [7, 80].map(age => mounted_print(book, photograph_of(book.class, Age(age))))
   expect prints.map(it => crc.crc32(0, it).hex(8)) == ["0f3d5f30", "d05f062c"]
 }
 
@@ -372,7 +363,7 @@ test "in the first class, a line stays with whoever has it first, and only repea
 test "there's one mayor, and one who remembers none of these people" {
   before = stories_in(cast_with_repeats.utf8_lossy())
   after = stories_in(cast_list(Yearbook()))
-  (orla, asha, ned, wilf, monty) = (2, 3, 8, 9, 13)
+  (orla, asha, monty) = (2, 3, 13)
   expect after[orla].later == "Serves two terms as mayor, and is not spoken of at home."
   expect after.count(it => it.later.contains("mayor")) == 1
   expect after[ned].later.ends_with(", and is briefly, wrongly, famous.")

@@ -1,22 +1,20 @@
 import crc
+import ./fixtures { chance_pairs, natures_of, photograph_of }
 import ./life/years { Reunion }
 import ./rules/class { Class, ClassSize }
 import ./rules/ranges { Span }
-import ./rules/rows { chance_pairs }
-
-fn people_of(class: Class) -> List<Nature> { class.pupils.map(pupil => pupil.nature) }
 
 test "rerolling one person leaves everyone else's drawing as it was" (luck: u32, age: Age) {
   set_time_limit(120s)
   var class = Class(5, 3)
-  before = people_of(class).map(nature => Portrait(nature, age))
+  before = natures_of(class).map(nature => Portrait(nature, age))
   class.reroll([2], luck)
-  after = people_of(class).map(nature => Portrait(nature, age))
+  after = natures_of(class).map(nature => Portrait(nature, age))
   expect after[..2] == before[..2] and after[3..] == before[3..]
 }
 
 test "each place gets the drawing of the person who was measured for it" {
-  people = people_of(Class(9, 5))
+  people = natures_of(Class(9, 5))
   photograph = Photograph(people, 30)
   for place in photograph.places {
     portrait = Portrait(people[place.figure.who], 30)
@@ -33,7 +31,7 @@ fn troubles(size: ClassSize, mischief: Span) -> (Int, Int) {
     var class = Class(size, u32(luck))
     class.set_range(:mischief, mischief)
     for reunion in Reunion.all {
-      photograph = Photograph(people_of(class), reunion.age)
+      photograph = photograph_of(class, reunion.age)
       swaps += photograph.swaps.size
       on_books += photograph.places.count(place => place.books > 0)
     }
@@ -57,7 +55,7 @@ test "the camera has room for every hat and balloon" (luck: u32, age: Age) {
   set_time_limit(120s)
   var class = Class(5, luck)
   class.set_range(:mischief, Span { low: 100, high: 100 })
-  photograph = Photograph(people_of(class), age)
+  photograph = photograph_of(class, age)
   expect photograph.places.all(place => place.y() + place.figure.outline.top < photograph.frame.top)
 }
 
@@ -68,7 +66,7 @@ test "where there's no pair, everyone sits where they always have" {
   for age in 7..=80 {
     var class = Class(ClassSize(40 - (age - 7) % 37), u32(age))
     if age % 2 == 1 { class.set_range(:mischief, Span { low: 80, high: 100 }) }
-    for place in Photograph(people_of(class), age).places {
+    for place in photograph_of(class, age).places {
       seats.add("{place.figure.who} {place.seat.row} {place.seat.x} {place.y()}\n")
     }
   }
@@ -81,7 +79,7 @@ test "four pairs in a class of 24 are seldom parted" {
   set_time_limit(300s)
   var parted = List<Int>()
   for luck in 0..100 {
-    (people, pairs) = (people_of(Class(24, u32(luck))), chance_pairs(24, 4, u32(luck)))
+    (people, pairs) = (natures_of(Class(24, u32(luck))), chance_pairs(24, 4, u32(luck)))
     for reunion in Reunion.all {
       places = Photograph(people, reunion.age, pairs: pairs).places
       parted.push(pairs.count(pair => not pair.is_together(places)))

@@ -1,15 +1,16 @@
+import ./fixtures { chance_pairs, photograph_of }
 import ./life/pose { Glance }
 import ./rules/class { Class }
 import ./rules/ranges
-import ./rules/rows { chance_pairs }
 
 // Returns the first class of four whose two in the front row glance in these ways.
 fn class_where(first: Glance, second: Glance) -> (Photograph, List<Pupil>) {
   for luck in 0..2000 {
-    pupils = Class(4, u32(luck)).pupils
+    class = Class(4, u32(luck))
+    pupils = class.pupils
     glances = pupils.map(pupil => pose.pose_at(pupil.nature, :infants).glance)
     if not (glances.has(first) and glances.has(second)) { continue }
-    photograph = Photograph(pupils.map(pupil => pupil.nature), 7)
+    photograph = photograph_of(class, 7)
     if photograph.caption[1].places.map(place => glances[place.figure.who]) == [first, second] {
       return (photograph, pupils)
     }
@@ -40,7 +41,7 @@ test "a glance names the neighbor on that side, and says if it's returned" {
 test "there's a note for each swap and each pile of books, with the right names in it" {
   var class = Class(40, 1)
   class.set_range(:mischief, ranges.Span { low: 100, high: 100 })
-  photograph = Photograph(class.pupils.map(pupil => pupil.nature), 7)
+  photograph = photograph_of(class, 7)
   raised = photograph.places.filter(place => place.books > 0)
   notes = seating_notes(photograph, class.pupils)
   expect photograph.swaps.size > 0 and raised.size > 0
@@ -62,7 +63,7 @@ test "the note names just the pairs who are apart, and all four people in a pair
   var class = Class(40, 1)
   class.set_range(:mischief, ranges.Span { low: 100, high: 100 })
   pairs = chance_pairs(40, 15, 1)
-  photograph = Photograph(class.pupils.map(pupil => pupil.nature), 7, pairs: pairs)
+  photograph = photograph_of(class, 7, pairs: pairs)
   notes = seating_notes(photograph, class.pupils)
   names = class.pupils.map(pupil => Text(pupil.name))
   lines = photograph.caption.map(line => line.places.map(it => names[it.figure.who]).join("+"))

@@ -1,9 +1,10 @@
 import crc
 import ./draw/hair { hair_color }
 import ./draw/head { Head }
-import ./draw/ink { Mark, strokes }
+import ./draw/ink { strokes }
 import ./draw/portrait { Portrait }
 import ./draw/trimmings { bristles_a_side }
+import ./fixtures { wilf }
 import ./life/aging { looks_at }
 import ./life/story { story_of }
 import ./life/style { style_at }
@@ -11,17 +12,6 @@ import ./life/years { Reunion, oldest, reunion_of }
 import ./rules/plots
 import ./rules/pupil { Nature }
 import ./rules/ranges { Feature, Ranges, Span }
-
-// Returns a class with so many hats and balloons that, at seven, some change seats and some need
-// books. Some are locked, and others have left, so a pupil's id isn't their position.
-pub fn unruly_book(size: class.ClassSize, luck: u32) -> Yearbook {
-  var unruly = Class(size, luck)
-  unruly.set_range(:mischief, Span { low: 100, high: 100 })
-  for id in 1..size by 3 { unruly.set_locked(id, true) }
-  unruly.resize(4, luck)
-  unruly.resize(size, luck)
-  Yearbook { class: unruly }
-}
 
 // A save holds seeds, and not faces. The tests below pin whom those seeds stood for in the first
 // release. If one fails, the people in everybody's saved class have changed, even the locked ones.
@@ -120,9 +110,9 @@ test "a man with stubble measures just what he did, so it moves nobody's seat" {
 }
 
 test "Wilf's stubble is fine hairs, and hardly tints his skin" {
-  (wilf, age) = (Yearbook().class.pupils[9].nature, Age(each(60, 80)))
-  before = as_first_drawn(wilf, age).upper_half
-  stubble = Portrait(wilf, age).upper_half.filter(mark => not before.has(mark))
+  (nature, age) = (Yearbook().class.pupils[wilf].nature, Age(each(60, 80)))
+  before = as_first_drawn(nature, age).upper_half
+  stubble = Portrait(nature, age).upper_half.filter(mark => not before.has(mark))
   expect stubble.size > 100
   expect stubble.all(mark => if mark.fill is none { mark.width < 0.8 } else { mark.opacity < 0.05 })
 }

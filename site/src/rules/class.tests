@@ -1,3 +1,4 @@
+import ../fixtures { class_of_four, saved_class_of }
 import ../life/story { own_lines, story_of }
 
 fn ids(class: Class) -> List<Int> { class.pupils.map(pupil => pupil.id) }
@@ -51,17 +52,6 @@ test "a class reads back as it was saved, unless it lists someone twice" {
   expect json.try_decode<Class>(saved.replace(`"id":1,`, `"id":0,`)) is none
 }
 
-// Returns what would be saved for a class of this size, even if there can be no such class.
-pub fn saved_class_of(size: Size) -> Text {
-  pupils = List.filled_by(size, id => Pupil {
-    id,
-    name: Name("Pupil {id}"),
-    nature: Nature { seed: 1, sex: :girl },
-  })
-
-  "\{\"pupils\":{json.encode(pupils)},\"next_id\":{size}}"
-}
-
 test "a saved class is read only if it has from 4 to 40 pupils" {
   sizes = [0, 1, 3, 4, 5, 40, 41].filter(
     size => json.try_decode<Class>(saved_class_of(Size(size))) is not none
@@ -70,7 +60,7 @@ test "a saved class is read only if it has from 4 to 40 pupils" {
 }
 
 test "a new name is tidied and locks its owner, and a bad one is refused" {
-  var class = Class(4, 1)
+  var class = class_of_four()
   class.rename(1, "  Zoë   de Witt ")
   expect class.pupils[1].name == "Zoë de Witt" and class.locked_count() == 1
   expect class.rename(0, "Zoë de  Witt") fails NameRefusal.taken
@@ -80,7 +70,7 @@ test "a new name is tidied and locks its owner, and a bad one is refused" {
 }
 
 test "spaces that can't be seen make neither a name, nor a second owner of one" {
-  var class = Class(4, 1)
+  var class = class_of_four()
   class.rename(1, "Jane Eyre")
   space = each("\u{a0}", "\u{2009}", "\u{3000}")
   expect class.rename(0, space) fails NameRefusal.blank
@@ -98,14 +88,14 @@ test "a reroll never hands an old name to a new face" {
 }
 
 test "a name can't be a mark that doesn't show, or somebody else's with its accent typed apart" {
-  var class = Class(4, 1)
+  var class = class_of_four()
   class.rename(1, "Zoë Bell")
   expect class.rename(0, "Zoe\u{308} Bell") fails NameRefusal.taken
   expect class.rename(0, "\u{200e}") fails NameRefusal.blank
 }
 
 test "nothing that can't be seen makes a name, or a second owner of one" {
-  var class = Class(4, 1)
+  var class = class_of_four()
   class.rename(1, "Jane Eyre")
   unseen = each(
     "\u{ad}",
@@ -129,14 +119,14 @@ test "nothing that can't be seen makes a name, or a second owner of one" {
 }
 
 test "a name keeps the joiners that its script needs, and an accent still tells two apart" {
-  var class = Class(4, 1)
+  var class = class_of_four()
   wanted: List<Text> = ["علی\u{200c}رضا", "Zoë", "Zoe"]
   for id, name in wanted { class.rename(id, name) }
   expect class.pupils[..3].map(pupil => Text(pupil.name)) == wanted
 }
 
 test "only the plain comma and the plain semicolon count" {
-  var class = Class(4, 1)
+  var class = class_of_four()
   class.rename(0, "Bell{each("，", "،", "、", "；", "؛", "\u{37e}")} Zoë")
   expect class.separator() == ','
 }

@@ -1,4 +1,6 @@
-import ./ties { barnaby, enid, first_class_with, margot, marriage, ned, pearl, tie, wilf, zora }
+import ../fixtures {
+  barnaby, enid, first_class_with, margot, marriage, ned, pearl, tie, wilf, zora,
+}
 
 test "a marriage interrupts a pair of friends, and rivals are never a pair" {
   tied = first_class_with([

@@ -1,5 +1,6 @@
 import crc
 import random
+import ../fixtures { chance_pairs }
 import ./seats { Staging, seats_for }
 import ./sight { Box, Outline }
 
@@ -15,16 +16,6 @@ fn lined_up(heights: [Int], pairs: [Pair]) -> List<Place> {
 
   seats = seats_for(figures.size, Staging { half_pitch: 50, rise: 70, bench: 50, usual_legs: 100 })
   line_up(figures, seats, pairs)
-}
-
-// Pairs off that many couples, or as many as there can be.
-pub fn chance_pairs(people: Size, wanted: Size, luck: u32) -> List<Pair> {
-  var order = List.filled_by(people, who => who), rng = random.new(luck)
-  rng.shuffle(edit order)
-  List.filled_by(min(wanted, people / 2), at => Pair {
-    first: order[2 * at],
-    second: order[2 * at + 1],
-  })
 }
 
 test "the tallest and the shortest meet in the middle row" {

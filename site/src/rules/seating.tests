@@ -1,4 +1,4 @@
-import ./rows { chance_pairs }
+import ../fixtures { chance_pairs }
 import ./sight { Box, Column, Outline, hidden_count }
 
 const staging = Staging { half_pitch: 50, rise: 70, bench: 50, usual_legs: 100 }

@@ -1,28 +1,5 @@
+import ../fixtures { class_of_four, first_class_with, margot, marriage, ned, pearl, tie, wilf }
 import ./class { Class }
-
-// These are the ids of some of the first class.
-pub const barnaby = 4
-pub const enid = 6
-pub const ned = 8
-pub const wilf = 9
-pub const pearl = 10
-pub const margot = 18
-pub const zora = 23
-
-pub fn tie(kind: Kind, first: Int, second: Int, from: Age, to: Age) -> Tie {
-  Tie { kind, first, second, from, to }
-}
-
-pub const marriage = tie(:married, wilf, margot, 25, 49)
-
-pub fn first_class_with(ties: [Tie]) -> Class {
-  var tied = Class(24, 821)
-  for it in ties {
-    tied.add_tie(it) catch _ { panic("they break no rule") }
-  }
-
-  tied
-}
 
 fn locked(of: Class) -> List<Int> { of.pupils.filter(it => it.is_locked).map(it => it.id) }
 
@@ -87,7 +64,7 @@ fn keep_the_rules(ties: [Tie]) -> Bool {
 test "a tie is accepted just when the rules allow it, from the card or from a file" (
   wanted: List<(Kind, Few, Few, NearEighteen, NearEighteen)>,
 ) {
-  var four = Class(4, 1)
+  var four = class_of_four()
   untied = json.encode(four)
   for (kind, first, second, from, to) in wanted {
     (before, next) = (four.ties, tie(kind, first, second, from, to))

@@ -1,6 +1,6 @@
 import test_tabs { BrowserTab, css, open_tab }
+import ../fixtures { barnaby, enid, first_class_with, margot, marriage, ned, pearl, tie, wilf }
 import ../rules/class { Class, ClassSize }
-import ../rules/ties { barnaby, enid, first_class_with, margot, marriage, ned, pearl, tie, wilf }
 import ../yearbook { Yearbook }
 import ./helpers { name_of, names, open_tied, open_with, pick }
 

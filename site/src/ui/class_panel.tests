@@ -1,5 +1,5 @@
 import test_tabs { BrowserTab, css, open_tab, wait }
-import ../rules/class { Class, saved_class_of }
+import ../fixtures { book_of_four, saved_class_of }
 import ../rules/pupil { Pupil, Sex }
 import ../yearbook { Yearbook }
 import ./helpers { lock, names, open_phone, open_with, saved_book, scroll_until, stroke }
@@ -125,7 +125,7 @@ type Sequel = types | undoes | redoes | undoes_and_redoes | changes_it_elsewhere
 
 test "the complaint stays just until she types in the field, or the year changes in any way" {
   set_time_limit(120s)
-  tab = open_with(Yearbook { class: Class(4, 1) })
+  tab = open_with(book_of_four())
   for year in ["1960", "1970"] { enter_year(tab, year) }
   tab.click("Undo")
   enter_year(tab, "54")
@@ -145,7 +145,7 @@ test "the complaint stays just until she types in the field, or the year changes
 }
 
 test "the key that clears the complaint isn't lost" {
-  tab = open_with(Yearbook { class: Class(4, 1) })
+  tab = open_with(book_of_four())
   enter_year(tab, "54")
   tab.type("First year", "1")
   for key in ["9", "2", "1"] { tab.press(key) }

@@ -2,9 +2,8 @@
 import json
 import random
 import test_tabs { BrowserTab, css }
+import ../fixtures { book_of_four, first_class_with, margot, marriage, ned, tie, wilf, zora }
 import ../rules/class { Class }
-import ../rules/pupil { Pupil }
-import ../rules/ties { first_class_with, margot, marriage, ned, tie, wilf, zora }
 import ./helpers { drag, names, open_tied, open_with, pick, saved_book, stroke }
 
 with test_tabs
@@ -142,7 +141,7 @@ test "when the browser can't save, each change still builds on the last" {
 }
 
 test "Undo brings back a note that she deleted on a later visit" {
-  tab = open_with(Yearbook { class: Class(4, 1) })
+  tab = open_with(book_of_four())
   name = saved_book(tab).class.pupils[0].name
   tab.click(name)
   tab.type("Your notes", "The narrator?")
@@ -166,7 +165,7 @@ fn undo_all(tab: BrowserTab) -> List<Yearbook> {
 
 test "Undo goes back through everything that she stopped at, with any control" {
   set_time_limit(120s)
-  tab = open_with(Yearbook { class: Class(4, 1) })
+  tab = open_with(book_of_four())
   (control, values) = each(
     ("Class size", ["7", "5", "6"]),
     ("Skin, from", ["20", "60", "40"]),
@@ -189,7 +188,7 @@ test "Undo goes back through everything that she stopped at, with any control" {
 }
 
 test "Undo brings back what she wiped out without leaving the field" {
-  tab = open_with(Yearbook { class: Class(4, 1) })
+  tab = open_with(book_of_four())
   field = each("School", "Your notes")
   if field == "Your notes" { tab.click(names(tab)[0]) }
   tab.type(field, "St Ann")
@@ -200,7 +199,7 @@ test "Undo brings back what she wiped out without leaving the field" {
 
 test "each drag of a slider is one step for Undo" {
   set_time_limit(120s)
-  tab = open_with(Yearbook { class: Class(4, 1) })
+  tab = open_with(book_of_four())
   slider = each("Class size", "Skin, from")
   var stops = List<Yearbook>()
   for (from, to) in [(8.0, 60.0), (60.0, 120.0)] {
@@ -284,7 +283,7 @@ test "a drag from a range's track is one step, and the next drag is another" {
 
 test "one Undo takes back one drag, wherever it begins and ends, and whatever came before it" {
   set_time_limit(240s)
-  tab = open_with(Yearbook { class: Class(4, 1) })
+  tab = open_with(book_of_four())
   is_finger = each(false, true)
   slider = each("Class size", "Skin, from", "Curl, to")
 

@@ -2,9 +2,10 @@ import json
 import test_tabs { BrowserTab, css, open_blank_tab }
 import ../draw/ink { strokes }
 import ../draw/portrait { Portrait }
+import ../fixtures { first_class_with }
 import ../life/years { Age }
 import ../rules/ranges { Feature }
-import ../rules/ties { Tie, first_class_with }
+import ../rules/ties { Tie }
 import ../yearbook { Yearbook }
 
 // The names under the photograph, in the order in which they're printed.

@@ -1,5 +1,5 @@
 import test_tabs { BrowserTab, css, open_tab }
-import ../rules/ties { barnaby, enid, marriage, tie, wilf, zora }
+import ../fixtures { barnaby, enid, marriage, tie, wilf, zora }
 import ./helpers { names, open_tied, pick, save }
 
 with test_tabs

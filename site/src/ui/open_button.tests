@@ -1,11 +1,12 @@
 import json
-import test_tabs { BrowserTab, css, becomes_true, open_tab }
-import ../class_file { odd_file }
+import test_tabs { BrowserTab, becomes_true, css, open_tab }
+import ../fixtures {
+  barnaby, book_of_four, enid, marriage, odd_file, pearl, tie, unruly_book, wilf, zora,
+}
 import ../rules/class { Class }
 import ../rules/pupil { Nature }
 import ../rules/ranges { Ranges, Span }
-import ../rules/ties { barnaby, enid, marriage, tie, wilf, zora }
-import ../yearbook { Yearbook, unruly_book }
+import ../yearbook { Yearbook }
 import ./helpers { lock, names, open_tied, open_with, save, saved_book }
 
 with test_tabs
@@ -26,8 +27,7 @@ fn title(tab: BrowserTab) -> Text { tab.texts(css("figcaption h2"))[0] }
 
 fn st_hildas() -> Text {
   var book = Yearbook { ..Yearbook(), school: "St Hilda's", first_year: 1961 }
-  pearl = book.class.pupils.first_where(it => it.name == "Pearl Stroud") else panic("she's there")
-  book.class.set_notes(pearl.id, note)
+  book.class.set_notes(pearl, note)
   class_file.write(book)
 }
 
@@ -86,7 +86,7 @@ test "a file brings its order, ranges and intake, and each pupil's own ranges" {
   var book = unruly_book(6, 3)
   book.class.set_intake(:boys, 1)
   book.class.set_range(:skin, Span { low: 20, high: 60 })
-  tab = open_with(Yearbook { class: Class(4, 1) })
+  tab = open_with(book_of_four())
   choose_file(tab, class_file.write(book))
   expect saved_book(tab).class.pupils.map(it => Pupil { ..it, id: 0 })
     == book.class.pupils.map(it => Pupil { ..it, id: 0 })
@@ -113,7 +113,7 @@ test "she's asked before locked pupils are replaced, and one Undo brings them ba
 }
 
 test "a file that's cancelled or refused leaves Redo, and whoever is picked out" {
-  tab = open_with(Yearbook { class: Class(4, 1) })
+  tab = open_with(book_of_four())
   name = names(tab)[0]
   lock(tab, name)
   tab.click(css(".toolbar .primary"))
@@ -154,7 +154,7 @@ test "a bad file is refused before anything is asked, and is no step for Undo" {
 
 test "opening keeps the age, picks out nobody in any tab, and can be done twice running" {
   set_time_limit(120s)
-  (tab, other) = (open_with(Yearbook { class: Class(4, 1) }), open_tab("/"))
+  (tab, other) = (open_with(book_of_four()), open_tab("/"))
   tab.type("Age", "44")
   other.click(names(other)[0])
   for _ in 0..2 {
@@ -172,7 +172,7 @@ test "opening keeps the age, picks out nobody in any tab, and can be done twice 
 }
 
 test "she's asked about a lock that another tab makes just before, or while she's deciding" {
-  tab = open_with(Yearbook { class: Class(4, 1) })
+  tab = open_with(book_of_four())
   var theirs = saved_book(tab)
   theirs.class.set_locked(0, true)
   tab.store(:local, "yearbook", json.encode(theirs), is_heard: false)
@@ -187,7 +187,7 @@ test "she's asked about a lock that another tab makes just before, or while she'
 }
 
 test "the size slider doesn't go back to the class from before the file" {
-  tab = open_with(Yearbook { class: Class(4, 1) })
+  tab = open_with(book_of_four())
   tab.type("Class size", "6")
   choose_file(tab, small_file())
   opened = names(tab)
@@ -197,7 +197,7 @@ test "the size slider doesn't go back to the class from before the file" {
 
 test "every control still works after a file that the page would never have written" {
   set_time_limit(120s)
-  tab = open_with(Yearbook { class: Class(4, 1) })
+  tab = open_with(book_of_four())
   ranges = Ranges { skin: Span { low: 98, high: 98 }, curl: Span { low: 1, high: 2 } }
   odd_names: List<Text> = [" ", "\u{0}", "<a;\n,", "Zoë", "Zoe\u{308}"]
   choose_file(tab, odd_file([Nature { seed: 0, sex: :boy, ranges }], odd_names, ranges: ranges))
@@ -216,7 +216,7 @@ test "every control still works after a file that the page would never have writ
 
 test "a file of nested brackets doesn't hang Chromium" {
   set_time_limit(120s)
-  tab = open_with(Yearbook { class: Class(4, 1) })
+  tab = open_with(book_of_four())
   choose_file(tab, "[".repeat(7_000_000) + "]".repeat(7_000_000))
   expect becomes_true(5s, () => tab.is_visible(refusal))
 
@@ -225,12 +225,12 @@ test "a file of nested brackets doesn't hang Chromium" {
 }
 
 test "the school's field can't take a name that its file would be refused for" {
-  expect open_with(Yearbook { class: Class(4, 1) }).attribute("School", "maxlength") == "40"
+  expect open_with(book_of_four()).attribute("School", "maxlength") == "40"
 }
 
 test "a file that's larger than any class is refused unread" {
   set_time_limit(120s)
-  tab = open_with(Yearbook { class: Class(4, 1) })
+  tab = open_with(book_of_four())
   choose_file(tab, small_file().pad_end(class_file.largest_file + 1))
   expect tab.has_text(css(".toast"), "It's too large to be a class.") and names(tab).size == 4
 }

@@ -1,17 +1,13 @@
 // No claim says what a view draws. These tests tie what's on the screen to the proved places.
 import test_tabs { BoundingBox, BrowserTab, css, wait }
 import ../draw/portrait { Portrait }
+import ../fixtures { photograph_of, unruly_book }
 import ../life/years { Age, Reunion }
 import ../rules/sight { Box }
 import ../scenery { Scenery }
-import ../yearbook { unruly_book }
 import ./helpers { open_with }
 
 with test_tabs
-
-fn photograph_of(book: Yearbook, age: Age) -> Photograph {
-  Photograph(book.class.pupils.map(pupil => pupil.nature), age)
-}
 
 // Returns the pixels that a box of the photograph ought to take up.
 fn on_screen(box: Box, frame: Box, picture: BoundingBox) -> BoundingBox {
@@ -65,7 +61,7 @@ test "every face is laid out at its proved place, and only people come near it" 
     tab.resize(width, 800)
     tab.type("Age", "{age}")
     wait(1s)
-    faces = expect_faces(tab, book, photograph_of(book, Age(age)))
+    faces = expect_faces(tab, book, photograph_of(book.class, Age(age)))
 
     // These are the padlocks, the front bench, the slate and its chalk, and the zoom buttons.
     others = tab.bounding_boxes(css(".padlock, .person ~ :not(.person), .zoomable button"))
@@ -77,7 +73,7 @@ test "every face is laid out at its proved place, and only people come near it" 
 test "a pile of books is laid out under its owner, and hides nobody behind it" {
   set_time_limit(120s)
   book = unruly_book(15, 0)
-  photograph = photograph_of(book, 7)
+  photograph = photograph_of(book.class, 7)
   tab = open_with(book)
   picture = tab.bounding_box(css(".picture"))
   faces = expect_faces(tab, book, photograph)
@@ -121,7 +117,7 @@ fn expect_painted(tab: BrowserTab, selector: Str, book: Yearbook, photograph: Ph
 test "the largest class is painted in the proved order and places, with nothing added" {
   set_time_limit(120s)
   book = unruly_book(40, 6)
-  expect_painted(open_with(book), ".picture", book, photograph_of(book, 7))
+  expect_painted(open_with(book), ".picture", book, photograph_of(book.class, 7))
 }
 
 test "so is each page of the album, with its own caption" {
@@ -131,7 +127,7 @@ test "so is each page of the album, with its own caption" {
   tab.click("Album")
   for page, reunion in Reunion.all {
     section = ".album > :nth-child({page + 1})"
-    photograph = photograph_of(book, reunion.age)
+    photograph = photograph_of(book.class, reunion.age)
     expect_painted(tab, "{section} .picture", book, photograph)
     for (line, row) in [(1, 2), (2, 1), (3, 0)] {
       places = photograph.places.filter(place => place.seat.row == row).sorted_by(it => it.seat.x)
@@ -144,7 +140,7 @@ test "so is each page of the album, with its own caption" {
 test "each mark of a person is painted in its own colors and width" {
   set_time_limit(120s)
   book = unruly_book(4, 0)
-  photograph = photograph_of(book, 7)
+  photograph = photograph_of(book.class, 7)
   tab = open_with(book)
   person = ".person[data-tip=\"{book.class.pupils[1].name}\"] > :nth-child(2)"
   for at, it in photograph.likenesses[1].strokes {

@@ -1,7 +1,7 @@
 import json
 import random
 import test_tabs { BrowserTab, css, open_blank_tab, open_tab }
-import ../keepsakes { cast_with_repeats, file_with_repeats }
+import ../fixtures { book_of_four, cast_with_repeats, file_with_repeats }
 import ../life/aging
 import ../life/story { stories_in, variety }
 import ../rules/class { Class }
@@ -186,7 +186,7 @@ test "a pupil whom she names and then sets out to lock outlasts a reroll" {
 // A field hears that she has left it between her aiming at a button and the button's press.
 test "whatever she has just typed, a lock button does what it said it would" {
   set_time_limit(120s)
-  tab = open_with(Yearbook { class: Class(4, 1) })
+  tab = open_with(book_of_four())
   pupil = saved_book(tab).class.pupils[0]
   tab.click("Faces")
   tab.click(pupil.name)
@@ -198,7 +198,7 @@ test "whatever she has just typed, a lock button does what it said it would" {
 
 test "a pupil whom she's writing about is safe from a reroll, even if the name is refused" {
   set_time_limit(120s)
-  tab = open_with(Yearbook { class: Class(4, 1) })
+  tab = open_with(book_of_four())
   pupils = saved_book(tab).class.pupils
   tab.click(pupils[0].name)
   tab.type(each("Name", "Your notes"), each("Pip", "Pip".repeat(11), Text(pupils[1].name)))
@@ -207,7 +207,7 @@ test "a pupil whom she's writing about is safe from a reroll, even if the name i
 }
 
 test "a card that Undo has closed doesn't open again for the next newcomer" {
-  tab = open_with(Yearbook { class: Class(4, 1) })
+  tab = open_with(book_of_four())
   tab.type("Class size", "5")
   tab.click(saved_book(tab).class.pupils[4].name)
   tab.click("Undo")
@@ -216,7 +216,7 @@ test "a card that Undo has closed doesn't open again for the next newcomer" {
 }
 
 test "however somebody leaves the class, nobody is picked out in their place" {
-  (tab, other) = (open_with(Yearbook { class: Class(4, 1) }), open_tab("/"))
+  (tab, other) = (open_with(book_of_four()), open_tab("/"))
   resizer = each(tab, other)
   resizer.type("Class size", "5")
   newcomer = saved_book(tab).class.pupils[4].name

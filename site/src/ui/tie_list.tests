@@ -1,6 +1,6 @@
 import json
 import test_tabs { BrowserTab, css, open_tab }
-import ../rules/ties { barnaby, enid, marriage, tie, wilf, zora }
+import ../fixtures { barnaby, enid, marriage, tie, wilf, zora }
 import ../yearbook { Yearbook }
 import ./helpers { open_tied, pick, save, saved_book, ties_shown }
 
