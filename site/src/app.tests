@@ -1,9 +1,9 @@
 import json
-import test_tabs { BrowserTab, css, open_blank_tab, open_tab, wait }
+import test_tabs { BrowserTab, css, open_tab, wait }
 import ./fixtures { book_of_four, class_of_four, tie }
 import ./rules/class { Class }
 import ./ui/helpers {
-  is_in_view, names, open_phone, open_with, saved_book, scroll_until, sliders, stroke,
+  drag, is_in_view, names, open_phone, open_with, open_with_text, saved_book, scroll_until, sliders,
 }
 import ./yearbook { Yearbook }
 
@@ -88,13 +88,6 @@ test "a button that can be pressed again keeps the focus" {
 
 const notice = "Your saved class couldn't be read, so the page went back to the first class."
 
-fn open_on(saved: Str) -> BrowserTab {
-  tab = open_blank_tab()
-  tab.store(:local, "yearbook", saved)
-  tab.visit("/")
-  tab
-}
-
 // Takes the notice's offer, and returns what's in each file.
 fn rescue(tab: BrowserTab) -> List<Text> {
   earlier = tab.downloads().size
@@ -105,7 +98,7 @@ fn rescue(tab: BrowserTab) -> List<Text> {
 test "a save that's cut short is offered back, even after a reroll, until she dismisses it" {
   good = json.encode(Yearbook { class: Class(6, 1) })
   cut = good[..good.size - 40]
-  tab = open_on(cut)
+  tab = open_with_text(cut)
   expect tab.is_visible(notice) and names(tab).size == 24 and names(tab)[3] == "Pearl Stroud"
   tab.click("Reroll everyone")
   expect rescue(tab) == [cut] and tab.is_visible(notice)
@@ -135,7 +128,7 @@ test "whatever is wrong with a save, it comes back exactly as it was" {
     good.replace("1954", "54"),
   )
 
-  expect rescue(open_on(damaged)) == [damaged]
+  expect rescue(open_with_text(damaged)) == [damaged]
 }
 
 type Meanwhile =
@@ -149,7 +142,7 @@ type Meanwhile =
 
 test "whatever she does meanwhile, the offer stands until she dismisses it, and no longer" {
   set_time_limit(120s)
-  tab = open_on("damaged")
+  tab = open_with_text("damaged")
   meanwhile = each(Meanwhile.all)
   if meanwhile == :fill_storage { tab.set_storage_full(true) }
   if meanwhile is not :nothing | :reload {
@@ -180,7 +173,7 @@ test "a save that's spoiled while the page is open is offered too, however late 
 
 test "a second bad save doesn't take the place of the first, and isn't hushed by its dismissal" {
   set_time_limit(120s)
-  tab = open_on("first")
+  tab = open_with_text("first")
   tab.type("Class size", "4")
   is_dismissed = each(true, false)
   if is_dismissed { tab.click("Dismiss") }
@@ -200,7 +193,7 @@ test "a save that was put aside before there was a notice is offered once" {
 }
 
 test "a save that's spoiled in the same way again gets a new notice" {
-  tab = open_on("")
+  tab = open_with_text("")
   for step in each([0, 1], [1, 0]) {
     if step == 0 { tab.click("Dismiss") } else { tab.type("Class size", "4") }
   }
@@ -211,7 +204,7 @@ test "a save that's spoiled in the same way again gets a new notice" {
 }
 
 test "dismissing the notice in one tab ends it in another, and is no change to the class" {
-  (tab, other) = (open_on("damaged"), open_tab("/"))
+  (tab, other) = (open_with_text("damaged"), open_tab("/"))
   expect other.is_visible(notice)
   tab.click("Dismiss")
   expect not other.is_visible(notice) and tab.is_disabled("Undo")
@@ -243,7 +236,7 @@ test "no scroll changes anything, even for a moment, from the track or the thumb
       scroll_until(tab, slider, 600.0)
       always(
         () => tab.stored(:local, "yearbook") == saved and tab.texts(css("output")) == ["Age 7"],
-        () => stroke(tab, slider, x, path),
+        () => drag(tab, :finger, slider, x, path),
       )
 
       expect tab.value(slider) == value

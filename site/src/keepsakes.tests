@@ -6,8 +6,8 @@ import ./draw/ink { strokes }
 import ./draw/paint { rgb }
 import ./draw/portrait { Portrait }
 import ./fixtures { cast_with_repeats, file_with_repeats, ned, photograph_of, unruly_book, wilf }
-import ./life/story { own_lines, stories_in, variety }
 import ./life/years { Age }
+import ./readers { between, caption_in, numbers_in, own_lines, stories_in, variety }
 import ./remarks { seating_notes }
 import ./rules/class { Class }
 import ./scenery { Scenery }
@@ -29,7 +29,7 @@ test "long names wrap without losing their order, and can't break the file" {
   var book = Yearbook { class: Class(40, 2), school: "Smith & <Jones>" }
   for id in 0..40 { book.class.rename(id, "Maximiliana Featherstonehaugh {id}") }
   photograph = photograph_of(book.class, 30)
-  lines = saved_lines(book, photograph).map(((_, line)) => line)
+  lines = caption_in(mounted_print(book, photograph)).map(((_, line)) => line)
   expect lines.size > 8
   expect_on_the_card(book, photograph)
   numbers = lines.join(" ").replace(",", "").words().list().filter_map(word => word.to_int())
@@ -44,16 +44,6 @@ data Area { left: F64, right: F64, top: F64, bottom: F64 }
 
 // One <path>, with small areas that together hold its edge.
 data Painted { path: Text, edge: List<Area> }
-
-// Returns the text between `start` and the next `end`.
-fn between(text: Str, start: Str, end: Str) -> Str {
-  rest = text.cut_text(start).1 else panic("there's no {start}")
-  rest.cut_text(end).0
-}
-
-fn numbers_in(text: Str) -> List<F64> {
-  text.words().list().map(word => word.to_float() else panic("{word} isn't a number"))
-}
 
 // Returns each group's paths, in the order in which they're painted.
 fn groups_in(file: Str) -> List<List<Painted>> {
@@ -243,7 +233,7 @@ test "wherever names share a line of text, they're laid out in turn, in any scri
 
   photograph = photograph_of(book.class, 7)
   notes = seating_notes(photograph, book.class.pupils)
-  lines = saved_lines(book, photograph).map(((_, line)) => line)
+  lines = caption_in(mounted_print(book, photograph)).map(((_, line)) => line)
   expect notes.size > 1 and lines.sum(line => line.count(last)) == 40
   for line in lines + [notes.join(" ")] { expect_in_turn(line, first, last) }
 }
@@ -295,7 +285,7 @@ test "names with commas stay on the card, and a row that runs on keeps its semic
   for id in 0..40 { book.class.rename(id, "WOODHOUSE, EMMA {id}") }
   photograph = photograph_of(book.class, 30)
   expect_on_the_card(book, photograph)
-  lines = saved_lines(book, photograph).map(((_, line)) => line)
+  lines = caption_in(mounted_print(book, photograph)).map(((_, line)) => line)
   expect lines.size > 4 and lines.sum(line => line.count(";")) == 36
 }
 
@@ -311,20 +301,10 @@ test "a saved caption stays on the card, however wide its letters and long its n
   }
 }
 
-// Returns where each line of the saved caption begins, and its words.
-fn saved_lines(book: Yearbook, photograph: Photograph) -> List<(F64, Text)> {
-  file = mounted_print(book, photograph)
-    .replace("<tspan font-weight='bold'>", "")
-    .replace("</tspan>", "")
-  file.split_text("<text text-anchor='start'")
-    .list()[1..]
-    .map(tag => (numbers_in(between(tag, " x='", "'"))[0], Text(between(tag, ">", "<"))))
-}
-
 test "in a saved caption, rows begin at one margin, and a line that runs on is indented" {
   var book = Yearbook { class: Class(40, 2) }
   for id in 0..40 { book.class.rename(id, "Maximiliana Featherstonehaugh {id}") }
-  lines = saved_lines(book, photograph_of(book.class, 30))
+  lines = caption_in(mounted_print(book, photograph_of(book.class, 30)))
   margin = lines[0].0
   expect lines.size > 8 and 40.0 <= margin < 200.0
   for (x, line) in lines {

@@ -1,10 +1,11 @@
 // The books and the padlock are painted with a person, but aren't measured. So long as they stay
 // within that person's outline, what's proved of the outline holds for them too.
 import ../life/years { Age }
+import ../readers { ink_of, is_within }
 import ../rules/pupil { Nature }
 import ../rules/ranges { Ranges, Span }
 import ../rules/sight { Seat }
-import ./portrait { Portrait, ink_of, is_within }
+import ./portrait { Portrait }
 
 type Pile = Int where 1 <= it <= 12
 

@@ -1,28 +1,7 @@
 // The seating is proved for figures. These tests tie a figure to the drawing that it stands for.
+import ../readers { ink_of, is_within }
 import ../rules/ranges { Feature, Ranges, Span }
-import ../rules/sight { Outline }
-import ./curve { Point, segments }
 import ./paint
-
-// Returns points on the edge of the ink, found in another way than `measure` finds them.
-pub fn ink_of(marks: [Mark]) -> List<Point> {
-  var points = List<Point>()
-  for mark in marks {
-    pen = mark.width / 2.0
-    for segment in segments(mark.points, mark.is_closed) {
-      for step in 0..=7 {
-        point = segment.point(F64(step) / 7.0)
-        points.extend([point.moved(-pen, -pen), point.moved(pen, -pen), point.moved(0.0, pen)])
-      }
-    }
-  }
-
-  points
-}
-
-pub fn is_within(outline: Outline, point: Point) -> Bool {
-  outline.columns.any(it => F64(it.left) <= point.x <= F64(it.right) and -point.y <= F64(it.top))
-}
 
 test "a figure's outline holds all of its drawing" (nature: Nature, age: Age, is_seated: Bool) {
   set_time_limit(120s)

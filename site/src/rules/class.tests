@@ -1,5 +1,6 @@
 import ../fixtures { class_of_four, saved_class_of }
-import ../life/story { own_lines, story_of }
+import ../life/story { story_of }
+import ../readers { own_lines }
 
 fn ids(class: Class) -> List<Int> { class.pupils.map(pupil => pupil.id) }
 

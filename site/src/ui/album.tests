@@ -2,7 +2,7 @@ import test_tabs { BrowserTab, css, open_tab }
 import ../fixtures { barnaby, enid, first_class_with, margot, marriage, ned, pearl, tie, wilf }
 import ../rules/class { Class, ClassSize }
 import ../yearbook { Yearbook }
-import ./helpers { name_of, names, open_tied, open_with, pick }
+import ./helpers { name_of, names, open_tied, open_with, person, pick }
 
 with test_tabs
 
@@ -28,7 +28,7 @@ test "somebody who's picked is lit in every photograph" {
   tab.type("Class size", "4")
   tab.click(name_of(2))
   tab.click("Album")
-  expect tab.count(css(".lit")) == 9 and tab.count(css(".lit[data-tip=\"{name_of(2)}\"]")) == 9
+  expect tab.count(css(".lit")) == 9 and tab.count(css("{person(name_of(2))}.lit")) == 9
   tab.click("Show everyone")
   expect tab.count(css(".lit")) == 0
 }

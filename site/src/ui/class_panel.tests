@@ -2,7 +2,7 @@ import test_tabs { BrowserTab, css, open_tab, wait }
 import ../fixtures { book_of_four, saved_class_of }
 import ../rules/pupil { Pupil, Sex }
 import ../yearbook { Yearbook }
-import ./helpers { lock, names, open_phone, open_with, saved_book, scroll_until, stroke }
+import ./helpers { drag, lock, names, open_phone, open_with, saved_book, scroll_until }
 
 with test_tabs
 
@@ -205,7 +205,7 @@ test "on a phone, a swipe up from a slider's track scrolls the page, and leaves 
   for slider in [Text("Age"), Text("Class size")] + Feature.all.map(it => "{it.label}, from") {
     scroll_until(tab, slider, 800.0)
     top = tab.bounding_box(css("h1")).y
-    stroke(tab, slider, at_110(tab, slider), [(0.0, -200.0)])
+    drag(tab, :finger, slider, at_110(tab, slider), [(0.0, -200.0)])
     expect tab.bounding_box(css("h1")).y < top
     expect names(tab) == before and tab.is_disabled("Undo")
   }
@@ -224,15 +224,15 @@ test "a tap or a sideways drag sets the size, and a swipe leaves Redo as it was"
   tab = open_phone()
   scroll_until(tab, "Class size", 600.0)
   x = at_110(tab, "Class size")
-  stroke(tab, "Class size", x, [])
+  drag(tab, :finger, "Class size", x, [])
   expect names(tab).size == 12
-  stroke(tab, "Class size", x, [(68.0, 0.0)])
+  drag(tab, :finger, "Class size", x, [(68.0, 0.0)])
   twenty = names(tab)
   expect twenty.size == 20
   tab.click("Undo")
   expect names(tab).size == 12
   scroll_until(tab, "Class size", 600.0)
-  stroke(tab, "Class size", 250.0, [(0.0, -200.0)])
+  drag(tab, :finger, "Class size", 250.0, [(0.0, -200.0)])
   expect names(tab).size == 12 and tab.value("Class size") == "12"
   tab.click("Redo")
   expect names(tab) == twenty
@@ -246,7 +246,7 @@ test "a sideways drag sets a slider however short it is, and a long one before t
 
   scroll_until(tab, slider, 600.0)
   middle = tab.bounding_box(slider).width / 2.0
-  stroke(tab, slider, middle, [(-16.0, 0.0)])
+  drag(tab, :finger, slider, middle, [(-16.0, 0.0)])
   expect setting(tab, slider) == short and tab.value(slider) == short
   tab.finger_down(slider, middle, 12.0)
   tab.finger_move(slider, middle + 100.0, 40.0)
@@ -285,7 +285,7 @@ test "a swipe from the age doesn't stop the years from playing, and a tap does" 
   set_time_limit(120s)
   tab = open_phone()
   tab.click("Play the years")
-  stroke(tab, "Age", 200.0, [(0.0, -100.0)])
+  drag(tab, :finger, "Age", 200.0, [(0.0, -100.0)])
   wait(1s)
   expect tab.value("Age") == "9" and tab.is_visible("Pause")
   tab.finger_down("Age", 183.0, 12.0)
@@ -300,7 +300,7 @@ test "a tap on a slider enters a typed year first, and one that's refused is no 
   tab = open_phone()
   tab.type("First year", "54")
   scroll_until(tab, "Class size", 600.0)
-  stroke(tab, "Class size", at_110(tab, "Class size"), [])
+  drag(tab, :finger, "Class size", at_110(tab, "Class size"), [])
   expect names(tab).size == 12 and tab.value("First year") == "1954" and tab.is_visible(complaint)
   tab.click("Undo")
   expect names(tab).size == 24 and tab.is_disabled("Undo")

@@ -4,7 +4,7 @@ import random
 import test_tabs { BrowserTab, css }
 import ../fixtures { book_of_four, first_class_with, margot, marriage, ned, tie, wilf, zora }
 import ../rules/class { Class }
-import ./helpers { drag, names, open_tied, open_with, pick, saved_book, stroke }
+import ./helpers { Pointer, drag, names, open_tied, open_with, pick, saved_book }
 
 with test_tabs
 
@@ -204,11 +204,7 @@ test "each drag of a slider is one step for Undo" {
   var stops = List<Yearbook>()
   for (from, to) in [(8.0, 60.0), (60.0, 120.0)] {
     stops.push(saved_book(tab))
-    tab.point_at(slider, from, 8.0)
-    tab.pointer_down()
-    tab.point_at(slider, (from + to) / 2.0, 8.0)
-    tab.point_at(slider, to, 8.0)
-    tab.pointer_up()
+    drag(tab, :mouse, slider, from, [((to - from) / 2.0, 0.0), (to - from, 0.0)])
   }
 
   expect undo_all(tab) == stops.reversed()
@@ -244,10 +240,7 @@ test "one drag of the size slider counts the lost ties once" {
 
   for id in 0..24 { tied.class.set_locked(id, false) }
   tab = open_with(tied)
-  tab.point_at("Class size", 150.0, 8.0)
-  tab.pointer_down()
-  for x in [100.0, 2.0, 150.0, 2.0] { tab.point_at("Class size", x, 8.0) }
-  tab.pointer_up()
+  drag(tab, :mouse, "Class size", 150.0, [100.0, 2.0, 150.0, 2.0].map(x => (x - 150.0, 0.0)))
   expect tab.is_visible("3 ties were removed.") and tab.texts(css("[data-kind]")).size == 1
 }
 
@@ -261,7 +254,7 @@ test "a drag from the size slider's track is one step, with the tie that it took
   pick(tab, "Margot Wren")
   for button in ["Unlock", "Back to the class"] { tab.click(button) }
   before = saved_book(tab)
-  drag(tab, "Class size", 8.0 + 4.0 * size_step, [(7.0 * size_step, 0.0)])
+  drag(tab, :mouse, "Class size", 8.0 + 4.0 * size_step, [(7.0 * size_step, 0.0)])
   after = saved_book(tab)
   expect after.class.pupils.size == 15 and tab.is_visible("1 tie was removed.")
   tab.click("Undo")
@@ -274,7 +267,7 @@ test "a drag from a range's track is one step, and the next drag is another" {
   set_time_limit(120s)
   tab = open_with(Yearbook())
   for from in [20.0, 40.0] {
-    drag(tab, "Skin, from", 8.0 + from * range_step, [(20.0 * range_step, 0.0)])
+    drag(tab, :mouse, "Skin, from", 8.0 + from * range_step, [(20.0 * range_step, 0.0)])
   }
 
   expect tab.value("Skin, from") == "60"
@@ -284,7 +277,7 @@ test "a drag from a range's track is one step, and the next drag is another" {
 test "one Undo takes back one drag, wherever it begins and ends, and whatever came before it" {
   set_time_limit(240s)
   tab = open_with(book_of_four())
-  is_finger = each(false, true)
+  pointer = each(Pointer.all)
   slider = each("Class size", "Skin, from", "Curl, to")
 
   // Positions are measured from the slider's own end, where its thumb starts.
@@ -310,7 +303,7 @@ test "one Undo takes back one drag, wherever it begins and ends, and whatever ca
     stops.push(if field == "First year" { Yearbook { ..before, first_year: 1900 } } else { before })
     x = own_end + way * from - tab.bounding_box(slider).x
     offsets = path.map(to => (way * (to - from), 0.0))
-    if is_finger { stroke(tab, slider, x, offsets) } else { drag(tab, slider, x, offsets) }
+    drag(tab, pointer, slider, x, offsets)
   }
 
   earlier = undo_all(tab)
@@ -322,9 +315,9 @@ test "a tap that takes a tie says so, and a key after a drag is a step of its ow
   var tied = Yearbook { class: first_class_with([marriage]) }
   tied.class.set_locked(margot, false)
   tab = open_with(tied)
-  stroke(tab, "Class size", 8.0, [])
+  drag(tab, :finger, "Class size", 8.0, [])
   expect names(tab).size == 4 and tab.is_visible("1 tie was removed.")
-  drag(tab, "Class size", 8.0, [(40.0, 0.0), (0.0, 0.0)])
+  drag(tab, :mouse, "Class size", 8.0, [(40.0, 0.0), (0.0, 0.0)])
   for _ in 0..2 { tab.press_in("Class size", "right") }
   expect undo_all(tab).map(book => Int(book.class.pupils.size)) == [5, 4, 4, 24]
 }

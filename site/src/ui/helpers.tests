@@ -30,19 +30,21 @@ pub fn saved_book(tab: BrowserTab) -> Yearbook {
   json.try_decode<Yearbook>(text) else panic("what the page saves can be read")
 }
 
-// Opens the page as if she had saved this book.
-pub fn open_with(book: Yearbook) -> BrowserTab {
+// Opens the page in a browser that has this text as its save.
+pub fn open_with_text(saved: Str) -> BrowserTab {
   tab = open_blank_tab()
-  tab.store(:local, "yearbook", json.encode(book))
+  tab.store(:local, "yearbook", saved)
   tab.visit("/")
   tab
 }
 
+pub fn open_with(book: Yearbook) -> BrowserTab { open_with_text(json.encode(book)) }
+
 // Returns the name of somebody in the first class, by their position on its register.
 pub fn name_of(who: Int) -> Text { Yearbook().class.pupils[who].name }
 
-// Matches that person in the photograph.
-pub fn person(name: Str) -> Text { css(".person[data-tip=\"{name}\"]") }
+// Returns the selector of that person in a photograph, for `css`.
+pub fn person(name: Str) -> Text { ".person[data-tip=\"{name}\"]" }
 
 // Returns the last mark in the portrait of somebody in the first class, which is on their face.
 pub fn last_mark(who: Int, age: Age) -> Text? {
@@ -75,17 +77,29 @@ pub fn scroll_until(tab: BrowserTab, target: Str, y: F64) {
   tab.scroll_by(css("html"), 0.0, tab.bounding_box(target).y - y)
 }
 
-// Puts a finger on a slider, `x` pixels along it, and takes it by each of these offsets from there.
-pub fn stroke(tab: BrowserTab, slider: Str, x: F64, path: [(F64, F64)]) {
+pub type Pointer = mouse | finger
+
+// Presses a slider `x` pixels along it, goes to each of these offsets from there, and lets go.
+pub fn drag(tab: BrowserTab, pointer: Pointer, slider: Str, x: F64, path: [(F64, F64)]) {
   start = tab.bounding_box(slider)
-  tab.finger_down(slider, x, 12.0)
+  if pointer == :finger {
+    tab.finger_down(slider, x, 12.0)
+  } else {
+    tab.point_at(slider, x, 12.0)
+    tab.pointer_down()
+  }
+
   for (right, down) in path {
     // The slider moves as the page scrolls, and so does half of a range as its thumb does.
     now = tab.bounding_box(slider)
-    tab.finger_move(slider, start.x - now.x + x + right, start.y - now.y + 12.0 + down)
+    (to_x, to_y) = (start.x - now.x + x + right, start.y - now.y + 12.0 + down)
+    match pointer {
+      :finger => tab.finger_move(slider, to_x, to_y)
+      :mouse => tab.point_at(slider, to_x, to_y)
+    }
   }
 
-  tab.finger_up()
+  if pointer == :finger { tab.finger_up() } else { tab.pointer_up() }
 }
 
 // The label of every thumb on the page.
@@ -103,17 +117,4 @@ pub fn sliders(tab: BrowserTab) -> List<Text> {
 pub fn is_in_view(tab: BrowserTab, target: Str, height: Int) -> Bool {
   box = tab.bounding_box(target)
   0.0 <= box.y and box.y + box.height <= F64(height)
-}
-
-// The same as `stroke`, with the mouse.
-pub fn drag(tab: BrowserTab, slider: Str, x: F64, path: [(F64, F64)]) {
-  start = tab.bounding_box(slider)
-  tab.point_at(slider, x, 12.0)
-  tab.pointer_down()
-  for (right, down) in path {
-    now = tab.bounding_box(slider)
-    tab.point_at(slider, start.x - now.x + x + right, start.y - now.y + 12.0 + down)
-  }
-
-  tab.pointer_up()
 }

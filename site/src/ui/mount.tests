@@ -1,4 +1,5 @@
 import test_tabs { BrowserTab, css, open_tab, wait }
+import ../readers { caption_in }
 import ../rules/class { Class }
 import ../yearbook { Yearbook }
 import ./helpers { name_of, names, open_with, person, save }
@@ -17,11 +18,8 @@ test "the caption reads as the people stand on the screen" {
     row = tab.texts(css("figcaption p:nth-of-type({line}) .name"))
 
     // A person's last mark is part of their face.
-    boxes = row.map(
-      name => tab.bounding_box(
-        css(".person[data-tip=\"{name}\"] > g:nth-child(2) > path:last-child")
-      )
-    )
+    boxes =
+      row.map(name => tab.bounding_box(css("{person(name)} > g:nth-child(2) > path:last-child")))
     expect boxes.map(box => box.x).sorted() == boxes.map(box => box.x)
     middle = boxes.sum(box => box.y) / F64(boxes.size)
     expect middle > row_above + 30.0
@@ -34,8 +32,8 @@ test "the caption reads as the people stand on the screen" {
 test "pressing a face in the photograph opens that pupil's card" {
   tab = open_tab("/")
   name = names(tab)[9]
-  box = tab.bounding_box(person(name))
-  tab.point_at(person(name), box.width / 2.0, box.height * 0.2)
+  box = tab.bounding_box(css(person(name)))
+  tab.point_at(css(person(name)), box.width / 2.0, box.height * 0.2)
   tab.pointer_down()
   tab.pointer_up()
   expect tab.value("Name") == name
@@ -55,7 +53,7 @@ test "the note under the first photograph names the two who changed seats" {
 
 test "people are painted in the order of the caption, which is the order that's proved" {
   tab = open_tab("/")
-  order = names(tab).map(name => ".person[data-tip=\"{name}\"]")
+  order = names(tab).map(name => person(name))
   for at in 1..order.size { expect tab.count(css("{order[at - 1]} ~ {order[at]}")) == 1 }
 }
 
@@ -67,9 +65,7 @@ fn rows(tab: BrowserTab) -> List<Text> { tab.texts(css("figcaption p")) }
 fn saved_rows(tab: BrowserTab) -> List<Text> {
   file = save(tab, "The photograph at 7, as SVG").replace("\u{200e}", "")
   var joined = List<Text>()
-  for rest in file.split_text("font-size='24'>").list()[1..] {
-    line =
-      rest.cut_text("</text>").0.replace("<tspan font-weight='bold'>", "").replace("</tspan>", "")
+  for (_, line) in caption_in(file) {
     if line.contains("from left:") {
       joined.push(line)
     } else {

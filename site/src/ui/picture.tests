@@ -5,7 +5,7 @@ import ../fixtures { photograph_of, unruly_book }
 import ../life/years { Age, Reunion }
 import ../rules/sight { Box }
 import ../scenery { Scenery }
-import ./helpers { open_with }
+import ./helpers { open_with, person }
 
 with test_tabs
 
@@ -44,7 +44,7 @@ fn expect_faces(tab: BrowserTab, book: Yearbook, photograph: Photograph) -> List
     proved = on_screen(box, photograph.frame, picture)
     paths =
       strokes(Portrait(pupil.nature, photograph.age).eyes_and_mouth).map(it => "[d=\"{it.path}\"]")
-    drawn = tab.bounding_boxes(css(".person[data-tip=\"{pupil.name}\"] :is({paths.join(", ")})"))
+    drawn = tab.bounding_boxes(css("{person(pupil.name)} :is({paths.join(", ")})"))
     expect drawn.size >= paths.size and drawn.all(it => holds(proved, it))
     expect holds(picture, proved)
     faces.push(proved)
@@ -81,7 +81,7 @@ test "a pile of books is laid out under its owner, and hides nobody behind it" {
   for at, place in photograph.places {
     if place.books == 0 { continue }
     name = book.class.pupils[place.figure.who].name
-    pile = tab.bounding_boxes(css(".person[data-tip=\"{name}\"] > g:first-child > path"))
+    pile = tab.bounding_boxes(css("{person(name)} > g:first-child > path"))
     (x, step) = (place.seat.x, place.seat.level)
     room = Box { left: x - 36, right: x + 36, bottom: step - 2, top: step + 8 * place.books + 2 }
     expect pile.size == place.books
@@ -99,11 +99,11 @@ fn expect_painted(tab: BrowserTab, selector: Str, book: Yearbook, photograph: Ph
       (book.class.pupils[place.figure.who], photograph.likenesses[place.figure.who])
 
     // The yard comes first, and the bench just before those who sit on it.
-    person = "{selector} > :nth-child({at + if place.is_seated() { 3 } else { 2 }})"
-    expect tab.attribute(css(person), "data-tip") == pupil.name
-    expect tab.attribute(css(person), "style")
+    child = "{selector} > :nth-child({at + if place.is_seated() { 3 } else { 2 }})"
+    expect tab.attribute(css(child), "data-tip") == pupil.name
+    expect tab.attribute(css(child), "style")
       == "transform: translate({place.seat.x}px, {-place.y()}px);"
-    expect tab.attribute(css("{person} > :nth-child(2) > :last-child"), "d")
+    expect tab.attribute(css("{child} > :nth-child(2) > :last-child"), "d")
       == likeness.strokes.last()?.path
     marks += place.books
       + likeness.strokes.size
@@ -142,9 +142,9 @@ test "each mark of a person is painted in its own colors and width" {
   book = unruly_book(4, 0)
   photograph = photograph_of(book.class, 7)
   tab = open_with(book)
-  person = ".person[data-tip=\"{book.class.pupils[1].name}\"] > :nth-child(2)"
+  drawing = "{person(book.class.pupils[1].name)} > :nth-child(2)"
   for at, it in photograph.likenesses[1].strokes {
-    path = css("{person} > :nth-child({at + 1})")
+    path = css("{drawing} > :nth-child({at + 1})")
     drawn = ["d", "fill", "stroke", "stroke-width", "opacity"].map(
       name => tab.attribute(path, name) else ""
     )

@@ -1,22 +1,21 @@
 import json
 import random
-import test_tabs { BrowserTab, css, open_blank_tab, open_tab }
+import test_tabs { BrowserTab, css, open_tab }
 import ../fixtures { book_of_four, cast_with_repeats, file_with_repeats }
 import ../life/aging
-import ../life/story { stories_in, variety }
+import ../readers { stories_in, variety }
 import ../rules/class { Class }
 import ../yearbook { Yearbook }
-import ./helpers { last_mark, name_of, names, open_with, pick, save, saved_book }
+import ./helpers {
+  last_mark, name_of, names, open_with, open_with_text, person, pick, save, saved_book,
+}
 
 with test_tabs
 
 // Returns the outlines of somebody's last twenty marks, which are all on their face.
 fn face_of(tab: BrowserTab, name: Str) -> List<Text?> {
   List.filled_by(20, i => {
-    tab.attribute(
-      css(".person[data-tip=\"{name}\"] > g:nth-child(2) > path:nth-last-child({i + 1})"),
-      "d",
-    )
+    tab.attribute(css("{person(name)} > g:nth-child(2) > path:nth-last-child({i + 1})"), "d")
   })
 }
 
@@ -141,9 +140,7 @@ test "each card of the first class has a story of its own, which is the cast lis
 
 test "an old save keeps its repeats, and an open card follows a reroll and its Undo" {
   set_time_limit(120s)
-  tab = open_blank_tab()
-  tab.store(:local, "yearbook", file_with_repeats.utf8_lossy())
-  tab.visit("/")
+  tab = open_with_text(file_with_repeats.utf8_lossy())
   before = stories_in(cast_with_repeats.utf8_lossy())
   expect stories_on_cards(tab) == before
 

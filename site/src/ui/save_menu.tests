@@ -1,5 +1,6 @@
 import test_tabs { css, open_tab }
-import ../life/story { Story, stories_in, variety }
+import ../life/story { Story }
+import ../readers { stories_in, variety }
 import ./helpers { name_of, names, save, saved_book }
 
 with test_tabs
