@@ -92,10 +92,13 @@ test "a name that's taken or blank is refused, and doesn't follow her to the nex
 test "a name that's left half typed goes to the pupil it was typed for" {
   tab = open_tab("/")
   tab.click(name_of(0))
-  tab.type("Name", "Pip")
+
+  // It's as wide as his own name, or saving it would move the caption from under the next click.
+  tab.type("Name", "Abara Ambrose")
   tab.click(name_of(2))
   expect saved_book(tab).class.pupils[..3].map(pupil => Text(pupil.name))
-    == ["Pip", name_of(1), name_of(2)]
+    == ["Abara Ambrose", name_of(1), name_of(2)]
+  expect tab.value("Name") == name_of(2)
 }
 
 test "notes are kept with their pupil, and protect them from a reroll" {
@@ -221,7 +224,12 @@ test "however somebody leaves the class, nobody is picked out in their place" {
   expect tab.count(css(".lit")) == 1
   resizer.press("ctrl+z")
   other.type("Class size", "6")
-  expect names(tab).size == 6 and tab.count(css(".lit")) == 0
+  expect names(tab).size == 6 and tab.count(css(".pupil")) == 0
+
+  // In a real browser, another name slides under the resting pointer, and so lights its owner.
+  under_pointer = tab.texts(css(".name:hover"))
+  expect tab.count(css(".lit")) == under_pointer.size
+  expect under_pointer.all(name => tab.count(css("{person(name)}.lit")) == 1)
 }
 
 test "a name that was saved with a semicolon stays, with no complaint, but can't be built on" {
