@@ -118,3 +118,6 @@ pub fn is_in_view(tab: BrowserTab, target: Str, height: Int) -> Bool {
   box = tab.bounding_box(target)
   0.0 <= box.y and box.y + box.height <= F64(height)
 }
+
+// Returns how far along the slider a point is that's 110 pixels from the left of the screen.
+pub fn at_110(tab: BrowserTab, slider: Str) -> F64 { 110.0 - tab.bounding_box(slider).x }
