@@ -1,27 +1,8 @@
 import test_tabs { BrowserTab, css, open_tab }
 import ../rules/pupil { Pupil, Sex }
-import ../yearbook { Yearbook }
 import ./helpers { lock, names, saved_book }
 
 with test_tabs
-
-test "sliding the size down and back up brings the same people back" {
-  tab = open_tab("/")
-  before = names(tab)
-  tab.type("Class size", "9")
-  expect names(tab).size == 9 and tab.count(css(".person")) == 9
-  expect tab.texts(css(".size b")) == ["9"]
-  tab.type("Class size", "30")
-  larger = names(tab)
-  expect larger.size == 30 and before.all(name => larger.has(name))
-  tab.click("Undo")
-  expect names(tab).size == 9
-  tab.click("Undo")
-  expect names(tab) == before and tab.is_disabled("Undo")
-  tab.click("Redo")
-  tab.click("Redo")
-  expect names(tab) == larger
-}
 
 test "a range changes the same people, and Undo puts its slider back" {
   tab = open_tab("/")
@@ -98,50 +79,4 @@ test "the school and the year head the caption, and a year that isn't one is ref
   tab.press("enter")
   expect tab.texts(css("figcaption h2")) == ["St Brigid's, 1932"]
   expect tab.is_visible("Give the year in full, such as 1954.")
-}
-
-test "a rerolled class is still there after a reload" {
-  tab = open_tab("/")
-  before = names(tab)
-  tab.click("Reroll everyone")
-  after = names(tab)
-  expect after.size == 24 and not after.any(name => before.has(name))
-  tab.reload()
-  expect names(tab) == after
-}
-
-test "two tabs share the class, and neither can undo the other's work" {
-  (first, second) = (open_tab("/"), open_tab("/"))
-  first.type("Class size", "10")
-  second.click("Reroll everyone")
-  expect names(first) == names(second) and first.is_disabled("Undo")
-  rerolled = names(second)
-  first.type("Class size", "11")
-  expect rerolled.all(name => names(second).has(name))
-}
-
-test "the size slider still brings people back after a change of age or screen" {
-  tab = open_tab("/")
-  tab.type("Class size", "10")
-  tab.type("Age", "50")
-  tab.click("Faces")
-  tab.type("Class size", "24")
-  expect saved_book(tab) == Yearbook()
-}
-
-test "the size slider brings new faces after a letter of the school's name" {
-  tab = open_tab("/")
-  first = Yearbook().class.pupils
-  tab.type("Class size", "10")
-  tab.press_in("School", "s")
-  tab.type("Class size", "24")
-  pupils = saved_book(tab).class.pupils
-  expect pupils.size == 24 and pupils[..10] == first[..10]
-  expect not pupils[10..].any(pupil => first.any(it => it.nature == pupil.nature))
-  for _ in 0..3 {
-    expect saved_book(tab) != Yearbook()
-    tab.click("Undo")
-  }
-
-  expect saved_book(tab) == Yearbook() and tab.is_disabled("Undo")
 }

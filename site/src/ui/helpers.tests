@@ -121,3 +121,6 @@ pub fn is_in_view(tab: BrowserTab, target: Str, height: Int) -> Bool {
 
 // Returns how far along the slider a point is that's 110 pixels from the left of the screen.
 pub fn at_110(tab: BrowserTab, slider: Str) -> F64 { 110.0 - tab.bounding_box(slider).x }
+
+// Returns the saved name of whoever is first on the register.
+pub fn first_name(tab: BrowserTab) -> Text { saved_book(tab).class.pupils[0].name }
