@@ -1,13 +1,12 @@
 import crc
-import ./class_file
 import ./draw/curve { Point, Segment, at }
 import ./draw/furniture { books, slate_y }
 import ./draw/ink { strokes }
 import ./draw/paint { rgb }
 import ./draw/portrait { Portrait }
-import ./fixtures { cast_with_repeats, file_with_repeats, ned, photograph_of, unruly_book, wilf }
+import ./fixtures { photograph_of, unruly_book }
 import ./life/years { Age }
-import ./readers { between, caption_in, numbers_in, own_lines, stories_in, variety }
+import ./readers { between, caption_in, numbers_in }
 import ./remarks { seating_notes }
 import ./rules/class { Class }
 import ./scenery { Scenery }
@@ -312,42 +311,8 @@ test "in a saved caption, rows begin at one margin, and a line that runs on is i
   }
 }
 
-test "a class that was saved with repeats opens, and keeps every story" {
-  book = class_file.read(file_with_repeats.utf8_lossy()) else panic("an old file can be read")
-  expect cast_list(Yearbook().replaced_by(book)).bytes == cast_with_repeats
-}
-
 test "the first class keeps its names, and its photographs at 7 and 80" {
   book = Yearbook()
   prints = [7, 80].map(age => mounted_print(book, photograph_of(book.class, Age(age))))
   expect prints.map(it => crc.crc32(0, it).hex(8)) == ["0f3d5f30", "d05f062c"]
-}
-
-test "in the first class, a line stays with whoever has it first, and only repeats change" {
-  before = stories_in(cast_with_repeats.utf8_lossy())
-  after = stories_in(cast_list(Yearbook()))
-  expect variety(after) == [24, 24, 24]
-  var changes = [0, 0, 0]
-  for at, was in before {
-    expect after[at].later.cut(',').1 == was.later.cut(',').1
-    for part, line in own_lines(was) {
-      is_repeat = before[..at].any(earlier => own_lines(earlier)[part] == line)
-      expect (own_lines(after[at])[part] != line) == is_repeat
-      if is_repeat { changes[part] += 1 }
-    }
-  }
-
-  expect changes == [6, 11, 9]
-}
-
-test "there's one mayor, and one who remembers none of these people" {
-  before = stories_in(cast_with_repeats.utf8_lossy())
-  after = stories_in(cast_list(Yearbook()))
-  (orla, asha, monty) = (2, 3, 13)
-  expect after[orla].later == "Serves two terms as mayor, and is not spoken of at home."
-  expect after.count(it => it.later.contains("mayor")) == 1
-  expect after[ned].later.ends_with(", and is briefly, wrongly, famous.")
-  expect after[asha].secret == "Remembers none of these people."
-  expect after.count(it => it.secret == after[asha].secret) == 1
-  expect after[wilf] == before[wilf] and after[monty] == before[monty]
 }

@@ -28,7 +28,7 @@ test "a figure's face holds the eyes and the mouth that are drawn" (nature: Natu
   expect_face_measured(nature, age)
 }
 
-test "so does that of a child with the narrowest of heads" {
+test "a child with the narrowest of heads has a face that holds the eyes and the mouth" {
   var least = Ranges {}
   for feature in Feature.all { least.set(feature, Span { high: 0 }) }
   expect_face_measured(Nature { seed: 3043125051, sex: :boy, ranges: least }, 10)

@@ -50,7 +50,7 @@ test "the rows hold all the pairs that they can, and the rest go by height and t
   expect_well_seated(heights.map(it => Int(it)), chance_pairs(heights.size, wanted, luck))
 }
 
-test "so they do at every size, when everyone is paired and many are of a height" {
+test "the rows hold all the pairs that they can at every size, when many are of a height" {
   size = Size(each(4..=40))
   expect_well_seated(List.filled_by(size, who => who % 3), chance_pairs(size, 20, 1))
 }

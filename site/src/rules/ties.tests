@@ -43,7 +43,7 @@ test "whoever makes way when a school goes mixed loses their ties, and nobody el
 type Few = Int where 0 <= it <= 3
 type NearEighteen = Int where 16 <= it <= 21
 
-// Goes by the words of the ticket, a year and a pupil at a time.
+// A plain model of the rules of ties, which goes a year and a pupil at a time.
 fn keep_the_rules(ties: [Tie]) -> Bool {
   if ties.any(it => it.first == it.second or it.to < it.from) { return false }
   var taken = Set<(Kind, Int, Int, Int?)>()

@@ -120,7 +120,7 @@ test "the largest class is painted in the proved order and places, with nothing 
   expect_painted(open_with(book), ".picture", book, photograph_of(book.class, 7))
 }
 
-test "so is each page of the album, with its own caption" {
+test "each page of the album is painted in the proved order and places, with its own caption" {
   set_time_limit(120s)
   book = unruly_book(15, 0)
   tab = open_with(book)

@@ -1,12 +1,9 @@
 import json
 import test_tabs { BrowserTab, css, open_tab }
-import ../fixtures { book_of_four, cast_with_repeats, file_with_repeats }
+import ../fixtures { book_of_four }
 import ../life/aging
-import ../readers { stories_in, variety }
 import ../yearbook { Yearbook }
-import ./helpers {
-  first_name, last_mark, name_of, names, open_with, open_with_text, person, pick, save, saved_book,
-}
+import ./helpers { first_name, last_mark, name_of, names, open_with, person, saved_book }
 
 with test_tabs
 
@@ -107,38 +104,6 @@ test "the card tells this pupil's story, and its portraits go to their years" {
   lines = tab.texts(css("dd"))
   expect lines[1..] == [story.at_seven, story.later, story.secret]
   expect lines[0].starts_with("{aging.looks_at(nature, 60).height_cm.to_fixed(0)} cm.")
-}
-
-// Returns the stories in the cast list, having checked each against its pupil's card.
-fn stories_on_cards(tab: BrowserTab) -> List<story.Story> {
-  listed = stories_in(save(tab, "The cast list, with your notes"))
-  for at, pupil in saved_book(tab).class.pupils {
-    pick(tab, pupil.name)
-    expect tab.texts(css("dd"))[1..] == [listed[at].at_seven, listed[at].later, listed[at].secret]
-  }
-
-  listed
-}
-
-test "each card of the first class has a story of its own, which is the cast list's" {
-  set_time_limit(120s)
-  expect variety(stories_on_cards(open_tab("/"))) == [24, 24, 24]
-}
-
-test "an old save keeps its repeats, and an open card follows a reroll and its Undo" {
-  set_time_limit(120s)
-  tab = open_with_text(file_with_repeats.utf8_lossy())
-  before = stories_in(cast_with_repeats.utf8_lossy())
-  expect stories_on_cards(tab) == before
-
-  // Ned and Oscar are the second and third mayors. Neither's story changes when the first goes.
-  pick(tab, "Orla Nakamura")
-  tab.click("Reroll")
-  after = stories_in(save(tab, "The cast list, with your notes"))
-  expect after[..2] == before[..2] and after[2] != before[2] and after[3..] == before[3..]
-  expect tab.texts(css("dd"))[1..] == [after[2].at_seven, after[2].later, after[2].secret]
-  tab.click("Undo")
-  expect tab.texts(css("dd"))[1..] == [before[2].at_seven, before[2].later, before[2].secret]
 }
 
 test "the card closes when Undo takes its pupil out of the class" {

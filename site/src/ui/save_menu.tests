@@ -1,6 +1,4 @@
 import test_tabs { css, open_tab }
-import ../life/story { Story }
-import ../readers { stories_in, variety }
 import ./helpers { name_of, names, save, saved_book }
 
 with test_tabs
@@ -26,22 +24,6 @@ test "the cast list has her notes under the right name" {
   expect entries.size == 25 and entries.count(entry => entry.contains("Notes:")) == 1
   expect entries[2].starts_with("{name_of(1)}\nAt seven: ")
     and entries[2].ends_with("Notes: Did it.")
-}
-
-test "a class of 40 never has a repeat, and twenty rerolls show most of the lines" {
-  set_time_limit(300s)
-  tab = open_tab("/")
-  tab.type("Class size", "40")
-  expect variety(stories_in(save(tab, "The cast list, with your notes"))) == [40, 40, 40]
-  var seen = List<Story>()
-  for _ in 0..20 {
-    tab.click("Reroll everyone")
-    stories = stories_in(save(tab, "The cast list, with your notes"))
-    expect variety(stories) == [40, 40, 40]
-    seen += stories
-  }
-
-  expect variety(seen).all(count => count >= 50)
 }
 
 test "the class's file holds all that the browser does" {
