@@ -1,10 +1,25 @@
 import test_tabs { css, open_tab }
 import ./fixtures { book_of_four, tie }
 import ./rules/class { Class }
-import ./ui/helpers { is_in_view, open_with, scroll_until }
+import ./ui/helpers { is_in_view, names, open_with, save, saved_book, scroll_until }
 import ./yearbook { Yearbook }
 
 with test_tabs
+
+test "the README's example runs as it's shown" {
+  set_time_limit(120s)
+  tab = open_tab("/")
+  before = names(tab)
+  expect before.size == 24 and tab.texts(css("figcaption h2")) == ["Larkfield School, 1954"]
+  for target in ["Ambrose Abara", "Lock", "Reroll 23 unlocked"] { tab.click(target) }
+  expect names(tab).filter(name => before.has(name)) == ["Ambrose Abara"]
+  expect saved_book(tab).class.pupils[0].nature == Yearbook().class.pupils[0].nature
+  tab.type("Age", "80")
+  expect tab.texts(css("figcaption h2")) == ["Larkfield School, 2027"]
+  file = save(tab, "The photograph at 80, as SVG")
+  expect tab.downloads().map(it => it.name) == ["class-at-80.svg"]
+  expect file.contains("Larkfield School, 2027") and names(tab).all(name => file.contains(name))
+}
 
 test "nothing runs off the side of a phone" {
   set_time_limit(120s)
