@@ -12,7 +12,7 @@ var start: Start? = none
 // The revision of the book that the slider last left. At any other, it begins afresh.
 var left_at: Int? = none
 
-// The slider reports the lost ties itself, once she lets go.
+// The lost ties are only counted here. The panel reports them once she lets go.
 pub fn slide_to(size: ClassSize) {
   desk.catch_up()
   if @left_at != desk.revision { @start = Start { class: desk.book.class, luck: new_luck() } }
