@@ -119,5 +119,5 @@ try {
   browser.kill()
   await once(browser, 'exit')
   server.close()
-  fs.rmSync(profile, { recursive: true, force: true, maxRetries: 10 })
+  await fs.promises.rm(profile, { recursive: true, force: true, maxRetries: 10 })
 }
